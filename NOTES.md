@@ -1,0 +1,19 @@
+# Notes
+
+## Open questions
+- **What is a raw scan?** The spec gives no format. A film is taken to be one file of frames with no
+  headers, of 8 to 16 bits a pixel. A folder of frames has to be joined first.
+- **How are distributions blended?** Rank by rank: the k-th darkest pixel gets the mean level of the
+  k-th darkest pixels nearby. Averaging the counts would turn a pulsing gray card into speckle.
+- **What counts as a cut, and as a large correction?** The spec doesn't say. A cut is a change in
+  the coarse layout of light and dark, or a leap in brightness. A correction's size is the mean
+  change of a frame's pixels.
+
+## What must always hold
+1. A darker pixel never ends up brighter than one that was lighter in the same frame.
+2. Each corrected frame's histogram matches its target, count for count.
+3. No frame is affected by a frame on the other side of a marked or detected cut.
+4. Of two pixels with the same level, the one in darker surroundings never ends up brighter.
+5. Footage that doesn't flicker comes out as it went in, if its histogram holds still.
+6. The scan is never changed, and a run that fails leaves no partly written film.
+7. Memory holds one frame and a few histograms, however long the film is.
