@@ -1,0 +1,42 @@
+// A frame as it's stored: rows from top to bottom, with no header or padding. A pixel of 8 bits
+// takes one byte, and a deeper one takes two, with the low byte first.
+
+// With these sides, a count of a frame's pixels fits in a u32.
+pub type Side = Int where 1 <= it <= 65_535
+pub type Depth = Int where 8 <= it <= 16
+
+pub data Format { width: Side, height: Side, depth: Depth }
+
+pub fn Format.pixel_count(self) -> Size { @width * @height }
+pub fn Format.level_count(self) -> Size { 1 << @depth }
+
+pub fn Format.pixel_bytes(self) -> Size {
+  if @depth == 8 { 1 } else { 2 }
+}
+
+pub fn Format.row_bytes(self) -> Size { @width * @pixel_bytes() }
+pub fn Format.frame_bytes(self) -> Size { @height * @row_bytes() }
+
+// Reads the levels of row y.
+pub simd fn Format.load_row(self, frame: [u8], y: Size, edit levels: [u16]) {
+  require levels.size == @width
+
+  row = frame[y * @row_bytes()..][..@row_bytes()]
+  if @depth == 8 {
+    for x in 0..levels.size { levels[x] = row[x] }
+  } else {
+    for x in 0..levels.size { levels[x] = row.load_le16(2 * x) }
+  }
+}
+
+// Replaces the levels of row y. They have to fit the depth.
+pub simd fn Format.store_row(self, edit frame: [u8], y: Size, levels: [u16]) {
+  require levels.size == @width
+
+  edit row = frame[y * @row_bytes()..(y + 1) * @row_bytes()]
+  if @depth == 8 {
+    for x in 0..levels.size { row[x] = u8(levels[x]) }
+  } else {
+    for x in 0..levels.size { row.store_le16(2 * x, levels[x]) }
+  }
+}
