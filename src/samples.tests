@@ -1,4 +1,5 @@
 // Small frames for tests, and conversions that share nothing with the program's.
+import random
 import ./frames { Depth }
 import ./histograms { Histogram }
 
@@ -27,5 +28,20 @@ pub fn histogram_of(depth: Depth, levels: [Int]) -> Histogram {
 pub fn levels_of(histogram: Histogram) -> List<Int> {
   var levels = List<Int>()
   for level in 0..histogram.level_count() { levels.grow_by(histogram.count(level), level) }
+  levels
+}
+
+// Random levels from a random part of the range. It's often narrow, so that many pixels are tied.
+pub fn random_levels(edit rng: random.Rng, depth: Depth, count: Size) -> List<Int> {
+  spread = 1 << rng.below(depth + 1)
+  room = (1 << depth) - spread
+  darkest = match rng.below(4) {
+    0 => 0
+    1 => room
+    else => rng.below(room + 1)
+  }
+
+  var levels = List<Int>()
+  for _ in 0..count { levels.push(darkest + rng.below(spread)) }
   levels
 }
