@@ -17,11 +17,13 @@ pub fn Format.pixel_bytes(self) -> Size {
 pub fn Format.row_bytes(self) -> Size { @width * @pixel_bytes() }
 pub fn Format.frame_bytes(self) -> Size { @height * @row_bytes() }
 
-// Reads the levels of row y.
-pub simd fn Format.load_row(self, frame: [u8], y: Size, edit levels: [u16]) {
-  require levels.size == @width
+pub fn Format.row(self, frame: [u8], y: Size) -> [u8] {
+  frame[y * @row_bytes()..(y + 1) * @row_bytes()]
+}
 
-  row = frame[y * @row_bytes()..][..@row_bytes()]
+pub simd fn Format.load_row(self, row: [u8], edit levels: [u16]) {
+  require levels.size == @width, row.size == @row_bytes()
+
   if @depth == 8 {
     for x in 0..levels.size { levels[x] = row[x] }
   } else {
@@ -29,11 +31,10 @@ pub simd fn Format.load_row(self, frame: [u8], y: Size, edit levels: [u16]) {
   }
 }
 
-// Replaces the levels of row y. They have to fit the depth.
-pub simd fn Format.store_row(self, edit frame: [u8], y: Size, levels: [u16]) {
-  require levels.size == @width
+// The levels have to fit the depth.
+pub simd fn Format.store_row(self, edit row: [u8], levels: [u16]) {
+  require levels.size == @width, row.size == @row_bytes()
 
-  edit row = frame[y * @row_bytes()..(y + 1) * @row_bytes()]
   if @depth == 8 {
     for x in 0..levels.size { row[x] = u8(levels[x]) }
   } else {

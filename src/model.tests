@@ -9,3 +9,17 @@ pub fn blend(frames: [List<Int>], weights: [Int]) -> List<Int> {
     (2 * sum + weights.sum()) / (2 * weights.sum())
   })
 }
+
+// The sum of the eight levels around a pixel.
+pub fn around(frame: [Int], width: Int, at: Int) -> Int {
+  var sum = -frame[at]
+  for dy in -1..=1 {
+    for dx in -1..=1 {
+      y = (at / width + dy).clamp(0, frame.size / width - 1)
+      x = (at % width + dx).clamp(0, width - 1)
+      sum += frame[y * width + x]
+    }
+  }
+
+  sum
+}
