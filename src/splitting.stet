@@ -1,0 +1,118 @@
+// Finds the keys at which a frame's ranking passes from one target level to the next.
+//
+// This is a counting sort from the most significant digit, which moves no pixels. Its first digit
+// is the level, whose counts are the histogram. Each later pass over the frame counts one more
+// digit of the keys, but only in the groups of tied pixels that a boundary between target levels
+// divides.
+import ./frames { Format }
+import ./histograms { Histogram }
+import ./keys { Index, Scanner }
+
+// The most counts that a pass keeps. It's enough to finish an 8-bit frame in one.
+const max_cells = 1 << 19
+
+// The pixels whose keys begin with `prefix`. They have consecutive ranks, and `boundary` is the
+// position of the first boundary that may fall among them.
+pub data Group { prefix: Int, first_rank: Int, count: Int, boundary: Size }
+
+// - `thresholds`: for each boundary, twice the key at which it falls. That's increased by 1 if the
+//   boundary divides the pixels that have this key, and doesn't come before them all.
+// - `ties`: the groups of pixels with one whole key that still have to be divided.
+pub data Splits { thresholds: List<Int>, ties: List<Group> }
+
+// `boundaries` are rising ranks, of which the last is the number of pixels, and gets no threshold.
+pub fn find(format: Format, frame: [u8], histogram: Histogram, boundaries: [Int]) -> Splits {
+  require boundaries.last() == format.pixel_count()
+
+  var thresholds = List.filled(boundaries.size - 1, 0), groups = List<Group>()
+  var bits_left = keys.sum_bits(format.depth)
+  whole = Group { prefix: 0, first_rank: 0, count: format.pixel_count(), boundary: 0 }
+  level_counts = List.filled_by(format.level_count(), level => histogram.count(level))
+  divide(whole, level_counts, bits_left, boundaries, edit thresholds, edit groups)
+
+  while bits_left > 0 and not groups.is_empty() {
+    bits = min(bits_left, digit_bits(groups.size, format.pixel_count()))
+    prefixes = Index.new(
+      groups.map(group => group.prefix),
+      format.level_count(),
+      keys.sum_bits(format.depth) - bits_left,
+    )
+    bits_left -= bits
+    var counts = List.filled(groups.size << bits, u32(0))
+    count_digits(format, frame, prefixes, bits, bits_left, edit counts)
+    for i, group in replace(edit groups, []) {
+      divide(
+        group,
+        counts[i << bits..(i + 1) << bits],
+        bits_left,
+        boundaries,
+        edit thresholds,
+        edit groups,
+      )
+    }
+  }
+
+  Splits { thresholds, ties: groups }
+}
+
+// A wider digit saves passes, until going through its counts costs as much as a pass does.
+fn digit_bits(group_count: Size, pixel_count: Size) -> Size {
+  require group_count > 0
+
+  u64(min(max_cells, 2 * pixel_count) / group_count).bit_width() - 1
+}
+
+// Counts the pixels of each group by the digit of their keys that has `bits_left` bits after it.
+fn count_digits(
+  format: Format,
+  frame: [u8],
+  prefixes: Index,
+  bits: keys.Shift,
+  bits_left: keys.Shift,
+  edit counts: [u32],
+) {
+  var scanner = Scanner.new(format, format.row(frame, 0), format.row(frame, 0))
+  for y in 0..format.height {
+    scanner.advance(format.row(frame, min(y + 1, format.height - 1)))
+    for key in scanner.keys {
+      known = key >> bits_left
+      (group, is_open) = prefixes.locate(known >> bits)
+      if is_open { counts[(group << bits) | (known & ((1 << bits) - 1))] += 1 }
+    }
+  }
+}
+
+// Places a group's boundaries, given the counts of its next digit. The parts that a boundary still
+// divides are added to `open`.
+fn divide(
+  group: Group,
+  counts: [u32],
+  bits_left: keys.Shift,
+  boundaries: [Int],
+  edit thresholds: [Int],
+  edit open: List<Group>,
+) {
+  var rank = group.first_rank, boundary = group.boundary
+  for digit, count in counts {
+    end = rank + count
+    if boundaries[boundary] < end {
+      prefix = group.prefix * counts.size + digit
+      first_key = prefix << bits_left
+      if boundaries[boundary] == rank {
+        thresholds[boundary] = 2 * first_key
+        boundary += 1
+      }
+
+      if boundaries[boundary] < end {
+        open.push(Group { prefix, first_rank: rank, count, boundary })
+      }
+
+      while boundaries[boundary] < end {
+        thresholds[boundary] = 2 * first_key + 1
+        boundary += 1
+      }
+    }
+
+    rank = end
+  }
+}
