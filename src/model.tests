@@ -23,3 +23,20 @@ pub fn around(frame: [Int], width: Int, at: Int) -> Int {
 
   sum
 }
+
+// Gives the target's levels to the pixels in order of level, and then of surroundings.
+pub fn deal(frame: [Int], width: Int, target: [Int]) -> List<Int> {
+  order = List.filled_by(frame.size, at => (frame[at], around(frame, width, at), at)).sorted()
+  var dealt = List.filled(frame.size, -1), first_rank = 0
+  for tie in order.chunks_by(pixel => (pixel.0, pixel.1)) {
+    var stride = tie.size * 618_033_989 / 1_000_000_000
+    while stride.gcd(tie.size) != 1 { stride += 1 }
+    for turn, pixel in tie {
+      dealt[pixel.2] = target[first_rank + turn * stride % tie.size]
+    }
+
+    first_rank += tie.size
+  }
+
+  dealt
+}

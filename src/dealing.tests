@@ -1,0 +1,62 @@
+import random
+import ./frames { Depth }
+import ./model
+import ./samples
+
+type Small = Int where 1 <= it <= 12
+
+fn deal_levels(depth: Depth, width: Int, levels: [Int], target: [Int]) -> List<Int> {
+  var frame = samples.encode(depth, levels)
+  format = Format { width, height: levels.size / width, depth }
+  deal(format, edit frame, samples.histogram_of(depth, levels), samples.histogram_of(depth, target))
+  samples.decode(depth, frame)
+}
+
+test "levels are dealt by rank" {
+  expect deal_levels(8, 2, [30, 10, 40, 20], [0, 1, 2, 255]) == [2, 0, 255, 1]
+}
+
+test "of two equal pixels, the one in brighter surroundings gets the brighter level" {
+  expect deal_levels(8, 4, [90, 50, 50, 10], [1, 2, 3, 4]) == [4, 3, 2, 1]
+  expect deal_levels(8, 4, [10, 50, 50, 90], [1, 2, 3, 4]) == [1, 2, 3, 4]
+}
+
+test "a flat frame is dithered, and doesn't break into bands" {
+  dealt = deal_levels(8, 40, List.filled(1200, 7), List.filled_by(1200, i => 7 + i % 2))
+  for row in dealt.chunks(40) { expect 18 <= row.count(level => level == 8) <= 22 }
+}
+
+test "order is kept, and the target is met" (seed: Int, depth: Depth, width: Small, height: Small) {
+  var rng = random.new(seed)
+  levels = samples.random_levels(edit rng, depth, width * height)
+  target = samples.random_levels(edit rng, depth, width * height).sorted()
+  dealt = deal_levels(depth, width, levels, target)
+  expect dealt.sorted() == target
+
+  sums = List.filled_by(levels.size, at => model.around(levels, width, at))
+  for a in 0..levels.size {
+    for b in 0..levels.size {
+      if (levels[a], sums[a]) < (levels[b], sums[b]) { expect dealt[a] <= dealt[b] }
+    }
+  }
+
+  expect dealt == model.deal(levels, width, target)
+}
+
+test "a frame that already has the target isn't changed" (seed: Int, depth: Depth, side: Small) {
+  var rng = random.new(seed)
+  levels = samples.random_levels(edit rng, depth, side * side)
+  expect deal_levels(depth, side, levels, levels) == levels
+}
+
+test "every small frame, with every small target" {
+  for picture in 0..81 {
+    levels = [1, 3, 9, 27].map(place => picture / place % 3)
+    for dark in 0..=4 {
+      for middle in dark..=4 {
+        target = List.filled_by(4, rank => Int(rank >= dark) + 254 * Int(rank >= middle))
+        expect deal_levels(8, 2, levels, target) == model.deal(levels, 2, target)
+      }
+    }
+  }
+}
