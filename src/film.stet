@@ -1,0 +1,64 @@
+// Corrects a whole film. Each frame is read twice into the same buffer: once ahead of its turn, for
+// its histogram, and once to be corrected.
+import io
+import ./dealing
+import ./frames { Format }
+import ./histograms { Histogram }
+import ./window { Radius, Summary }
+
+pub data Settings { radius: Radius }
+
+pub type Problem =
+  | not_a_file
+  | empty
+  | partial_frame(size: Size, frame_bytes: Size)
+  | too_bright(frame: Size, level: Int)
+  | changed(frame: Size)
+  | unreadable(io.Error)
+
+pub type Film { file: io.File, format: Format, frame_count: Size }
+
+pub fn open(path: Path, format: Format) -> Film {
+  file = io.open(path) catch e { fail Problem.unreadable(e) }
+  stat = file.stat() catch e { fail Problem.unreadable(e) }
+  if stat.kind is not :file { fail Problem.not_a_file }
+  if stat.size == 0 { fail Problem.empty }
+  if stat.size % format.frame_bytes() != 0 {
+    fail Problem.partial_frame(stat.size, format.frame_bytes())
+  }
+
+  Film { file, format, frame_count: stat.size / format.frame_bytes() }
+}
+
+// Passes each corrected frame to `write`, in order.
+pub fn Film.steady(self, settings: Settings, write: fn([u8]) fails io.Error) {
+  var frame = List.filled(@format.frame_bytes(), u8(0))
+
+  // The summaries of consecutive frames, beginning with frame number `first`.
+  var summaries = List<Summary>(), first = 0
+  for number in 0..@frame_count {
+    if number - first > settings.radius {
+      summaries.remove(0)
+      first += 1
+    }
+
+    for ahead in first + summaries.size..min(number + settings.radius + 1, @frame_count) {
+      summaries.push(Summary { histogram: @read_frame(ahead, edit frame) })
+    }
+
+    histogram = @read_frame(number, edit frame)
+    if histogram.starts != summaries[number - first].histogram.starts {
+      fail Problem.changed(number)
+    }
+
+    target = window.target(summaries, number - first, settings.radius)
+    dealing.deal(@format, edit frame, histogram, target)
+    write(frame)
+  }
+}
+
+fn Film.read_frame(self, number: Size, edit frame: [u8]) -> Histogram {
+  size = @file.read_at(number * frame.size, edit frame) catch e { fail Problem.unreadable(e) }
+  if size < frame.size { fail Problem.changed(number) }
+  Histogram.of_frame(@format, frame) catch e { fail Problem.too_bright(number, e.level) }
+}
