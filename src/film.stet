@@ -6,13 +6,15 @@ import ./frames { Format }
 import ./histograms { Histogram }
 import ./window { Radius, Summary }
 
-pub data Settings { radius: Radius }
+// `marked_cuts` has the numbers of frames that begin a scene, counting from 0.
+pub data Settings { radius: Radius, marked_cuts: Set<Size> = Set() }
 
 pub type Problem =
   | not_a_file
   | empty
   | partial_frame(size: Size, frame_bytes: Size)
   | too_bright(frame: Size, level: Int)
+  | cut_past_end(frame: Size, frame_count: Size)
   | changed(frame: Size)
   | unreadable(io.Error)
 
@@ -32,6 +34,10 @@ pub fn open(path: Path, format: Format) -> Film {
 
 // Passes each corrected frame to `write`, in order.
 pub fn Film.steady(self, settings: Settings, write: fn([u8]) fails io.Error) {
+  for cut in settings.marked_cuts {
+    if cut >= @frame_count { fail Problem.cut_past_end(cut, @frame_count) }
+  }
+
   var frame = List.filled(@format.frame_bytes(), u8(0))
 
   // The summaries of consecutive frames, beginning with frame number `first`.
@@ -43,7 +49,8 @@ pub fn Film.steady(self, settings: Settings, write: fn([u8]) fails io.Error) {
     }
 
     for ahead in first + summaries.size..min(number + settings.radius + 1, @frame_count) {
-      summaries.push(Summary { histogram: @read_frame(ahead, edit frame) })
+      histogram = @read_frame(ahead, edit frame)
+      summaries.push(Summary { histogram, follows_cut: settings.marked_cuts.has(ahead) })
     }
 
     histogram = @read_frame(number, edit frame)

@@ -6,6 +6,7 @@ import io
 import system
 import ./film
 import ./frames
+import ./marks
 import ./window
 
 // Removes flicker from a file of raw grayscale frames.
@@ -16,20 +17,39 @@ data Options {
   height: frames.Side,        // rows in a frame
   depth: frames.Depth = 8,    // bits in a pixel, which takes two bytes above 8, low byte first
   radius: window.Radius = 5,  // how many frames to blend on each side
+  cut: List<Size>,            // a frame that begins a scene, counting from 0
+  cuts: cli.File?,            // a file of such frames, one on each line
 }
 
-Options is cli.Cli { scan as "SCAN", out as "OUT", radius as "-r --radius" }
+Options is cli.Cli {
+  scan as "SCAN", out as "OUT", radius as "-r --radius", cut as "--cut FRAME"
+}
 
-type Refusal = overwrites_scan
+type Refusal = overwrites_scan | overwrites_cuts | unreadable_cuts(io.Error)
+
+fn read_marked_cuts(options: Options) -> Set<Size> {
+  var cuts = Set.of(options.cut)
+  if options.cuts is some(file) {
+    text = io.read(file.path()) catch e { fail Refusal.unreadable_cuts(e) }
+    cuts.extend(marks.parse(text))
+  }
+
+  cuts
+}
+
+fn refuse_to_overwrite_inputs(options: Options) {
+  out = options.out.path() else return
+  if io.is_same_file(options.scan.path(), out) { fail Refusal.overwrites_scan }
+  if options.cuts is some(file) and io.is_same_file(file.path(), out) {
+    fail Refusal.overwrites_cuts
+  }
+}
 
 fn run(options: Options) {
   format = frames.Format { width: options.width, height: options.height, depth: options.depth }
   scan = film.open(options.scan.path(), format)
-  if options.out.path() is some(out) and io.is_same_file(options.scan.path(), out) {
-    fail Refusal.overwrites_scan
-  }
-
-  settings = film.Settings { radius: options.radius }
+  settings = film.Settings { radius: options.radius, marked_cuts: read_marked_cuts(options) }
+  refuse_to_overwrite_inputs(options)
   io.save_or_print(options.out.path(), write => scan.steady(settings, write))
 }
 
@@ -49,6 +69,8 @@ fn report_problem(problem: film.Problem) -> u8 {
     )
     :too_bright(frame, level) =>
       report_error(1, "frame {frame} has level {level}, which is too high for --depth")
+    :cut_past_end(frame, frame_count) =>
+      report_error(2, "a cut is marked at frame {frame}, but the last frame is {frame_count - 1}")
     :changed(frame) => report_error(1, "frame {frame} changed while the scan was being read")
   }
 }
@@ -59,6 +81,10 @@ fn main() -> u8 {
     return match failure {
       film.Problem(problem) => report_problem(problem)
       Refusal(:overwrites_scan) => report_error(2, "OUT would overwrite the scan")
+      Refusal(:overwrites_cuts) => report_error(2, "OUT would overwrite the list of cuts")
+      Refusal(:unreadable_cuts(e)) => report_error(2, "{e}")
+      marks.BadLine(bad) =>
+        report_error(2, "line {bad.line_number} of the list of cuts isn't a frame number")
       io.Error(e) => report_error(3, "can't write the output: {e}")
     }
   }

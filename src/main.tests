@@ -47,12 +47,34 @@ test "the command matches the model" (
   }
 
   radius = [0, 1, 2, 3, 65_535][rng.below(5)]
+  cuts = [rng.below(length), rng.below(length)]
+  format = "--width {width} --height {height} --depth {depth}"
   with_scan(samples.encode(depth, pictures.join([])), () => {
-    expect run_command(
-      "in out --width {width} --height {height} --depth {depth} -r {radius}"
-    ).exit_code == 0
+    expect run_command("in out {format} -r {radius} --cut {cuts[0]} --cut {cuts[1]}").exit_code == 0
     expect read_file_bytes("out")
-      == samples.encode(depth, model.steady(pictures, width, radius).join([]))
+      == samples.encode(depth, model.steady(pictures, width, radius, cuts).join([]))
+  })
+}
+
+test "cuts are marked by options and by a file together" with scenarios {
+  with_scan([10, 13, 20, 23, 30, 33], () => {
+    write_file("cuts", "# reel 1\n4\n")
+    expect run_command("in out --width 1 --height 1 -r 1 --cut 2 --cuts cuts").exit_code == 0
+    expect read_file_bytes("out") == [11, 12, 21, 22, 31, 32]
+  })
+}
+
+test "a wrong list of cuts is refused" with scenarios {
+  with_scan(pulse, () => {
+    write_file("good", "1\n")
+    write_file("bad", "1\ntwo\n")
+    expect run_command("in out {pair} --cut 3")
+      == refusal(2, "a cut is marked at frame 3, but the last frame is 2")
+    expect run_command("in out {pair} --cuts bad")
+      == refusal(2, "line 2 of the list of cuts isn't a frame number")
+    expect run_command("in out {pair} --cuts x") == refusal(2, "\"x\": no such file or folder")
+    expect run_command("in good {pair} --cuts good")
+      == refusal(2, "OUT would overwrite the list of cuts")
   })
 }
 

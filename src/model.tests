@@ -41,12 +41,12 @@ pub fn deal(frame: [Int], width: Int, target: [Int]) -> List<Int> {
   dealt
 }
 
-pub fn steady(film: [List<Int>], width: Int, radius: Int) -> List<List<Int>> {
+pub fn steady(film: [List<Int>], width: Int, radius: Int, cuts: [Int]) -> List<List<Int>> {
   List.filled_by(film.size, number => {
     var nearby = List<List<Int>>(), weights = List<Int>()
     for other, frame in film {
       distance = (other - number).abs()
-      if distance <= radius {
+      if distance <= radius and cuts.all(cut => (other < cut) == (number < cut)) {
         nearby.push(frame)
         weights.push(radius + 1 - distance)
       }

@@ -1,0 +1,21 @@
+import ./samples
+
+// Each frame is one pixel.
+fn targets(levels: [Int], cuts: [Int], radius: Radius) -> List<Int> {
+  summaries = List.filled_by(levels.size, at => Summary {
+    histogram: samples.histogram_of(8, [levels[at]]),
+    follows_cut: cuts.has(at),
+  })
+
+  List.filled_by(levels.size, center => samples.levels_of(target(summaries, center, radius))[0])
+}
+
+test "nearer frames weigh more" {
+  expect targets([0, 0, 0, 0, 0, 90, 0, 0, 0, 0, 0], [], 2)
+    == [0, 0, 0, 10, 20, 30, 20, 10, 0, 0, 0]
+}
+
+test "a cut stops the blend from both sides" {
+  expect targets([10, 40, 200, 230], [2], 1) == [20, 30, 210, 220]
+  expect targets([10, 10, 90, 200, 200], [0, 2, 3], 65_535) == [10, 10, 90, 200, 200]
+}
