@@ -1,13 +1,18 @@
 // Corrects a whole film. Each frame is read twice into the same buffer: once ahead of its turn, for
-// its histogram, and once to be corrected.
+// its histogram and layout, and once to be corrected.
 import io
 import ./dealing
 import ./frames { Format }
 import ./histograms { Histogram }
+import ./layouts { Layout, Percent }
 import ./window { Radius, Summary }
 
 // `marked_cuts` has the numbers of frames that begin a scene, counting from 0.
-pub data Settings { radius: Radius, marked_cuts: Set<Size> = Set() }
+pub data Settings {
+  radius: Radius,
+  marked_cuts: Set<Size> = Set(),
+  cut_threshold: Percent = layouts.default_threshold,
+}
 
 pub type Problem =
   | not_a_file
@@ -42,6 +47,7 @@ pub fn Film.steady(self, settings: Settings, write: fn([u8]) fails io.Error) {
 
   // The summaries of consecutive frames, beginning with frame number `first`.
   var summaries = List<Summary>(), first = 0
+  var last_layout: Layout? = none
   for number in 0..@frame_count {
     if number - first > settings.radius {
       summaries.remove(0)
@@ -50,7 +56,12 @@ pub fn Film.steady(self, settings: Settings, write: fn([u8]) fails io.Error) {
 
     for ahead in first + summaries.size..min(number + settings.radius + 1, @frame_count) {
       histogram = @read_frame(ahead, edit frame)
-      summaries.push(Summary { histogram, follows_cut: settings.marked_cuts.has(ahead) })
+      layout = Layout.of_frame(@format, frame)
+      is_detected =
+        last_layout is some(last) and layouts.change(last, layout) >= settings.cut_threshold
+      follows_cut = settings.marked_cuts.has(ahead) or is_detected
+      summaries.push(Summary { histogram, follows_cut })
+      last_layout = layout
     }
 
     histogram = @read_frame(number, edit frame)

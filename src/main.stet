@@ -6,6 +6,7 @@ import io
 import system
 import ./film
 import ./frames
+import ./layouts
 import ./marks
 import ./window
 
@@ -19,10 +20,16 @@ data Options {
   radius: window.Radius = 5,  // how many frames to blend on each side
   cut: List<Size>,            // a frame that begins a scene, counting from 0
   cuts: cli.File?,            // a file of such frames, one on each line
+  // how much change is a cut, or 100 to detect none
+  cut_threshold: layouts.Percent = layouts.default_threshold,
 }
 
 Options is cli.Cli {
-  scan as "SCAN", out as "OUT", radius as "-r --radius", cut as "--cut FRAME"
+  scan as "SCAN",
+  out as "OUT",
+  radius as "-r --radius",
+  cut as "--cut FRAME",
+  cut_threshold as "--cut-threshold PERCENT"
 }
 
 type Refusal = overwrites_scan | overwrites_cuts | unreadable_cuts(io.Error)
@@ -48,7 +55,12 @@ fn refuse_to_overwrite_inputs(options: Options) {
 fn run(options: Options) {
   format = frames.Format { width: options.width, height: options.height, depth: options.depth }
   scan = film.open(options.scan.path(), format)
-  settings = film.Settings { radius: options.radius, marked_cuts: read_marked_cuts(options) }
+  settings = film.Settings {
+    radius: options.radius,
+    marked_cuts: read_marked_cuts(options),
+    cut_threshold: options.cut_threshold,
+  }
+
   refuse_to_overwrite_inputs(options)
   io.save_or_print(options.out.path(), write => scan.steady(settings, write))
 }

@@ -48,9 +48,10 @@ test "the command matches the model" (
 
   radius = [0, 1, 2, 3, 65_535][rng.below(5)]
   cuts = [rng.below(length), rng.below(length)]
-  format = "--width {width} --height {height} --depth {depth}"
+  options = "--width {width} --height {height} --depth {depth} --cut-threshold 100"
   with_scan(samples.encode(depth, pictures.join([])), () => {
-    expect run_command("in out {format} -r {radius} --cut {cuts[0]} --cut {cuts[1]}").exit_code == 0
+    expect run_command("in out {options} -r {radius} --cut {cuts[0]} --cut {cuts[1]}").exit_code
+      == 0
     expect read_file_bytes("out")
       == samples.encode(depth, model.steady(pictures, width, radius, cuts).join([]))
   })
@@ -61,6 +62,39 @@ test "cuts are marked by options and by a file together" with scenarios {
     write_file("cuts", "# reel 1\n4\n")
     expect run_command("in out --width 1 --height 1 -r 1 --cut 2 --cuts cuts").exit_code == 0
     expect read_file_bytes("out") == [11, 12, 21, 22, 31, 32]
+  })
+}
+
+test "a leap is detected as a cut if it reaches the threshold" with scenarios {
+  with_scan([0, 3, 131, 134], () => {
+    expect run_command("in out --width 1 --height 1 -r 1 --cut-threshold 50").exit_code == 0
+    expect read_file_bytes("out") == [1, 2, 132, 133]
+    expect run_command("in out --width 1 --height 1 -r 1 --cut-threshold 51").exit_code == 0
+    expect read_file_bytes("out") == [1, 34, 100, 133]
+  })
+}
+
+fn flickering_scene(seed: Int) -> List<u8> {
+  var rng = random.new(seed), scan = List<u8>()
+  for number in 0..4 {
+    view = samples.scenery(seed, 96, 64, pan: number)
+    scan.extend(samples.encode(8, samples.expose(edit rng, view, 90 + 20 * (number % 2), 0)))
+  }
+
+  scan
+}
+
+fn steadied(scan: [u8]) -> List<u8> {
+  write_file("in", scan)
+  expect run_command("in out --width 96 --height 64").exit_code == 0
+  read_file_bytes("out") else panic("there's no output")
+}
+
+test "scenes that are spliced come out as each does alone" with scenarios {
+  (a, b) = (flickering_scene(1), flickering_scene(2))
+  with_scan([], () => {
+    expect steadied(a) != a
+    expect steadied(a + b) == steadied(a) + steadied(b)
   })
 }
 

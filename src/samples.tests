@@ -45,3 +45,30 @@ pub fn random_levels(edit rng: random.Rng, depth: Depth, count: Size) -> List<In
   for _ in 0..count { levels.push(darkest + rng.below(spread)) }
   levels
 }
+
+// A made-up view for 8 bits, with soft shapes of several sizes. Each seed gives another, and `pan`
+// slides it sideways by that many pixels.
+pub fn scenery(seed: Int, width: Size, height: Size, pan: Int = 0) -> List<Int> {
+  var rng = random.new(seed), levels = List.filled(width * height, 120.0)
+  for wave in 1..=8 {
+    across = (rng.float() - 0.5) * 8.0 * F64(wave) / F64(width)
+    down = (rng.float() - 0.5) * 8.0 * F64(wave) / F64(height)
+    phase = rng.float() * 6.3
+    for at in 0..levels.size {
+      angle = across * F64(at % width + pan) + down * F64(at / width) + phase
+      levels[at] += 30.0 / F64(wave) * angle.sin()
+    }
+  }
+
+  levels.map(level => level.to_int_clamped(0, 255))
+}
+
+// Exposes an 8-bit view with a gain in percent, an offset and some grain.
+pub fn expose(edit rng: random.Rng, view: [Int], gain: Int, offset: Int) -> List<Int> {
+  var levels = List<Int>()
+  for level in view {
+    levels.push((level * gain / 100 + offset + rng.below(9) - 4).clamp(0, 255))
+  }
+
+  levels
+}
