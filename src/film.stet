@@ -1,17 +1,29 @@
 // Corrects a whole film. Each frame is read twice into the same buffer: once ahead of its turn, for
 // its histogram and layout, and once to be corrected.
 import io
+import ./corrections { Largest }
 import ./dealing
 import ./frames { Format }
 import ./histograms { Histogram }
 import ./layouts { Layout, Percent }
+import ./report { Cut, CutKind, Report }
 import ./window { Radius, Summary }
 
-// `marked_cuts` has the numbers of frames that begin a scene, counting from 0.
-pub data Settings {
-  radius: Radius,
-  marked_cuts: Set<Size> = Set(),
-  cut_threshold: Percent = layouts.default_threshold,
+// `marked_cuts` has the numbers of frames that begin a scene, counting from 0. `top` is how many
+// corrections to report.
+pub data Settings { radius: Radius, marked_cuts: Set<Size>, cut_threshold: Percent, top: Size }
+
+// Says whether a scene begins at this frame, and why. `change` is from the frame before it.
+fn Settings.cut_at(self, frame: Size, change: Percent) -> CutKind? {
+  claim (result is not none) == (@marked_cuts.has(frame) or change >= @cut_threshold)
+
+  if @marked_cuts.has(frame) {
+    :marked
+  } else if change >= @cut_threshold {
+    :detected
+  } else {
+    none
+  }
 }
 
 pub type Problem =
@@ -38,7 +50,7 @@ pub fn open(path: Path, format: Format) -> Film {
 }
 
 // Passes each corrected frame to `write`, in order.
-pub fn Film.steady(self, settings: Settings, write: fn([u8]) fails io.Error) {
+pub fn Film.steady(self, settings: Settings, write: fn([u8]) fails io.Error) -> Report {
   for cut in settings.marked_cuts {
     if cut >= @frame_count { fail Problem.cut_past_end(cut, @frame_count) }
   }
@@ -48,6 +60,7 @@ pub fn Film.steady(self, settings: Settings, write: fn([u8]) fails io.Error) {
   // The summaries of consecutive frames, beginning with frame number `first`.
   var summaries = List<Summary>(), first = 0
   var last_layout: Layout? = none
+  var cuts = List<Cut>(), largest = Largest.new(settings.top)
   for number in 0..@frame_count {
     if number - first > settings.radius {
       summaries.remove(0)
@@ -57,10 +70,14 @@ pub fn Film.steady(self, settings: Settings, write: fn([u8]) fails io.Error) {
     for ahead in first + summaries.size..min(number + settings.radius + 1, @frame_count) {
       histogram = @read_frame(ahead, edit frame)
       layout = Layout.of_frame(@format, frame)
-      is_detected =
-        last_layout is some(last) and layouts.change(last, layout) >= settings.cut_threshold
-      follows_cut = settings.marked_cuts.has(ahead) or is_detected
-      summaries.push(Summary { histogram, follows_cut })
+      cut = if last_layout is some(last) {
+        settings.cut_at(ahead, layouts.change(last, layout))
+      } else {
+        none
+      }
+
+      if cut is some(kind) { cuts.push(Cut { frame: ahead, kind }) }
+      summaries.push(Summary { histogram, follows_cut: cut is not none })
       last_layout = layout
     }
 
@@ -70,9 +87,16 @@ pub fn Film.steady(self, settings: Settings, write: fn([u8]) fails io.Error) {
     }
 
     target = window.target(summaries, number - first, settings.radius)
-    dealing.deal(@format, edit frame, histogram, target)
+    correction = corrections.measure(number, histogram, target)
+    if correction.total > 0 {
+      dealing.deal(@format, edit frame, histogram, target)
+      largest.offer(correction)
+    }
+
     write(frame)
   }
+
+  Report { frame_count: @frame_count, pixel_count: @format.pixel_count(), cuts, largest }
 }
 
 fn Film.read_frame(self, number: Size, edit frame: [u8]) -> Histogram {

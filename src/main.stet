@@ -22,6 +22,7 @@ data Options {
   cuts: cli.File?,            // a file of such frames, one on each line
   // how much change is a cut, or 100 to detect none
   cut_threshold: layouts.Percent = layouts.default_threshold,
+  top: Size = 10,  // how many of the largest corrections to list
 }
 
 Options is cli.Cli {
@@ -59,10 +60,23 @@ fn run(options: Options) {
     radius: options.radius,
     marked_cuts: read_marked_cuts(options),
     cut_threshold: options.cut_threshold,
+    top: options.top,
   }
 
   refuse_to_overwrite_inputs(options)
-  io.save_or_print(options.out.path(), write => scan.steady(settings, write))
+  var report = ""
+  io.save_or_print(options.out.path(), write => { report = scan.steady(settings, write).text() })
+
+  // The report mustn't end up among the frames.
+  if is_standard_output(options.out) {
+    io.print_error(report.trim_end())
+  } else {
+    io.with_stdout(print => print(report))
+  }
+}
+
+fn is_standard_output(out: cli.FileOrDash) -> Bool {
+  out.text() is "-" | "/dev/stdout" | "/dev/fd/1"
 }
 
 // Prints the message on standard error, with any control characters escaped, and returns the code.

@@ -32,6 +32,32 @@ test "a pulse is evened out" with scenarios {
   })
 }
 
+test "the report lists the cuts and the largest corrections" with scenarios {
+  with_scan([10, 50, 40, 44, 10, 50, 200, 250, 201, 251, 9, 9], () => {
+    report = """
+      6 frames in 4 scenes
+      cut at frame 3 (detected)
+      cut at frame 4 (marked)
+      cut at frame 5 (marked)
+      largest corrections, in levels:
+          frame      mean     shift      peak
+              1      9.00     -6.00        15
+              0      6.00     +4.00        10
+
+      """
+    options = "{pair} -r 1 --cut 0 --cut 5 --cut 4 --top 2"
+    expect run_command("in out {options}") == CommandResult { stdout: report }
+  })
+}
+
+test "the report stays out of frames that are printed" with scenarios {
+  with_scan("ab", () => {
+    expect run_command("in - {pair}")
+      == CommandResult { stdout: "ab", stderr: "1 frame in 1 scene\nno frame was changed\n" }
+    expect run_command("in out {pair} --top 0") == CommandResult { stdout: "1 frame in 1 scene\n" }
+  })
+}
+
 type Few = Int where 1 <= it <= 6
 
 test "the command matches the model" (

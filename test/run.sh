@@ -22,6 +22,7 @@ printf '\012\062\036\106\012\062' > scan
 printf '\021\071\024\074\021\071' > expected
 expect_exit 0 "$PROGRAM" scan steady --width 2 --height 1 -r 1
 cmp expected steady
+expect_text out "3 frames in 1 scene"
 "$PROGRAM" scan - --width 2 --height 1 -r 1 2> err | cmp expected -
 "$PROGRAM" scan /dev/stdout --width 2 --height 1 -r 1 2> err | cmp expected -
 
