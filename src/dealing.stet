@@ -35,12 +35,14 @@ pub fn deal(format: Format, edit frame: [u8], histogram: Histogram, target: Hist
   for group in splits.ties { ties[group.boundary] = Tie.new(group, boundaries) }
 
   var scanner = Scanner.new(format, format.row(frame, 0), format.row(frame, 0))
-  var row = List.filled(format.width, u16(0))
+  var row = List.filled(format.width, u16(0)), places = List.filled(format.width, u32(0))
   for y in 0..format.height {
     scanner.advance(format.row(frame, min(y + 1, format.height - 1)))
-    for x, key in scanner.keys {
-      (passed, is_tied) = thresholds.locate(2 * key + 1)
-      row[x] = levels[if is_tied { ties[passed].next_share(passed, boundaries) } else { passed }]
+    thresholds.locate(scanner, 0, edit places)
+    for x, place in places {
+      passed = Int(place >> 1)
+      row[x] =
+        levels[if place & 1 == 1 { ties[passed].next_share(passed, boundaries) } else { passed }]
     }
 
     format.store_row(edit frame[y * format.row_bytes()..(y + 1) * format.row_bytes()], row)

@@ -11,6 +11,9 @@ import ./keys { Index, Scanner }
 // The most counts that a pass keeps. It's enough to finish an 8-bit frame in one.
 const max_cells = 1 << 19
 
+// Pixels that are in no open group are counted in these, in turn, which is faster than a branch.
+const spare_cells = 16
+
 // The pixels whose keys begin with `prefix`. They have consecutive ranks, and `boundary` is the
 // position of the first boundary that may fall among them.
 pub data Group { prefix: Int, first_rank: Int, count: Int, boundary: Size }
@@ -38,7 +41,7 @@ pub fn find(format: Format, frame: [u8], histogram: Histogram, boundaries: [Int]
       keys.sum_bits(format.depth) - bits_left,
     )
     bits_left -= bits
-    var counts = List.filled(groups.size << bits, u32(0))
+    var counts = List.filled((groups.size << bits) + spare_cells, u32(0))
     count_digits(format, frame, prefixes, bits, bits_left, edit counts)
     for i, group in replace(edit groups, []) {
       divide(
@@ -72,13 +75,29 @@ fn count_digits(
   edit counts: [u32],
 ) {
   var scanner = Scanner.new(format, format.row(frame, 0), format.row(frame, 0))
+  var cells = List.filled(format.width, u32(0))
   for y in 0..format.height {
     scanner.advance(format.row(frame, min(y + 1, format.height - 1)))
-    for key in scanner.keys {
-      known = key >> bits_left
-      (group, is_open) = prefixes.locate(known >> bits)
-      if is_open { counts[(group << bits) | (known & ((1 << bits) - 1))] += 1 }
-    }
+    prefixes.locate(scanner, bits_left + bits + 1, edit cells)
+    choose_cells(scanner.sums, bits, bits_left, u32(counts.size - spare_cells), edit cells)
+    for cell in cells { counts[cell] += 1 }
+  }
+}
+
+// Turns each pixel's place among the groups into the cell that counts it.
+simd fn choose_cells(
+  sums: [u32],
+  bits: keys.Shift,
+  bits_left: keys.Shift,
+  first_spare: u32,
+  edit cells: [u32],
+) {
+  require sums.size == cells.size
+
+  digit_mask = (u32(1) << bits) - 1
+  for x in 0..cells.size {
+    cell = ((cells[x] >> 1) <<% bits) | ((sums[x] >> bits_left) & digit_mask)
+    cells[x] = if cells[x] & 1 == 1 { cell } else { first_spare +% (u32.wrap(x) % spare_cells) }
   }
 }
 
