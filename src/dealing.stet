@@ -1,4 +1,6 @@
 // Deals out a target's levels to a frame's pixels, in the order of their keys.
+import parallel
+import ./bands { Band }
 import ./frames { Format }
 import ./histograms { Histogram }
 import ./keys { Index, Scanner }
@@ -9,8 +11,20 @@ import ./splitting
 // last one's, wrapping around, which visits every rank once and spreads the levels evenly.
 type Tie { first_rank: u32, count: u32, stride: u32, turn: u32, end_boundary: u32 }
 
+// A pixel whose key has passed n of the thresholds gets `levels[n]`.
+type Plan { format: Format, levels: List<u16>, boundaries: List<Int>, thresholds: Index }
+
+// What a band needs from the others, copied before any of them is overwritten.
+type BandStart { ties: List<Tie>, row_above: List<u8>, row_below: List<u8> }
+
 // Gives the frame the target's histogram. `histogram` has to be the one that it has now.
-pub fn deal(format: Format, edit frame: [u8], histogram: Histogram, target: Histogram) {
+pub fn deal(
+  format: Format,
+  edit frame: [u8],
+  bands: [Band],
+  histogram: Histogram,
+  target: Histogram,
+) {
   require frame.size == format.frame_bytes()
   require histogram.pixel_count() == format.pixel_count(),
     target.pixel_count() == format.pixel_count()
@@ -26,26 +40,63 @@ pub fn deal(format: Format, edit frame: [u8], histogram: Histogram, target: Hist
     }
   }
 
-  splits = splitting.find(format, frame, histogram, boundaries)
+  splits = splitting.find(format, frame, bands, histogram, boundaries)
   thresholds = Index.new(splits.thresholds, format.level_count(), keys.sum_bits(format.depth) + 1)
 
-  // Each tie is stored at the first boundary that divides it.
-  var ties =
-    List.filled(levels.size, Tie { first_rank: 0, count: 0, stride: 0, turn: 0, end_boundary: 0 })
-  for group in splits.ties { ties[group.boundary] = Tie.new(group, boundaries) }
+  plan = Plan { format, levels, boundaries, thresholds }
 
-  var scanner = Scanner.new(format, format.row(frame, 0), format.row(frame, 0))
-  var row = List.filled(format.width, u16(0)), places = List.filled(format.width, u32(0))
-  for y in 0..format.height {
-    scanner.advance(format.row(frame, min(y + 1, format.height - 1)))
-    thresholds.locate(scanner, 0, edit places)
-    for x, place in places {
-      passed = Int(place >> 1)
-      row[x] =
-        levels[if place & 1 == 1 { ties[passed].next_share(passed, boundaries) } else { passed }]
-    }
+  // Each tie is stored at the first boundary that divides it. A band takes it up where the bands
+  // above will leave it.
+  var ties = List.filled(plan.levels.size, Tie {
+    first_rank: 0,
+    count: 0,
+    stride: 0,
+    turn: 0,
+    end_boundary: 0,
+  })
 
-    format.store_row(edit frame[y * format.row_bytes()..(y + 1) * format.row_bytes()], row)
+  for group in splits.ties { ties[group.boundary] = Tie.new(group, plan.boundaries) }
+  var starts = List<BandStart>(), offsets: List<Int> = [0]
+  for i, band in bands {
+    starts.push(BandStart {
+      ties,
+      row_above: band.row_above(format, frame),
+      row_below: band.row_below(format, frame),
+    })
+
+    for k, group in splits.ties { ties[group.boundary].skip(splits.tied_by_band[i][k]) }
+    offsets.push(band.bottom * format.row_bytes())
+  }
+
+  parallel.parts(edit frame, offsets, (i, edit rows) => plan.deal_band(starts[i], edit rows))
+}
+
+fn Plan.deal_band(self, start: BandStart, edit rows: [u8]) {
+  row_bytes = @format.row_bytes()
+  var ties = copy start.ties, scanner = Scanner.new(@format, start.row_above, rows[..row_bytes])
+  var row = List.filled(@format.width, u16(0)), places = List.filled(@format.width, u32(0))
+  for at in 0..rows.size by row_bytes {
+    end = at + row_bytes
+    scanner.advance(if end < rows.size { rows[end..end + row_bytes] } else { start.row_below[..] })
+    @thresholds.locate(scanner, 0, edit places)
+    choose_levels(places, @levels, @boundaries, edit ties, edit row)
+    @format.store_row(edit rows[at..end], row)
+  }
+}
+
+fn choose_levels(
+  places: [u32],
+  levels: [u16],
+  boundaries: [Int],
+  edit ties: [Tie],
+  edit row: [u16],
+) {
+  require row.size == places.size
+
+  for x, place in places {
+    passed = Int(place >> 1)
+    row[x] =
+      levels[if place & 1 == 1 { ties[passed].next_share(passed, boundaries) } else { passed }]
   }
 }
 
@@ -59,6 +110,10 @@ fn Tie.new(group: splitting.Group, boundaries: [Int]) -> Tie {
     turn: 0,
     end_boundary: u32(end_boundary),
   }
+}
+
+fn Tie.skip(edit self, pixel_count: u32) {
+  @turn = u32((u64(@turn) + u64(pixel_count) * u64(@stride)) % u64(@count))
 }
 
 // Ranks the tie's next pixel, and returns how many boundaries that rank has passed.

@@ -5,10 +5,22 @@ import ./samples
 
 type Small = Int where 1 <= it <= 12
 
-fn deal_levels(depth: Depth, width: Int, levels: [Int], target: [Int]) -> List<Int> {
+fn deal_levels(
+  depth: Depth,
+  width: Int,
+  levels: [Int],
+  target: [Int],
+  band_count: Size = 1,
+) -> List<Int> {
   var frame = samples.encode(depth, levels)
   format = Format { width, height: levels.size / width, depth }
-  deal(format, edit frame, samples.histogram_of(depth, levels), samples.histogram_of(depth, target))
+  deal(
+    format,
+    edit frame,
+    bands.of_equal_height(format.height, band_count),
+    samples.histogram_of(depth, levels),
+    samples.histogram_of(depth, target),
+  )
   samples.decode(depth, frame)
 }
 
@@ -41,6 +53,7 @@ test "order is kept, and the target is met" (seed: Int, depth: Depth, width: Sma
   }
 
   expect dealt == model.deal(levels, width, target)
+  expect dealt == deal_levels(depth, width, levels, target, band_count: 1 + rng.below(height))
 }
 
 test "a frame that already has the target isn't changed" (seed: Int, depth: Depth, side: Small) {
@@ -55,7 +68,9 @@ test "every small frame, with every small target" {
     for dark in 0..=4 {
       for middle in dark..=4 {
         target = List.filled_by(4, rank => Int(rank >= dark) + 254 * Int(rank >= middle))
-        expect deal_levels(8, 2, levels, target) == model.deal(levels, 2, target)
+        for band_count in 1..=2 {
+          expect deal_levels(8, 2, levels, target, band_count) == model.deal(levels, 2, target)
+        }
       }
     }
   }

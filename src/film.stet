@@ -1,6 +1,7 @@
 // Corrects a whole film. Each frame is read twice into the same buffer: once ahead of its turn, for
 // its histogram and layout, and once to be corrected.
 import io
+import ./bands
 import ./corrections { Largest }
 import ./dealing
 import ./frames { Format }
@@ -89,7 +90,7 @@ pub fn Film.steady(self, settings: Settings, write: fn([u8]) fails io.Error) -> 
     target = window.target(summaries, number - first, settings.radius)
     correction = corrections.measure(number, histogram, target)
     if correction.total > 0 {
-      dealing.deal(@format, edit frame, histogram, target)
+      dealing.deal(@format, edit frame, bands.for_format(@format), histogram, target)
       largest.offer(correction)
     }
 

@@ -1,4 +1,6 @@
 // How a frame's pixels are spread over the levels.
+import parallel
+import ./bands
 import ./frames { Format }
 
 // The counts are kept as running totals, as in a counting sort. With the pixels ranked from the
@@ -19,7 +21,11 @@ pub fn Histogram.of_counts(counts: [u32]) -> Histogram {
 pub fn Histogram.of_frame(format: Format, frame: [u8]) -> Histogram {
   require frame.size == format.frame_bytes()
 
-  counts = if format.depth == 8 { count_bytes(frame) } else { count_pairs(frame) }
+  counts = add_tables(parallel.map(bands.for_format(format), band => {
+    bytes = band.bytes(format, frame)
+    if format.depth == 8 { count_bytes(bytes) } else { count_pairs(bytes) }
+  }))
+
   if counts.find_last_where(count => count > 0) is some(level) and level >= format.level_count() {
     fail TooBright { level }
   }
@@ -30,6 +36,17 @@ pub fn Histogram.of_frame(format: Format, frame: [u8]) -> Histogram {
 pub fn Histogram.level_count(self) -> Size { @starts.size - 1 }
 pub fn Histogram.pixel_count(self) -> u32 { @starts[@level_count()] }
 pub fn Histogram.count(self, level: Size) -> u32 { @starts[level + 1] - @starts[level] }
+
+// Adds up tables of counts, cell by cell.
+pub simd fn add_tables(tables: [List<u32>]) -> List<u32> {
+  var totals = copy tables[0]
+  for table in tables[1..] {
+    counts = table[..totals.size]
+    for cell in 0..totals.size { totals[cell] += counts[cell] }
+  }
+
+  totals
+}
 
 // Neighbors often have the same level, so they go to different tables, where one increment doesn't
 // have to wait for the last.

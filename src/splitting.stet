@@ -4,6 +4,8 @@
 // is the level, whose counts are the histogram. Each later pass over the frame counts one more
 // digit of the keys, but only in the groups of tied pixels that a boundary between target levels
 // divides.
+import parallel
+import ./bands { Band }
 import ./frames { Format }
 import ./histograms { Histogram }
 import ./keys { Index, Scanner }
@@ -21,13 +23,21 @@ pub data Group { prefix: Int, first_rank: Int, count: Int, boundary: Size }
 // - `thresholds`: for each boundary, twice the key at which it falls. That's increased by 1 if the
 //   boundary divides the pixels that have this key, and doesn't come before them all.
 // - `ties`: the groups of pixels with one whole key that still have to be divided.
-pub data Splits { thresholds: List<Int>, ties: List<Group> }
+// - `tied_by_band`: for each band, how many of each tie's pixels it has.
+pub data Splits { thresholds: List<Int>, ties: List<Group>, tied_by_band: List<List<u32>> }
 
 // `boundaries` are rising ranks, of which the last is the number of pixels, and gets no threshold.
-pub fn find(format: Format, frame: [u8], histogram: Histogram, boundaries: [Int]) -> Splits {
+pub fn find(
+  format: Format,
+  frame: [u8],
+  bands: [Band],
+  histogram: Histogram,
+  boundaries: [Int],
+) -> Splits {
   require boundaries.last() == format.pixel_count()
 
   var thresholds = List.filled(boundaries.size - 1, 0), groups = List<Group>()
+  var tied_by_band = List.filled(bands.size, List<u32>())
   var bits_left = keys.sum_bits(format.depth)
   whole = Group { prefix: 0, first_rank: 0, count: format.pixel_count(), boundary: 0 }
   level_counts = List.filled_by(format.level_count(), level => histogram.count(level))
@@ -41,9 +51,16 @@ pub fn find(format: Format, frame: [u8], histogram: Histogram, boundaries: [Int]
       keys.sum_bits(format.depth) - bits_left,
     )
     bits_left -= bits
-    var counts = List.filled((groups.size << bits) + spare_cells, u32(0))
-    count_digits(format, frame, prefixes, bits, bits_left, edit counts)
+    cell_count = groups.size << bits
+    band_counts = parallel.map(bands, band => {
+      var counts = List.filled(cell_count + spare_cells, u32(0))
+      count_digits(format, frame, band, prefixes, bits, bits_left, edit counts)
+      counts
+    })
+
+    counts = histograms.add_tables(band_counts)
     for i, group in replace(edit groups, []) {
+      first_part = groups.size
       divide(
         group,
         counts[i << bits..(i + 1) << bits],
@@ -52,10 +69,16 @@ pub fn find(format: Format, frame: [u8], histogram: Histogram, boundaries: [Int]
         edit thresholds,
         edit groups,
       )
+      if bits_left > 0 { continue }
+
+      for tie in groups[first_part..] {
+        cell = (i << bits) | (tie.prefix & ((1 << bits) - 1))
+        for band, own_counts in band_counts { tied_by_band[band].push(own_counts[cell]) }
+      }
     }
   }
 
-  Splits { thresholds, ties: groups }
+  Splits { thresholds, ties: groups, tied_by_band }
 }
 
 // A wider digit saves passes, until going through its counts costs as much as a pass does.
@@ -69,14 +92,15 @@ fn digit_bits(group_count: Size, pixel_count: Size) -> Size {
 fn count_digits(
   format: Format,
   frame: [u8],
+  band: Band,
   prefixes: Index,
   bits: keys.Shift,
   bits_left: keys.Shift,
   edit counts: [u32],
 ) {
-  var scanner = Scanner.new(format, format.row(frame, 0), format.row(frame, 0))
+  var scanner = Scanner.new(format, band.row_above(format, frame), format.row(frame, band.top))
   var cells = List.filled(format.width, u32(0))
-  for y in 0..format.height {
+  for y in band.top..band.bottom {
     scanner.advance(format.row(frame, min(y + 1, format.height - 1)))
     prefixes.locate(scanner, bits_left + bits + 1, edit cells)
     choose_cells(scanner.sums, bits, bits_left, u32(counts.size - spare_cells), edit cells)

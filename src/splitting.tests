@@ -7,13 +7,19 @@ type Small = Int where 1 <= it <= 12
 
 fn split(format: Format, levels: [Int], boundaries: [Int]) -> Splits {
   frame = samples.encode(format.depth, levels)
-  find(format, frame, samples.histogram_of(format.depth, levels), boundaries)
+  find(
+    format,
+    frame,
+    bands.of_equal_height(format.height, min(format.height, 2)),
+    samples.histogram_of(format.depth, levels),
+    boundaries,
+  )
 }
 
 test "boundaries between levels need no look at the pixels" {
   format = Format { width: 4, height: 1, depth: 8 }
-  splits = find(format, [], samples.histogram_of(8, [5, 5, 9, 9]), [2, 4])
-  expect splits == Splits { thresholds: [2 * (9 << 11)], ties: [] }
+  splits = find(format, [], bands.for_format(format), samples.histogram_of(8, [5, 5, 9, 9]), [2, 4])
+  expect splits == Splits { thresholds: [2 * (9 << 11)], ties: [], tied_by_band: [[]] }
 }
 
 test "a flat frame is one tie" {
@@ -21,6 +27,7 @@ test "a flat frame is one tie" {
   key = (1 << 11) + 8
   expect splits.thresholds == [2 * key + 1, 2 * key + 1]
   expect splits.ties == [Group { prefix: key, first_rank: 0, count: 4, boundary: 0 }]
+  expect splits.tied_by_band == [[2], [2]]
 }
 
 test "thresholds agree with sorting the keys" (
