@@ -25,9 +25,11 @@ pub simd fn Format.load_row(self, row: [u8], edit levels: [u16]) {
   require levels.size == @width, row.size == @row_bytes()
 
   if @depth == 8 {
-    for x in 0..levels.size { levels[x] = row[x] }
+    bytes = row[..levels.size]
+    for x in 0..levels.size { levels[x] = bytes[x] }
   } else {
-    for x in 0..levels.size { levels[x] = row.load_le16(2 * x) }
+    bytes = row[..2 * levels.size]
+    for x in 0..levels.size { levels[x] = bytes.load_le16(2 * x) }
   }
 }
 
