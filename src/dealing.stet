@@ -31,6 +31,12 @@ pub fn deal(
   require histogram.level_count() == format.level_count(),
     target.level_count() == format.level_count()
 
+  // A darker pixel never ends up brighter than one that was lighter.
+  tested claim keeps_order(levels_in(format, old frame), levels_in(format, frame))
+
+  // The frame's histogram matches the target, count for count.
+  tested claim has_histogram(levels_in(format, frame), target)
+
   // The levels that the target uses, and the rank at which each ends.
   var levels = List<u16>(), boundaries = List<Int>()
   for level in 0..target.level_count() {
@@ -69,6 +75,28 @@ pub fn deal(
   }
 
   parallel.parts(edit frame, offsets, (i, edit rows) => plan.deal_band(starts[i], edit rows))
+}
+
+spec fn levels_in(format: Format, frame: [u8]) -> [Int] {
+  range_list(0, format.pixel_count()).map(at => if format.depth == 8 {
+    Int(frame[at])
+  } else {
+    Int(frame[2 * at]) + 256 * Int(frame[2 * at + 1])
+  })
+}
+
+spec fn keeps_order(before: [Int], after: [Int]) -> Bool {
+  range_list(0, before.size)
+    .map(at => (before[at], after[at]))
+    .sorted()
+    .map(pair => pair.1)
+    .is_sorted()
+}
+
+spec fn has_histogram(levels: [Int], histogram: Histogram) -> Bool {
+  every rank, level in levels.sorted() {
+    histogram.starts[level] <= rank < histogram.starts[level + 1]
+  }
 }
 
 fn Plan.deal_band(self, start: BandStart, edit rows: [u8]) {
