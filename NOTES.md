@@ -15,5 +15,18 @@
 3. No frame is affected by a frame on the other side of a marked or detected cut.
 4. Of two pixels with the same level, the one in darker surroundings never ends up brighter.
 5. Footage that doesn't flicker comes out as it went in, if its histogram holds still.
-6. The scan is never changed, and a run that fails leaves no partly written film.
+6. The scan is never changed, and a run that fails leaves no partly written output file.
 7. Memory holds one frame and a few histograms, however long the film is.
+
+## Other rules
+- Pixels that tie in both level and surroundings are dithered evenly, in a fixed order. The same
+  scan and options always give the same output.
+- At a frame's edge, the surroundings repeat the nearest pixel.
+- A blended level is rounded to the nearest, with halves going up.
+- Near a cut or an end of the film, the blend uses the frames that are left, with their usual
+  weights. So a fade is flattened a little at its ends. A scene of one frame isn't changed.
+- A mark at frame 0 does nothing, and one past the last frame is refused. A cut that's both marked
+  and detected is reported as marked.
+- Of equal corrections, the earlier frame is listed first. Unchanged frames aren't listed.
+- An empty scan is refused, and so is one with a partial frame or a level too high for its depth.
+- An output that is the scan or the list of cuts is refused. Any other file is replaced.
