@@ -108,7 +108,7 @@ fn Plan.deal_band(self, start: BandStart, edit rows: [u8]) {
     scanner.advance(if end < rows.size { rows[end..end + row_bytes] } else { start.row_below[..] })
     @thresholds.locate(scanner, 0, edit places)
     choose_levels(places, @levels, @boundaries, edit ties, edit row)
-    @format.store_row(edit rows[at..end], row)
+    frames.store(@format.depth, row, edit rows[at..end])
   }
 }
 

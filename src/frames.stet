@@ -34,12 +34,12 @@ pub simd fn Format.load_row(self, row: [u8], edit levels: [u16]) {
 }
 
 // The levels have to fit the depth.
-pub simd fn Format.store_row(self, edit row: [u8], levels: [u16]) {
-  require levels.size == @width, row.size == @row_bytes()
-
-  if @depth == 8 {
-    for x in 0..levels.size { row[x] = u8(levels[x]) }
+pub simd fn store(depth: Depth, levels: [u16], edit bytes: [u8]) {
+  if depth == 8 {
+    edit narrow = bytes[..levels.size]
+    for x in 0..levels.size { narrow[x] = u8(levels[x]) }
   } else {
-    for x in 0..levels.size { row.store_le16(2 * x, levels[x]) }
+    edit wide = bytes[..2 * levels.size]
+    for x in 0..levels.size { wide.store_le16(2 * x, levels[x]) }
   }
 }

@@ -3,7 +3,7 @@ test "rows are read and written in place, with the low byte first" {
   var frame: List<u8> = [1, 0, 2, 0, 3, 4, 255, 15], levels = [u16(0); 2]
   format.load_row(format.row(frame, 1), edit levels)
   expect levels == [0x403, 0xfff]
-  format.store_row(edit frame[..4], levels)
+  store(format.depth, levels, edit frame[..4])
   expect frame == [3, 4, 255, 15, 3, 4, 255, 15]
 }
 
@@ -12,6 +12,6 @@ test "a pixel of 8 bits takes one byte" {
   var frame: List<u8> = [1, 255, 3, 4], levels = [u16(0); 2]
   format.load_row(format.row(frame, 0), edit levels)
   expect levels == [1, 255]
-  format.store_row(edit frame[2..], levels)
+  store(format.depth, levels, edit frame[2..])
   expect frame == [1, 255, 1, 255]
 }

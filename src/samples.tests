@@ -72,3 +72,6 @@ pub fn expose(edit rng: random.Rng, view: [Int], gain: Int, offset: Int) -> List
 
   levels
 }
+
+// Reads from a frame that's in memory.
+pub fn fetch(frame: [u8], at: Size, edit into: [u8]) { into.copy_from(frame[at..at + into.size]) }
