@@ -5,9 +5,10 @@ import ./bands
 import ./corrections { Largest }
 import ./dealing
 import ./frames { Format }
-import ./histograms { Histogram }
 import ./layouts { Layout, Percent }
 import ./report { Cut, CutKind, Report }
+import ./sizes
+import ./surveys
 import ./window { Radius, Summary }
 
 // `marked_cuts` has the numbers of frames that begin a scene, counting from 0. `top` is how many
@@ -69,8 +70,9 @@ pub fn Film.steady(self, settings: Settings, write: fn([u8]) fails io.Error) -> 
     }
 
     for ahead in first + summaries.size..min(number + settings.radius + 1, @frame_count) {
-      histogram = @read_frame(ahead, edit frame)
-      layout = Layout.of_frame(@format, frame)
+      @fetch(ahead, 0, edit frame)
+      survey = @survey(ahead, frame)
+      (histogram, layout) = (survey.tally.histogram(), survey.layout)
       cut = if last_layout is some(last) {
         settings.cut_at(ahead, layouts.change(last, layout))
       } else {
@@ -82,7 +84,8 @@ pub fn Film.steady(self, settings: Settings, write: fn([u8]) fails io.Error) -> 
       last_layout = layout
     }
 
-    histogram = @read_frame(number, edit frame)
+    @fetch(number, 0, edit frame)
+    histogram = @survey(number, frame).tally.histogram()
     if histogram.starts != summaries[number - first].histogram.starts {
       fail Problem.changed(number)
     }
@@ -100,8 +103,18 @@ pub fn Film.steady(self, settings: Settings, write: fn([u8]) fails io.Error) -> 
   Report { frame_count: @frame_count, pixel_count: @format.pixel_count(), cuts, largest }
 }
 
-fn Film.read_frame(self, number: Size, edit frame: [u8]) -> Histogram {
-  size = @file.read_at(number * frame.size, edit frame) catch e { fail Problem.unreadable(e) }
-  if size < frame.size { fail Problem.changed(number) }
-  Histogram.of_frame(@format, frame) catch e { fail Problem.too_bright(number, e.level) }
+fn Film.fetch(self, number: Size, at: Size, edit into: [u8]) {
+  start = number * @format.frame_bytes() + at
+  size = @file.read_at(start, edit into) catch e { fail Problem.unreadable(e) }
+  if size < into.size { fail Problem.changed(number) }
+}
+
+fn Film.survey(self, number: Size, frame: [u8]) -> surveys.Survey {
+  surveys.survey(
+    @format,
+    sizes.for_format(@format),
+    (at, edit into) => into.copy_from(frame[at..at + into.size]),
+  ) catch e {
+    fail Problem.too_bright(number, e.level)
+  }
 }

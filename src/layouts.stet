@@ -1,6 +1,7 @@
 // Detects cuts. Flicker changes a frame's histogram as much as a cut may, but it leaves light and
 // dark in the same places. So frames are compared by a coarse grid of their brightness.
 import ./frames { Format }
+import ./strips { Strip }
 
 const max_cells_across = 16
 
@@ -23,28 +24,49 @@ pub const default_threshold = 25
 pub type Layout { columns: Size, cell_area: Size, cells: List<u16> }
   where columns > 0 and cell_area > 0 and cells.size > 0
 
-pub fn Layout.of_frame(format: Format, frame: [u8]) -> Layout {
+// Measures a frame's layout from its strips. `column_sums` has a sum for each column of pixels in
+// the grid, over the rows so far of one row of cells.
+pub type Meter {
+  depth: frames.Depth,
+  column_edges: List<Int>,
+  row_edges: List<Int>,
+  column_sums: List<u32>,
+  cells: List<u16> = [],
+}
+
+pub fn Meter.new(format: Format) -> Meter {
   column_edges = cell_edges(format.width)
-  row_edges = cell_edges(format.height)
-  var cells = List<u16>(), levels = List.filled(format.width, u16(0))
-  var column_sums = List.filled(format.width, u32(0))
-  for row in 1..row_edges.size {
-    (top, bottom) = (row_edges[row - 1], row_edges[row])
-    column_sums.fill(0)
-    for y in top..bottom {
-      format.load_row(format.row(frame, y), edit levels)
-      add_row(edit column_sums, levels)
-    }
-
-    for column in 1..column_edges.size {
-      (left, right) = (column_edges[column - 1], column_edges[column])
-      sum = column_sums[left..right].sum(column_sum => Int(column_sum))
-      cells.push(u16((sum << (16 - format.depth)) / ((bottom - top) * (right - left))))
-    }
+  width = column_edges[column_edges.size - 1] - column_edges[0]
+  Meter {
+    depth: format.depth,
+    column_edges,
+    row_edges: cell_edges(format.height),
+    column_sums: List.filled(width, u32(0)),
   }
+}
 
-  cell_area = (column_edges[1] - column_edges[0]) * (row_edges[1] - row_edges[0])
-  Layout { columns: column_edges.size - 1, cell_area, cells }
+// Takes the strips in order, from the top.
+pub fn Meter.add(edit self, strip: Strip) {
+  margin = @column_edges[0]
+  for y in max(strip.top, @row_edges[0])..min(strip.bottom, @row_edges[@row_edges.size - 1]) {
+    add_row(@depth, strip.row(y)[margin * strip.format.pixel_bytes()..], edit @column_sums)
+    row = @cells.size / (@column_edges.size - 1)
+    if y + 1 < @row_edges[row + 1] { continue }
+
+    height = @row_edges[row + 1] - @row_edges[row]
+    for column in 1..@column_edges.size {
+      (left, right) = (@column_edges[column - 1] - margin, @column_edges[column] - margin)
+      sum = @column_sums[left..right].sum(column_sum => Int(column_sum))
+      @cells.push(u16((sum << (16 - @depth)) / (height * (right - left))))
+    }
+
+    @column_sums.fill(0)
+  }
+}
+
+pub fn Meter.finish(take self) -> Layout {
+  cell_area = (@column_edges[1] - @column_edges[0]) * (@row_edges[1] - @row_edges[0])
+  Layout { columns: @column_edges.size - 1, cell_area, cells: take @cells }
 }
 
 // The grid leaves out an eighth of the frame on each side. A scan often has a border there, which
@@ -56,10 +78,14 @@ fn cell_edges(side: frames.Side) -> List<Int> {
   List.filled_by(cell_count + 1, edge => margin + edge * inside / cell_count)
 }
 
-simd fn add_row(edit sums: [u32], levels: [u16]) {
-  require sums.size == levels.size
-
-  for x in 0..sums.size { sums[x] += levels[x] }
+simd fn add_row(depth: frames.Depth, row: [u8], edit sums: [u32]) {
+  if depth == 8 {
+    narrow = row[..sums.size]
+    for x in 0..sums.size { sums[x] += narrow[x] }
+  } else {
+    wide = row[..2 * sums.size]
+    for x in 0..sums.size { sums[x] += wide.load_le16(2 * x) }
+  }
 }
 
 // How much two frames differ, in their pictures or in their mean brightness, whichever is more.

@@ -3,6 +3,17 @@ import ./samples
 
 const side = 256
 
+fn Layout.of_frame(format: Format, frame: [u8]) -> Layout {
+  var meter = Meter.new(format)
+  _ = strips.read_first(
+    format,
+    7,
+    (at, edit into) => samples.fetch(frame, at, edit into),
+    strip => meter.add(strip),
+  )
+  meter.finish()
+}
+
 fn layout(levels: [Int]) -> Layout {
   Layout.of_frame(Format { width: side, height: side, depth: 8 }, samples.encode(8, levels))
 }
@@ -65,4 +76,14 @@ test "a leap in brightness counts, at any depth and size" {
     )
   ) else panic("there are three")
   expect change(black, black) == 0 and change(black, gray) == 50 and change(white, black) == 99
+}
+
+test "a cell is the mean of its pixels, scaled to 16 bits" {
+  format = Format { width: 24, height: 24, depth: each(8, 10) }
+  levels = List.filled_by(24 * 24, at => at % 24 + 10 * (at / 24))
+  scale = 1 << (16 - format.depth)
+
+  // The cells are 9 pixels across, and their centers are at 7 and 16.
+  expect Layout.of_frame(format, samples.encode(format.depth, levels)).cells
+    == [77, 86, 167, 176].map(mean => u16(mean * scale))
 }

@@ -1,7 +1,9 @@
 // Small frames for tests, and conversions that share nothing with the program's.
 import random
-import ./frames { Depth }
+import ./buckets
+import ./frames { Depth, Format }
 import ./histograms { Histogram }
+import ./sizes { Sizes }
 
 pub fn encode(depth: Depth, levels: [Int]) -> List<u8> {
   var bytes = List<u8>()
@@ -75,3 +77,12 @@ pub fn expose(edit rng: random.Rng, view: [Int], gain: Int, offset: Int) -> List
 
 // Reads from a frame that's in memory.
 pub fn fetch(frame: [u8], at: Size, edit into: [u8]) { into.copy_from(frame[at..at + into.size]) }
+
+// Any way of dividing the work, with tables that are small enough for a test.
+pub fn random_sizes(edit rng: random.Rng, format: Format) -> Sizes {
+  is_exact = format.depth == 8 and rng.below(2) == 0
+  Sizes {
+    strip_height: 1 + rng.below(format.height),
+    bucket_bits: if is_exact { buckets.exact_bits } else { rng.below(min(7, 19 - format.depth)) },
+  }
+}

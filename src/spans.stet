@@ -57,6 +57,13 @@ pub fn Span.load(edit self, strip: Strip, at: Size) {
   for x in @size..@block_count() * block_size { (@levels[x], @sums[x]) = (0, 0) }
 }
 
+pub simd fn Span.brightest(self) -> u16 {
+  simd512.enable()
+  var level = u16(0)
+  for x in 0..@block_count() * block_size { level = max(level, @levels[x]) }
+  level
+}
+
 simd fn Span.add_up<pixel_bytes>(edit self, above: [u8], middle: [u8], below: [u8]) {
   simd512.enable()
   size = @block_count() * block_size

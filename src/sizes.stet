@@ -1,0 +1,36 @@
+// How finely the work on a frame is divided. The output is the same whatever is chosen.
+import ./buckets
+import ./frames { Format, Side }
+
+// A strip and a frame's tables fit in a core's cache together.
+const strip_bytes = 1 << 18
+
+// Two more rows are read with each strip, so a very wide frame gets larger ones.
+const min_strip_height = 8
+
+// With more buckets or cells than these, counting slows by more than refining gains.
+const max_bucket_bits = 6
+const max_cell_bits = 21
+
+pub data Sizes { strip_height: Side, bucket_bits: buckets.Bits }
+
+pub fn for_format(format: Format) -> Sizes {
+  Sizes {
+    strip_height: min(max(strip_bytes / format.row_bytes(), min_strip_height), format.height),
+    bucket_bits: bucket_bits(format),
+  }
+}
+
+fn bucket_bits(format: Format) -> buckets.Bits {
+  per_level = format.pixel_count() / format.level_count()
+  if format.depth == 8 and 4 * per_level >= 1 << buckets.exact_bits { return buckets.exact_bits }
+
+  // There are at least two pixels for each cell.
+  (u64(per_level).bit_width() - 2).clamp(0, min(max_bucket_bits, max_cell_bits - format.depth))
+}
+
+expect [8, 10, 16].map(depth => bucket_bits(Format { width: 2048, height: 1556, depth }))
+  == [11, 6, 4]
+
+expect for_format(Format { width: 2, height: 1, depth: 8 })
+  == Sizes { strip_height: 1, bucket_bits: 0 }

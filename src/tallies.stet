@@ -1,0 +1,82 @@
+// Counts a frame's pixels by cell.
+import hint
+import ./buckets { Buckets, Cells }
+import ./histograms { Histogram }
+import ./spans
+
+// A count takes one byte, so that the table stays in the processor's cache. Each time that one
+// wraps around, its cell is added to `carries`.
+pub type Counter { buckets: Buckets, low_bytes: List<u8>, carries: List<u32> = [] }
+
+// The finished counts, in which the carries are sorted.
+pub type Tally { pub readonly buckets: Buckets, low_bytes: List<u8>, carries: List<u32> }
+
+pub fn Counter.new(buckets: Buckets) -> Counter {
+  Counter { buckets, low_bytes: List.filled(buckets.cell_count(), u8(0)) }
+}
+
+pub fn Counter.add(edit self, span: spans.Span, edit cells: Cells) {
+  @buckets.find_cells(span, edit cells)
+  count_cells(cells[..span.size], edit @low_bytes, edit @carries)
+}
+
+fn count_cells(cells: [u32], edit low_bytes: [u8], edit carries: List<u32>) {
+  hint.no_inline()
+  for four in 0..cells.size / 4 {
+    for k in 0..4 {
+      count_cell(cells[4 * four + k], edit low_bytes, edit carries)
+    }
+  }
+
+  for cell in cells[cells.size / 4 * 4..] { count_cell(cell, edit low_bytes, edit carries) }
+}
+
+inline fn count_cell(cell: u32, edit low_bytes: [u8], edit carries: List<u32>) {
+  count = low_bytes[cell] +% 1
+  low_bytes[cell] = count
+  if count == 0 {
+    hint.cold_path()
+    carries.push(cell)
+  }
+}
+
+pub fn Counter.finish(take self) -> Tally {
+  var carries = take @carries
+  carries.sort_by_int(cell => Int(cell))
+  Tally { buckets: @buckets, low_bytes: take @low_bytes, carries }
+}
+
+pub simd fn Tally.histogram(self) -> Histogram {
+  bits = @buckets.bits
+  var counts = List.filled(1 << @buckets.depth, u32(0))
+  for level, edit count in counts {
+    bytes = @low_bytes[level << bits..(level + 1) << bits]
+    var total = 0
+    if bits >= 4 {
+      for row in 0..bytes.size / 16 {
+        var sum = u32(0)
+        for k in 0..16 { sum += u32(bytes[16 * row + k]) }
+        total += sum
+      }
+    } else {
+      for byte in bytes { total += byte }
+    }
+
+    count = u32(total)
+  }
+
+  for cell in @carries { counts[cell >> bits] += 256 }
+  Histogram.of_counts(counts)
+}
+
+// Sets the count of each of a level's buckets. Levels have to be asked for in rising order, with a
+// `next_carry` that starts at 0.
+pub inline fn Tally.count_buckets(self, level: Size, edit next_carry: Size, edit counts: [u32]) {
+  first = level * counts.size
+  bytes = @low_bytes[first..first + counts.size]
+  for bucket in 0..counts.size { counts[bucket] = bytes[bucket] }
+  while next_carry < @carries.size and @carries[next_carry] < first + counts.size {
+    if @carries[next_carry] >= first { counts[@carries[next_carry] - first] += 256 }
+    next_carry += 1
+  }
+}
