@@ -1,5 +1,4 @@
 import random
-import ./bands
 import ./dealing
 import ./frames { Depth, Format }
 import ./samples
@@ -10,14 +9,8 @@ test "the measure agrees with comparing the pixels" (seed: Int, depth: Depth) {
   before = samples.histogram_of(depth, levels)
   after = samples.histogram_of(depth, samples.random_levels(edit rng, depth, 30))
   var frame = samples.encode(depth, levels)
-  dealing.deal(
-    Format { width: 6, height: 5, depth },
-    edit frame,
-    bands.of_equal_height(5, 2),
-    before,
-    after,
-  )
-
+  format = Format { width: 6, height: 5, depth }
+  dealing.deal(format, edit frame, samples.random_sizes(edit rng, format), after)
   dealt = samples.decode(depth, frame)
   moves = List.filled_by(30, at => dealt[at] - levels[at])
   distances = moves.map(move => move.abs())

@@ -1,35 +1,42 @@
 // Deals out a target's levels to a frame's pixels, in the order of their keys.
-import parallel
-import ./bands { Band }
+import hint
+import masks
+import cpu/simd
+import cpu/simd512
 import ./frames { Format }
 import ./histograms { Histogram }
-import ./keys { Index, Scanner }
-import ./splitting
+import ./picks { Marks }
+import ./sizes { Sizes }
+import ./spans { Span }
+import ./splitting { Splits }
+import ./strips { Reading }
+import ./surveys
+import ./ties { Ties }
 
-// Pixels with the same key that can't all get the same level. If they were ranked from the top of
-// the frame, a flat area would break into bands. So each takes a rank that's `stride` after the
-// last one's, wrapping around, which visits every rank once and spreads the levels evenly.
-type Tie { first_rank: u32, count: u32, stride: u32, turn: u32, end_boundary: u32 }
+// A level's entry has its lowest target level in its low half. Most levels hold one boundary, and
+// then the high half has the top 15 bits of that threshold's sum. Otherwise it has one of these.
+const no_threshold = 0x8000
+const several_thresholds = 0xffff
 
-// A pixel whose key has passed n of the thresholds gets `levels[n]`.
-type Plan { format: Format, levels: List<u16>, boundaries: List<Int>, thresholds: Index }
+// What each pixel of a frame is to become. `boundaries` are the target's starts.
+pub type Plan {
+  reading: Reading,
+  entries: List<u32>,
+  highest: List<u16>,
+  thresholds: List<u32>,
+  boundaries: List<u32>,
+  ties: Ties,
+}
 
-// What a band needs from the others, copied before any of them is overwritten.
-type BandStart { ties: List<Tie>, row_above: List<u8>, row_below: List<u8> }
+type Levels = [u16; spans.max_size]
 
-// Gives the frame the target's histogram. `histogram` has to be the one that it has now.
-pub fn deal(
-  format: Format,
-  edit frame: [u8],
-  bands: [Band],
-  histogram: Histogram,
-  target: Histogram,
-) {
+// A pixel of a span that's in the tie whose first boundary this is.
+data Tied { x: u16, boundary: u16 }
+
+// Gives a frame in memory the target's histogram, by the same steps that a film's frames take.
+pub fn deal(format: Format, edit frame: [u8], sizes: Sizes, target: Histogram) {
   require frame.size == format.frame_bytes()
-  require histogram.pixel_count() == format.pixel_count(),
-    target.pixel_count() == format.pixel_count()
-  require histogram.level_count() == format.level_count(),
-    target.level_count() == format.level_count()
+  require target.pixel_count() == format.pixel_count(), target.level_count() == format.level_count()
 
   // A darker pixel never ends up brighter than one that was lighter.
   tested claim keeps_order(levels_in(format, old frame), levels_in(format, frame))
@@ -37,45 +44,32 @@ pub fn deal(
   // The frame's histogram matches the target, count for count.
   tested claim has_histogram(levels_in(format, frame), target)
 
-  // The levels that the target uses, and the rank at which each ends.
-  var levels = List<u16>(), boundaries = List<Int>()
-  for level in 0..target.level_count() {
-    if target.count(level) > 0 {
-      levels.push(u16(level))
-      boundaries.push(target.starts[level + 1])
+  deal_from(format, copy frame, sizes, target, edit frame) catch failure {
+    match failure {
+      surveys.TooBright(_) => panic("the levels have to fit the depth")
+      strips.Changed(_) => panic("a frame in memory can't change")
     }
   }
-
-  splits = splitting.find(format, frame, bands, histogram, boundaries)
-  thresholds = Index.new(splits.thresholds, format.level_count(), keys.sum_bits(format.depth) + 1)
-
-  plan = Plan { format, levels, boundaries, thresholds }
-
-  // Each tie is stored at the first boundary that divides it. A band takes it up where the bands
-  // above will leave it.
-  var ties = List.filled(plan.levels.size, Tie {
-    first_rank: 0,
-    count: 0,
-    stride: 0,
-    turn: 0,
-    end_boundary: 0,
-  })
-
-  for group in splits.ties { ties[group.boundary] = Tie.new(group, plan.boundaries) }
-  var starts = List<BandStart>(), offsets: List<Int> = [0]
-  for i, band in bands {
-    starts.push(BandStart {
-      ties,
-      row_above: band.row_above(format, frame),
-      row_below: band.row_below(format, frame),
-    })
-
-    for k, group in splits.ties { ties[group.boundary].skip(splits.tied_by_band[i][k]) }
-    offsets.push(band.bottom * format.row_bytes())
-  }
-
-  parallel.parts(edit frame, offsets, (i, edit rows) => plan.deal_band(starts[i], edit rows))
 }
+
+fn deal_from(format: Format, scan: [u8], sizes: Sizes, target: Histogram, edit out: [u8]) {
+  survey = surveys.survey(format, sizes, (at, edit into) => fetch_from(scan, at, edit into))
+  splits = splitting.find(
+    survey.reading,
+    survey.tally,
+    survey.tally.histogram(),
+    target,
+    sizes,
+    (at, edit into) => fetch_from(scan, at, edit into),
+  )
+
+  Plan.new(survey.reading, splits, target).carry_out(
+    (at, edit into) => fetch_from(scan, at, edit into),
+    (at, bytes) => out[at..at + bytes.size].copy_from(bytes),
+  )
+}
+
+fn fetch_from(scan: [u8], at: Size, edit into: [u8]) { into.copy_from(scan[at..at + into.size]) }
 
 spec fn levels_in(format: Format, frame: [u8]) -> [Int] {
   range_list(0, format.pixel_count()).map(at => if format.depth == 8 {
@@ -99,65 +93,131 @@ spec fn has_histogram(levels: [Int], histogram: Histogram) -> Bool {
   }
 }
 
-fn Plan.deal_band(self, start: BandStart, edit rows: [u8]) {
-  row_bytes = @format.row_bytes()
-  var ties = copy start.ties, scanner = Scanner.new(@format, start.row_above, rows[..row_bytes])
-  var row = List.filled(@format.width, u16(0)), places = List.filled(@format.width, u32(0))
-  for at in 0..rows.size by row_bytes {
-    end = at + row_bytes
-    scanner.advance(if end < rows.size { rows[end..end + row_bytes] } else { start.row_below[..] })
-    @thresholds.locate(scanner, 0, edit places)
-    choose_levels(places, @levels, @boundaries, edit ties, edit row)
-    frames.store(@format.depth, row, edit rows[at..end])
+pub fn Plan.new(take reading: Reading, take splits: Splits, take target: Histogram) -> Plan {
+  shift = sum_shift(reading.format.depth)
+  entries = List.filled_by(splits.lowest.size, level => {
+    lowest = u32(splits.lowest[level])
+    threshold = match splits.highest[level] - lowest {
+      0 => no_threshold
+      1 => splits.thresholds[lowest + 1] >> (shift + 1)
+      else => several_thresholds
+    }
+
+    (threshold << 16) | lowest
+  })
+
+  ties = Ties.new(splits.ties, target.starts)
+  Plan {
+    reading,
+    entries,
+    highest: take splits.highest,
+    thresholds: take splits.thresholds,
+    boundaries: target.into_starts(),
+    ties,
   }
 }
 
-fn choose_levels(
-  places: [u32],
-  levels: [u16],
-  boundaries: [Int],
-  edit ties: [Tie],
-  edit row: [u16],
+// This leaves 15 bits of a sum.
+fn sum_shift(depth: frames.Depth) -> Size { max(depth - 12, 0) }
+
+// Passes the corrected frame to `write`, in order, a strip at a time and with each one's offset.
+pub fn Plan.carry_out<E>(
+  take self,
+  fetch: fn(Size, edit [u8]) fails E,
+  write: fn(Size, [u8]) fails E,
 ) {
-  require row.size == places.size
+  format = @reading.format
+  var ties = take @ties, span = Span.new(), dealt = [u16(0); spans.max_size]
+  var marks = [u64(0); spans.max_blocks], positions = picks.no_positions()
+  var tied = [Tied { x: 0, boundary: 0 }; spans.max_size]
+  @reading.repeat(fetch, (edit strip) => {
+    for at in 0..strip.pixel_count() by spans.max_size {
+      span.load(strip, at)
+      deal_by_entries(@entries, format.depth, span, edit dealt, edit marks)
+      unsure_count = picks.list(marks, span.size, edit positions)
+      unsure = positions[..unsure_count]
+      tied_count =
+        deal_by_thresholds(@entries, @highest, @thresholds, span, unsure, edit dealt, edit tied)
+      deal_ties(edit ties, @boundaries, tied[..tied_count], edit dealt)
+      strip.replace(at, dealt[..span.size])
+    }
 
-  for x, place in places {
-    passed = Int(place >> 1)
-    row[x] =
-      levels[if place & 1 == 1 { ties[passed].next_share(passed, boundaries) } else { passed }]
+    write(strip.top * format.row_bytes(), strip.replaced())
+  })
+}
+
+// Deals to each pixel by its level's entry, and marks those for which that isn't enough.
+simd fn deal_by_entries(
+  entries: [u32],
+  depth: frames.Depth,
+  span: Span,
+  edit dealt: Levels,
+  edit marks: Marks,
+) {
+  simd512.enable()
+  simd.enable_gathers()
+  shift = max(depth - 12, 0)
+  for block in 0..span.block_count() {
+    var mask = u64(0)
+    for row in 0..4 {
+      at = block * spans.block_size + 16 * row
+      var levels = [u32(0); 16], own = [u32(0); 16], sums = [u32(0); 16], chosen = [u32(0); 16]
+      for k in 0..16 { levels[k] = u32(span.levels[at + k]) }
+      for k in 0..16 { own[k] = entries[Int(levels[k])] }
+      for k in 0..16 { sums[k] = span.sums[at + k] >> shift }
+      for k in 0..16 {
+        chosen[k] = if sums[k] > own[k] >> 16 { own[k] +% 1 } else { own[k] }
+      }
+
+      for k in 0..16 { dealt[at + k] = u16.wrap(chosen[k]) }
+      unsure =
+        masks.bitmask_x16(k => (sums[k] == own[k] >> 16) | (own[k] >> 16 == several_thresholds))
+      mask |= u64(unsure) << (16 * row)
+    }
+
+    marks[block] = mask
   }
 }
 
-fn Tie.new(group: splitting.Group, boundaries: [Int]) -> Tie {
-  var end_boundary = group.boundary
-  while boundaries[end_boundary] < group.first_rank + group.count { end_boundary += 1 }
-  Tie {
-    first_rank: u32(group.first_rank),
-    count: u32(group.count),
-    stride: stride_for(u32(group.count)),
-    turn: 0,
-    end_boundary: u32(end_boundary),
+// Deals to the pixels at these positions by their whole sums. It lists those that are in a tie, and
+// returns how many there are.
+fn deal_by_thresholds(
+  entries: [u32],
+  highest: [u16],
+  thresholds: [u32],
+  span: Span,
+  positions: [u16],
+  edit dealt: Levels,
+  edit tied: [Tied; spans.max_size],
+) -> Size {
+  require highest.size == entries.size
+
+  hint.no_inline()
+  var tied_count = 0
+  for x in positions {
+    (level, wanted) = (span.levels[x], 2 * span.sums[x] + 1)
+    last = Int(highest[level])
+    var chosen = Int(entries[level] & 0xffff)
+
+    // A level seldom has more than two thresholds, and those are passed without a branch.
+    if last - chosen > 2 {
+      chosen += thresholds[chosen + 1..last + 1].partition_point(other => other < wanted)
+    } else {
+      for _ in 0..2 {
+        chosen += Int((chosen < last) & (thresholds[chosen + 1] < wanted))
+      }
+    }
+
+    dealt[x] = u16(chosen)
+    is_tied = Int((chosen < last) & (thresholds[chosen + 1] == wanted))
+    tied[tied_count] = Tied { x, boundary: u16(chosen + is_tied) }
+    tied_count += is_tied
   }
+
+  tied_count
 }
 
-fn Tie.skip(edit self, pixel_count: u32) {
-  @turn = u32((u64(@turn) + u64(pixel_count) * u64(@stride)) % u64(@count))
-}
-
-// Ranks the tie's next pixel, and returns how many boundaries that rank has passed.
-inline fn Tie.next_share(edit self, first_boundary: Int, boundaries: [Int]) -> Int {
-  rank = Int(@first_rank) + @turn
-  turn = Int(@turn) + @stride
-  @turn = u32(if turn >= @count { turn - @count } else { turn })
-  first_boundary
-    + boundaries[first_boundary..@end_boundary].partition_point(boundary => boundary <= rank)
-}
-
-// Steps of the golden ratio stay the most evenly spread, however many have been taken.
-fn stride_for(count: u32) -> u32 {
-  require count >= 2
-
-  var stride = u32(Int(count) * 618_033_989 / 1_000_000_000)
-  while stride.gcd(count) != 1 { stride += 1 }
-  stride
+fn deal_ties(edit ties: Ties, boundaries: [u32], tied: [Tied], edit dealt: Levels) {
+  hint.no_inline()
+  for pixel in tied { dealt[pixel.x] = ties.next_level(pixel.boundary, boundaries) }
 }

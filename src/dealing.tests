@@ -5,22 +5,23 @@ import ./samples
 
 type Small = Int where 1 <= it <= 12
 
+// Without a seed, the work is divided as it would be in a film.
 fn deal_levels(
   depth: Depth,
   width: Int,
   levels: [Int],
   target: [Int],
-  band_count: Size = 1,
+  seed: Int? = none,
 ) -> List<Int> {
-  var frame = samples.encode(depth, levels)
+  var frame = samples.encode(depth, levels), rng = random.new(seed else 0)
   format = Format { width, height: levels.size / width, depth }
-  deal(
-    format,
-    edit frame,
-    bands.of_equal_height(format.height, band_count),
-    samples.histogram_of(depth, levels),
-    samples.histogram_of(depth, target),
-  )
+  chosen = if seed is none {
+    sizes.for_format(format)
+  } else {
+    samples.random_sizes(edit rng, format)
+  }
+
+  deal(format, edit frame, chosen, samples.histogram_of(depth, target))
   samples.decode(depth, frame)
 }
 
@@ -53,7 +54,7 @@ test "order is kept, and the target is met" (seed: Int, depth: Depth, width: Sma
   }
 
   expect dealt == model.deal(levels, width, target)
-  expect dealt == deal_levels(depth, width, levels, target, band_count: 1 + rng.below(height))
+  expect dealt == deal_levels(depth, width, levels, target, seed)
 }
 
 test "a frame that already has the target isn't changed" (seed: Int, depth: Depth, side: Small) {
@@ -68,10 +69,22 @@ test "every small frame, with every small target" {
     for dark in 0..=4 {
       for middle in dark..=4 {
         target = List.filled_by(4, rank => Int(rank >= dark) + 254 * Int(rank >= middle))
-        for band_count in 1..=2 {
-          expect deal_levels(8, 2, levels, target, band_count) == model.deal(levels, 2, target)
-        }
+        expected = model.deal(levels, 2, target)
+        expect deal_levels(8, 2, levels, target) == expected
+        expect deal_levels(8, 2, levels, target, seed: picture) == expected
       }
     }
   }
+}
+
+test "a frame of several spans, with flat areas, matches the model" (seed: Int, depth: Depth) {
+  var rng = random.new(seed), levels = List<Int>(), target = List<Int>()
+  width = 20 + rng.below(60)
+  for _ in 0..3 {
+    levels.extend(samples.random_levels(edit rng, depth, 8 * width))
+    target.extend(samples.random_levels(edit rng, depth, 8 * width))
+  }
+
+  target.sort()
+  expect deal_levels(depth, width, levels, target, seed) == model.deal(levels, width, target)
 }

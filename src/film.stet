@@ -1,14 +1,14 @@
-// Corrects a whole film. Each frame is read twice into the same buffer: once ahead of its turn, for
-// its histogram and layout, and once to be corrected.
+// Corrects a whole film. Each frame is surveyed ahead of its turn, and read again to be corrected.
 import io
-import ./bands
 import ./corrections { Largest }
-import ./dealing
+import ./dealing { Plan }
 import ./frames { Format }
 import ./layouts { Layout, Percent }
 import ./report { Cut, CutKind, Report }
 import ./sizes
-import ./surveys
+import ./splitting
+import ./strips
+import ./surveys { Survey }
 import ./window { Radius, Summary }
 
 // `marked_cuts` has the numbers of frames that begin a scene, counting from 0. `top` is how many
@@ -57,7 +57,8 @@ pub fn Film.steady(self, settings: Settings, write: fn([u8]) fails io.Error) -> 
     if cut >= @frame_count { fail Problem.cut_past_end(cut, @frame_count) }
   }
 
-  var frame = List.filled(@format.frame_bytes(), u8(0))
+  work_sizes = sizes.for_format(@format)
+  var waiting = Deque<Survey>()
 
   // The summaries of consecutive frames, beginning with frame number `first`.
   var summaries = List<Summary>(), first = 0
@@ -70,8 +71,7 @@ pub fn Film.steady(self, settings: Settings, write: fn([u8]) fails io.Error) -> 
     }
 
     for ahead in first + summaries.size..min(number + settings.radius + 1, @frame_count) {
-      @fetch(ahead, 0, edit frame)
-      survey = @survey(ahead, frame)
+      survey = @survey(ahead, work_sizes)
       (histogram, layout) = (survey.tally.histogram(), survey.layout)
       cut = if last_layout is some(last) {
         settings.cut_at(ahead, layouts.change(last, layout))
@@ -82,22 +82,29 @@ pub fn Film.steady(self, settings: Settings, write: fn([u8]) fails io.Error) -> 
       if cut is some(kind) { cuts.push(Cut { frame: ahead, kind }) }
       summaries.push(Summary { histogram, follows_cut: cut is not none })
       last_layout = layout
+      waiting.push_back(survey)
     }
 
-    @fetch(number, 0, edit frame)
-    histogram = @survey(number, frame).tally.histogram()
-    if histogram.starts != summaries[number - first].histogram.starts {
-      fail Problem.changed(number)
-    }
-
+    survey = waiting.pop_front() else panic("a frame is surveyed before its turn")
+    histogram = summaries[number - first].histogram
     target = window.target(summaries, number - first, settings.radius)
     correction = corrections.measure(number, histogram, target)
-    if correction.total > 0 {
-      dealing.deal(@format, edit frame, bands.for_format(@format), histogram, target)
-      largest.offer(correction)
-    }
+    if correction.total > 0 { largest.offer(correction) }
+    {
+      splits = splitting.find(
+        survey.reading,
+        survey.tally,
+        histogram,
+        target,
+        work_sizes,
+        (at, edit into) => @fetch(number, at, edit into),
+      )
 
-    write(frame)
+      Plan.new(survey.reading, splits, target)
+        .carry_out((at, edit into) => @fetch(number, at, edit into), (_, bytes) => write(bytes))
+    } catch strips.Changed(_) {
+      fail Problem.changed(number)
+    }
   }
 
   Report { frame_count: @frame_count, pixel_count: @format.pixel_count(), cuts, largest }
@@ -109,12 +116,12 @@ fn Film.fetch(self, number: Size, at: Size, edit into: [u8]) {
   if size < into.size { fail Problem.changed(number) }
 }
 
-fn Film.survey(self, number: Size, frame: [u8]) -> surveys.Survey {
+fn Film.survey(self, number: Size, work_sizes: sizes.Sizes) -> Survey {
   surveys.survey(
     @format,
-    sizes.for_format(@format),
-    (at, edit into) => into.copy_from(frame[at..at + into.size]),
-  ) catch e {
+    work_sizes,
+    (at, edit into) => @fetch(number, at, edit into),
+  ) catch surveys.TooBright(e) {
     fail Problem.too_bright(number, e.level)
   }
 }

@@ -17,22 +17,6 @@ pub fn Format.pixel_bytes(self) -> Size {
 pub fn Format.row_bytes(self) -> Size { @width * @pixel_bytes() }
 pub fn Format.frame_bytes(self) -> Size { @height * @row_bytes() }
 
-pub fn Format.row(self, frame: [u8], y: Size) -> [u8] {
-  frame[y * @row_bytes()..(y + 1) * @row_bytes()]
-}
-
-pub simd fn Format.load_row(self, row: [u8], edit levels: [u16]) {
-  require levels.size == @width, row.size == @row_bytes()
-
-  if @depth == 8 {
-    bytes = row[..levels.size]
-    for x in 0..levels.size { levels[x] = bytes[x] }
-  } else {
-    bytes = row[..2 * levels.size]
-    for x in 0..levels.size { levels[x] = bytes.load_le16(2 * x) }
-  }
-}
-
 // The levels have to fit the depth.
 pub simd fn store(depth: Depth, levels: [u16], edit bytes: [u8]) {
   if depth == 8 {

@@ -15,14 +15,4 @@ pub fn Histogram.of_counts(counts: [u32]) -> Histogram {
 pub fn Histogram.level_count(self) -> Size { @starts.size - 1 }
 pub fn Histogram.pixel_count(self) -> u32 { @starts[@level_count()] }
 pub fn Histogram.count(self, level: Size) -> u32 { @starts[level + 1] - @starts[level] }
-
-// Adds up tables of counts, cell by cell.
-pub simd fn add_tables(tables: [List<u32>]) -> List<u32> {
-  var totals = copy tables[0]
-  for table in tables[1..] {
-    counts = table[..totals.size]
-    for cell in 0..totals.size { totals[cell] += counts[cell] }
-  }
-
-  totals
-}
+pub fn Histogram.into_starts(take self) -> List<u32> { take @starts }

@@ -84,5 +84,6 @@ pub fn random_sizes(edit rng: random.Rng, format: Format) -> Sizes {
   Sizes {
     strip_height: 1 + rng.below(format.height),
     bucket_bits: if is_exact { buckets.exact_bits } else { rng.below(min(7, 19 - format.depth)) },
+    max_slots: format.pixel_count() >> rng.below(4),
   }
 }

@@ -12,12 +12,20 @@ const min_strip_height = 8
 const max_bucket_bits = 6
 const max_cell_bits = 21
 
-pub data Sizes { strip_height: Side, bucket_bits: buckets.Bits }
+// A sieve may have this many slots, even if that's more than its share of a small frame's size.
+const min_slots = 1 << 19
+
+// A sieve's cursors are 32 bits wide.
+pub type SlotCount = Int where 0 <= it <= 1 << 28
+
+// `max_slots` limits a sieve, unless one cell needs more.
+pub data Sizes { strip_height: Side, bucket_bits: buckets.Bits, max_slots: SlotCount }
 
 pub fn for_format(format: Format) -> Sizes {
   Sizes {
     strip_height: min(max(strip_bytes / format.row_bytes(), min_strip_height), format.height),
     bucket_bits: bucket_bits(format),
+    max_slots: (format.frame_bytes() / 16).clamp(min_slots, 1 << 28),
   }
 }
 
@@ -33,4 +41,4 @@ expect [8, 10, 16].map(depth => bucket_bits(Format { width: 2048, height: 1556, 
   == [11, 6, 4]
 
 expect for_format(Format { width: 2, height: 1, depth: 8 })
-  == Sizes { strip_height: 1, bucket_bits: 0 }
+  == Sizes { strip_height: 1, bucket_bits: 0, max_slots: min_slots }

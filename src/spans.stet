@@ -11,7 +11,7 @@ pub const max_size = max_blocks * block_size
 
 pub type Sum = u32 where it <= 8 * 65_535
 pub type BlockCount = Int where 0 <= it <= max_blocks
-type SpanSize = Int where 0 <= it <= max_size
+pub type SpanSize = Int where 0 <= it <= max_size
 type Pair = u32 where it <= 2 * 65_535
 type Column = u32 where it <= 3 * 65_535
 

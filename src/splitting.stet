@@ -1,161 +1,238 @@
-// Finds the keys at which a frame's ranking passes from one target level to the next.
+// Finds the keys at which a frame's ranking passes from one target level to the next. The boundary
+// of a target level is the rank at which it starts.
 //
 // This is a counting sort from the most significant digit, which moves no pixels. Its first digit
-// is the level, whose counts are the histogram. Each later pass over the frame counts one more
-// digit of the keys, but only in the groups of tied pixels that a boundary between target levels
-// divides.
-import parallel
-import ./bands { Band }
-import ./frames { Format }
+// is the cell, whose counts are the survey's tally. One more pass over the frame then gets the sums
+// of just the groups of tied pixels that a boundary divides.
+import cpu/simd512
+import ./buckets { Buckets }
 import ./histograms { Histogram }
-import ./keys { Index, Scanner }
+import ./sieves { Catch, Sieve }
+import ./sizes { Sizes }
+import ./strips { Reading }
+import ./tallies { Tally }
 
-// The most counts that a pass keeps. It's enough to finish an 8-bit frame in one.
-const max_cells = 1 << 19
+// A longer list of sums is sorted.
+const max_selected = 64
 
-// Pixels that are in no open group are counted in these, in turn, which is faster than a branch.
-const spare_cells = 16
+// Pixels with consecutive ranks. `boundary` is the first that falls among them, and not before all.
+pub data Group { first_rank: u32, count: u32, boundary: u16 }
 
-// The pixels whose keys begin with `prefix`. They have consecutive ranks, and `boundary` is the
-// position of the first boundary that may fall among them.
-pub data Group { prefix: Int, first_rank: Int, count: Int, boundary: Size }
+// The pixels of a cell that has to be divided.
+data OpenCell { cell: u32, group: Group }
 
-// - `thresholds`: for each boundary, twice the key at which it falls. That's increased by 1 if the
-//   boundary divides the pixels that have this key, and doesn't come before them all.
-// - `ties`: the groups of pixels with one whole key that still have to be divided.
-// - `tied_by_band`: for each band, how many of each tie's pixels it has.
-pub data Splits { thresholds: List<Int>, ties: List<Group>, tied_by_band: List<List<u32>> }
+// - `lowest` and `highest`: for each level of the frame, the range of target levels that it gets.
+// - `thresholds`: for each boundary inside such a range, twice the sum at which it falls. That's
+//   increased by 1 if it divides the pixels that have this sum, and doesn't come before them all.
+// - `ties`: the groups of pixels with one level and sum that still have to be divided.
+pub data Splits { lowest: List<u16>, highest: List<u16>, thresholds: List<u32>, ties: List<Group> }
 
-// `boundaries` are rising ranks, of which the last is the number of pixels, and gets no threshold.
-pub fn find(
-  format: Format,
-  frame: [u8],
-  bands: [Band],
+pub fn find<E>(
+  reading: Reading,
+  tally: Tally,
   histogram: Histogram,
-  boundaries: [Int],
+  target: Histogram,
+  sizes: Sizes,
+  fetch: fn(Size, edit [u8]) fails E,
 ) -> Splits {
-  require boundaries.last() == format.pixel_count()
+  level_count = histogram.level_count()
+  var splits = Splits {
+    lowest: List.filled(level_count, u16(0)),
+    highest: List.filled(level_count, u16(0)),
+    thresholds: List.filled(level_count + 1, u32(0)),
+    ties: [],
+  }
 
-  var thresholds = List.filled(boundaries.size - 1, 0), groups = List<Group>()
-  var tied_by_band = List.filled(bands.size, List<u32>())
-  var bits_left = keys.sum_bits(format.depth)
-  whole = Group { prefix: 0, first_rank: 0, count: format.pixel_count(), boundary: 0 }
-  level_counts = List.filled_by(format.level_count(), level => histogram.count(level))
-  divide(whole, level_counts, bits_left, boundaries, edit thresholds, edit groups)
+  open = splits.divide_levels(tally, histogram.starts, target.starts)
 
-  while bits_left > 0 and not groups.is_empty() {
-    bits = min(bits_left, digit_bits(groups.size, format.pixel_count()))
-    prefixes = Index.new(
-      groups.map(group => group.prefix),
-      format.level_count(),
-      keys.sum_bits(format.depth) - bits_left,
-    )
-    bits_left -= bits
-    cell_count = groups.size << bits
-    band_counts = parallel.map(bands, band => {
-      var counts = List.filled(cell_count + spare_cells, u32(0))
-      count_digits(format, frame, band, prefixes, bits, bits_left, edit counts)
-      counts
-    })
+  // Only an unusual frame has so many pixels in open cells that it takes more than one pass.
+  var first = 0
+  while first < open.size {
+    var sieve = Sieve.new(tally.buckets), end = first
+    while end < open.size {
+      kept = Catch.of(tally.buckets, open[end].cell, open[end].group.count)
+      if end > first and sieve.slot_count + kept.size() > sizes.max_slots { break }
+      sieve.want(open[end].cell, kept)
+      end += 1
+    }
 
-    counts = histograms.add_tables(band_counts)
-    for i, group in replace(edit groups, []) {
-      first_part = groups.size
-      divide(
-        group,
-        counts[i << bits..(i + 1) << bits],
-        bits_left,
-        boundaries,
-        edit thresholds,
-        edit groups,
-      )
-      if bits_left > 0 { continue }
+    sieve.sift(reading, fetch)
+    splits.divide_cells(tally.buckets, open[first..end], sieve.slots, target.starts)
+    first = end
+  }
 
-      for tie in groups[first_part..] {
-        cell = (i << bits) | (tie.prefix & ((1 << bits) - 1))
-        for band, own_counts in band_counts { tied_by_band[band].push(own_counts[cell]) }
+  splits
+}
+
+// Places the boundaries that the tally is enough for, and returns the cells that hold the rest.
+simd fn Splits.divide_levels(
+  edit self,
+  tally: Tally,
+  starts: [u32],
+  boundaries: [u32],
+) -> List<OpenCell> {
+  var open = List<OpenCell>(), counts = List.filled(1 << tally.buckets.bits, u32(0))
+  var boundary = 1, next_carry: Size = 0
+  for level in 0..starts.size - 1 {
+    end = starts[level + 1]
+    var rank = starts[level], bucket = 0
+    if rank == end { continue }
+
+    while boundaries[boundary] <= rank { boundary += 1 }
+    @lowest[level] = u16(boundary - 1)
+    if boundaries[boundary] < end { tally.count_buckets(level, edit next_carry, edit counts) }
+    while boundaries[boundary] < end {
+      next = boundaries[boundary]
+      while counts[bucket] <= next - rank {
+        rank += counts[bucket]
+        bucket += 1
+      }
+
+      lowest_sum = tally.buckets.lowest_sum(level, bucket)
+      group = Group { first_rank: rank, count: counts[bucket], boundary: u16(boundary) }
+      if next == rank {
+        @thresholds[boundary] = u32(2 * lowest_sum)
+        boundary += 1
+      } else if tally.buckets.lowest_sum(level, bucket + 1) == lowest_sum + 1 {
+        boundary = @add_tie(group, lowest_sum, boundaries)
+      } else {
+        open.push(OpenCell { cell: u32((level << tally.buckets.bits) + bucket), group })
+        while boundaries[boundary] < rank + group.count { boundary += 1 }
       }
     }
+
+    @highest[level] = u16(boundary - 1)
   }
 
-  Splits { thresholds, ties: groups, tied_by_band }
+  open
 }
 
-// A wider digit saves passes, until going through its counts costs as much as a pass does.
-fn digit_bits(group_count: Size, pixel_count: Size) -> Size {
-  require group_count > 0
-
-  u64(min(max_cells, 2 * pixel_count) / group_count).bit_width() - 1
-}
-
-// Counts the pixels of each group by the digit of their keys that has `bits_left` bits after it.
-fn count_digits(
-  format: Format,
-  frame: [u8],
-  band: Band,
-  prefixes: Index,
-  bits: keys.Shift,
-  bits_left: keys.Shift,
-  edit counts: [u32],
+// Places the boundaries inside each cell, given the slots of a sieve that wanted just those.
+simd fn Splits.divide_cells(
+  edit self,
+  buckets: Buckets,
+  open: [OpenCell],
+  slots: [u32],
+  boundaries: [u32],
 ) {
-  var scanner = Scanner.new(format, band.row_above(format, frame), format.row(frame, band.top))
-  var cells = List.filled(format.width, u32(0))
-  for y in band.top..band.bottom {
-    scanner.advance(format.row(frame, min(y + 1, format.height - 1)))
-    prefixes.locate(scanner, bits_left + bits + 1, edit cells)
-    choose_cells(scanner.sums, bits, bits_left, u32(counts.size - spare_cells), edit cells)
-    for cell in cells { counts[cell] += 1 }
+  simd512.enable()
+  var at = 0
+  for part in open {
+    kept = Catch.of(buckets, part.cell, part.group.count)
+    match kept {
+      :counted(size, lowest_sum) =>
+        @divide_counted(part.group, slots[at..at + size], lowest_sum, boundaries)
+      :listed(size) if size > max_selected =>
+        @divide_sorted(part.group, sort(slots[at..at + size]), boundaries)
+      :listed(_) => @divide_few(part.group, slots[at..], boundaries)
+    }
+
+    at += kept.size()
   }
 }
 
-// Turns each pixel's place among the groups into the cell that counts it.
-simd fn choose_cells(
-  sums: [u32],
-  bits: keys.Shift,
-  bits_left: keys.Shift,
-  first_spare: u32,
-  edit cells: [u32],
-) {
-  require sums.size == cells.size
-
-  digit_mask = (u32(1) << bits) - 1
-  for x in 0..cells.size {
-    cell = ((cells[x] >> 1) <<% bits) | ((sums[x] >> bits_left) & digit_mask)
-    cells[x] = if cells[x] & 1 == 1 { cell } else { first_spare +% (u32.wrap(x) % spare_cells) }
-  }
+fn sort(sums: [u32]) -> List<u32> {
+  var sorted = copy sums
+  sorted.sort_by_int(sum => Int(sum))
+  sorted
 }
 
-// Places a group's boundaries, given the counts of its next digit. The parts that a boundary still
-// divides are added to `open`.
-fn divide(
+fn Splits.divide_counted(
+  edit self,
   group: Group,
   counts: [u32],
-  bits_left: keys.Shift,
-  boundaries: [Int],
-  edit thresholds: [Int],
-  edit open: List<Group>,
+  lowest_sum: Size,
+  boundaries: [u32],
 ) {
-  var rank = group.first_rank, boundary = group.boundary
-  for digit, count in counts {
-    end = rank + count
-    if boundaries[boundary] < end {
-      prefix = group.prefix * counts.size + digit
-      first_key = prefix << bits_left
-      if boundaries[boundary] == rank {
-        thresholds[boundary] = 2 * first_key
-        boundary += 1
-      }
-
-      if boundaries[boundary] < end {
-        open.push(Group { prefix, first_rank: rank, count, boundary })
-      }
-
-      while boundaries[boundary] < end {
-        thresholds[boundary] = 2 * first_key + 1
-        boundary += 1
-      }
+  var rank = group.first_rank, boundary = Int(group.boundary)
+  for offset, count in counts {
+    if boundaries[boundary] < rank + count {
+      boundary = @divide_sum(rank, count, lowest_sum + offset, boundary, boundaries)
     }
 
-    rank = end
+    rank += count
   }
+}
+
+fn Splits.divide_sorted(edit self, group: Group, sums: [u32], boundaries: [u32]) {
+  var boundary = Int(group.boundary)
+  while boundaries[boundary] < group.first_rank + group.count {
+    var first = Int(boundaries[boundary] - group.first_rank), end = first + 1
+    sum = sums[first]
+    while first > 0 and sums[first - 1] == sum { first -= 1 }
+    while end < sums.size and sums[end] == sum { end += 1 }
+    boundary =
+      @divide_sum(group.first_rank + u32(first), u32(end - first), sum, boundary, boundaries)
+  }
+}
+
+// `sums` begins with the group's, and goes on for at least a sieve's overrun.
+inline fn Splits.divide_few(edit self, group: Group, sums: [u32], boundaries: [u32]) {
+  var boundary = Int(group.boundary)
+  while boundaries[boundary] < group.first_rank + group.count {
+    position = boundaries[boundary] - group.first_rank
+    (sum, smaller) = select(sums, group.count, position)
+    if smaller == position {
+      @thresholds[boundary] = 2 * sum
+      boundary += 1
+    } else {
+      count = u32(sums[..group.count].count(other => other == sum))
+      tie = Group { first_rank: group.first_rank + smaller, count, boundary: u16(boundary) }
+      boundary = @add_tie(tie, sum, boundaries)
+    }
+  }
+}
+
+// Returns the sum that sorting the first `count` would put at `position`, and how many are smaller.
+// It's the largest that has no more than `position` below it.
+inline fn select(sums: [u32], count: u32, position: u32) -> (u32, u32) {
+  var best = u32(0)
+  for at in 0..Int(count) by 16 {
+    row = sums[at..at + 16]
+    var own = [u32(0); 16], smaller = [u32(0); 16]
+    for k in 0..16 {
+      own[k] = if u32(at + k) < count { row[k] } else { u32.max_value() }
+    }
+
+    for other in sums[..count] {
+      for k in 0..16 { smaller[k] += u32(other < own[k]) }
+    }
+
+    for k in 0..16 {
+      best = max(best, if smaller[k] <= position { (own[k] <<% 8) | smaller[k] } else { 0 })
+    }
+  }
+
+  (best >> 8, best & 255)
+}
+
+// Places the boundaries at and among the pixels that have one sum, and returns the next boundary.
+fn Splits.divide_sum(
+  edit self,
+  first_rank: u32,
+  count: u32,
+  sum: Size,
+  first_boundary: Size,
+  boundaries: [u32],
+) -> Size {
+  var boundary = first_boundary
+  while boundaries[boundary] == first_rank {
+    @thresholds[boundary] = u32(2 * sum)
+    boundary += 1
+  }
+
+  if boundaries[boundary] >= first_rank + count { return boundary }
+  @add_tie(Group { first_rank, count, boundary: u16(boundary) }, sum, boundaries)
+}
+
+// Returns the first boundary after the tie's.
+fn Splits.add_tie(edit self, tie: Group, sum: Size, boundaries: [u32]) -> Size {
+  @ties.push(tie)
+  var boundary = Int(tie.boundary)
+  while boundaries[boundary] < tie.first_rank + tie.count {
+    @thresholds[boundary] = u32(2 * sum + 1)
+    boundary += 1
+  }
+
+  boundary
 }

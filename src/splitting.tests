@@ -1,33 +1,51 @@
 import random
-import ./frames { Depth }
+import ./frames { Depth, Format }
 import ./model
 import ./samples
+import ./surveys
 
 type Small = Int where 1 <= it <= 12
 
-fn split(format: Format, levels: [Int], boundaries: [Int]) -> Splits {
+// Returns the splits, and whether finding them read the frame again. `ranks` are the boundaries of
+// the target's levels from 1 up.
+fn split(format: Format, levels: [Int], ranks: [Int], sizes: Sizes) -> (Splits, Bool) {
   frame = samples.encode(format.depth, levels)
-  find(
-    format,
-    frame,
-    bands.of_equal_height(format.height, min(format.height, 2)),
-    samples.histogram_of(format.depth, levels),
-    boundaries,
+  survey = surveys.survey(format, sizes, (at, edit into) => samples.fetch(frame, at, edit into))
+  target = List.filled_by(levels.size, rank => ranks.count(boundary => boundary <= rank))
+  var was_read = false
+  splits = find(
+    survey.reading,
+    survey.tally,
+    survey.tally.histogram(),
+    samples.histogram_of(format.depth, target),
+    sizes,
+    (at, edit into) => {
+      was_read = true
+      samples.fetch(frame, at, edit into)
+    },
   )
+
+  (splits, was_read)
 }
 
 test "boundaries between levels need no look at the pixels" {
   format = Format { width: 4, height: 1, depth: 8 }
-  splits = find(format, [], bands.for_format(format), samples.histogram_of(8, [5, 5, 9, 9]), [2, 4])
-  expect splits == Splits { thresholds: [2 * (9 << 11)], ties: [], tied_by_band: [[]] }
+  (splits, was_read) = split(format, [5, 5, 9, 9], [2], sizes.for_format(format))
+  expect not was_read and splits.ties == []
+  expect [5, 9].map(level => (splits.lowest[level], splits.highest[level])) == [(0, 0), (1, 1)]
 }
 
-test "a flat frame is one tie" {
-  splits = split(Format { width: 2, height: 2, depth: 8 }, [1, 1, 1, 1], [1, 3, 4])
-  key = (1 << 11) + 8
-  expect splits.thresholds == [2 * key + 1, 2 * key + 1]
-  expect splits.ties == [Group { prefix: key, first_rank: 0, count: 4, boundary: 0 }]
-  expect splits.tied_by_band == [[2], [2]]
+test "a flat frame is one tie, which an exact tally finds without another look" {
+  bucket_bits = each(0, 3, buckets.exact_bits)
+  (splits, was_read) = split(Format { width: 2, height: 2, depth: 8 }, [1, 1, 1, 1], [1, 3], Sizes {
+    strip_height: 1,
+    bucket_bits,
+    max_slots: 4,
+  })
+
+  expect splits.thresholds[1..3] == [2 * 8 + 1, 2 * 8 + 1]
+  expect splits.ties == [Group { first_rank: 0, count: 4, boundary: 1 }]
+  expect bucket_bits < buckets.exact_bits or not was_read
 }
 
 test "thresholds agree with sorting the keys" (
@@ -36,24 +54,30 @@ test "thresholds agree with sorting the keys" (
   width: Small,
   height: Small,
 ) {
-  var rng = random.new(seed), boundaries = List<Int>()
+  var rng = random.new(seed), ranks = List<Int>()
   levels = samples.random_levels(edit rng, depth, width * height)
   for rank in 1..levels.size {
-    if rng.below(4) == 0 { boundaries.push(rank) }
+    if rng.below(4) == 0 { ranks.push(rank) }
   }
 
-  splits = split(Format { width, height, depth }, levels, boundaries + [levels.size])
-  sorted = List
-    .filled_by(levels.size, at => levels[at] * (8 << depth) + model.around(levels, width, at))
-    .sorted()
-  for i, rank in boundaries {
-    key = sorted[rank]
-    if sorted[rank - 1] == key {
-      expect splits.thresholds[i] == 2 * key + 1
-      tie = splits.ties.first_where(tie => tie.prefix == key) else panic("the tie is missing")
-      expect tie.first_rank == sorted.find(key) and tie.count == sorted.count(other => other == key)
+  format = Format { width, height, depth }
+  (splits, _) = split(format, levels, ranks, samples.random_sizes(edit rng, format))
+  sorted = List.filled_by(levels.size, at => (levels[at], model.around(levels, width, at))).sorted()
+  for i, rank in ranks {
+    (before, key, boundary) = (sorted[rank - 1], sorted[rank], i + 1)
+    threshold = Int(splits.thresholds[boundary])
+    if before.0 < key.0 {
+      expect splits.highest[before.0] == boundary - 1 and splits.lowest[key.0] == boundary
+      continue
+    }
+
+    expect splits.lowest[key.0] < boundary <= splits.highest[key.0]
+    if before == key {
+      expect threshold == 2 * key.1 + 1
+      tie = splits.ties.first_where(tie => tie.first_rank == sorted.find(key))
+      expect tie?.count == sorted.count(other => other == key)
     } else {
-      expect 2 * sorted[rank - 1] + 1 < splits.thresholds[i] <= 2 * key
+      expect 2 * before.1 + 1 < threshold <= 2 * key.1
     }
   }
 }

@@ -31,6 +31,7 @@ test "the refusal names the frame's highest level, wherever that is" {
   expect survey_of(format, [0, 2000, 65_535, 3000], Sizes {
     strip_height: 1,
     bucket_bits: 2,
+    max_slots: 0,
   }) fails TooBright { level: 65_535 }
 }
 

@@ -1,0 +1,36 @@
+// Lists the few pixels of a span that vector code has marked for a closer look.
+import ./spans { BlockCount, SpanSize, block_size }
+
+// Each block of the span has a mask, with a bit for each pixel.
+pub type Marks = [u64; spans.max_blocks]
+
+// Positions are written this many at a time, which saves most of the branches that can't be
+// predicted. Those past a block's last are overwritten, or left out of the result.
+const burst = 8
+
+pub type Positions = [u16; spans.max_size + burst]
+
+pub fn no_positions() -> Positions { [0; spans.max_size + burst] }
+
+// Writes the positions of the marks below `size` in order, and returns how many there are.
+pub simd fn list(marks: Marks, size: SpanSize, edit positions: Positions) -> Size {
+  var count = 0
+  for block in 0..size.ceil_div(block_size) {
+    start = block * block_size
+    var mask = marks[block], at = count
+    if size - start < block_size { mask &= (u64(1) << (size - start)) - 1 }
+    count += mask.count_ones()
+    loop {
+      edit written = positions[at..at + burst]
+      for k in 0..burst {
+        written[k] = u16(start + mask.trailing_zeros())
+        mask &= mask -% 1
+      }
+
+      at += burst
+      if mask == 0 { break }
+    }
+  }
+
+  count
+}

@@ -1,0 +1,119 @@
+// Gathers the sums of the pixels in some of a frame's cells, as its spans go by.
+import masks
+import cpu/simd
+import cpu/simd512
+import ./buckets { Buckets, Cells }
+import ./picks { Marks, Positions }
+import ./spans { Span }
+import ./strips
+
+// What's kept of a cell: the sum of each of its pixels, or if that takes less room, a count for
+// each sum from the lowest that it may have.
+pub type Catch = listed(size: Size) | counted(size: Size, lowest_sum: Size)
+
+pub fn Catch.of(buckets: Buckets, cell: u32, pixel_count: Size) -> Catch {
+  (level, bucket) = (Int(cell) >> buckets.bits, Int(cell) & ((1 << buckets.bits) - 1))
+  lowest_sum = buckets.lowest_sum(level, bucket)
+  sum_count = buckets.lowest_sum(level, bucket + 1) - lowest_sum
+  if sum_count < pixel_count { :counted(sum_count, lowest_sum) } else { :listed(pixel_count) }
+}
+
+pub fn Catch.size(self) -> Size {
+  match self {
+    :listed(size) | :counted(size, _) => size
+  }
+}
+
+// Vector code may read this many slots past a catch.
+pub const overrun = 16
+
+// - `wanted` has a bit for each cell, and `earlier` says how many are set before each of its words.
+// - `cursors` has one for each wanted cell. A listed cell's is twice its next slot. A counted one's
+//   is odd, and twice the slot that a sum of 0 would have.
+// - `slots` has the catches, one after another.
+pub type Sieve {
+  buckets: Buckets,
+  wanted: List<u32>,
+  earlier: List<u16>,
+  cursors: List<i32> = [],
+  pub readonly slot_count: Size = 0,
+  pub readonly slots: List<u32> = [],
+}
+
+pub fn Sieve.new(buckets: Buckets) -> Sieve {
+  word_count = buckets.cell_count() / 32
+  Sieve {
+    buckets,
+    wanted: List.filled(word_count, u32(0)),
+    earlier: List.filled(word_count, u16(0)),
+  }
+}
+
+// Cells have to be added in rising order, and before the frame is sifted.
+pub fn Sieve.want(edit self, cell: u32, kept: Catch) {
+  word = cell / 32
+  if @wanted[word] == 0 { @earlier[word] = u16(@cursors.size) }
+  @wanted[word] |= u32(1) << (cell % 32)
+  @cursors.push(match kept {
+    :listed(_) => i32(2 * @slot_count)
+    :counted(_, lowest_sum) => i32(2 * (@slot_count - lowest_sum) + 1)
+  })
+
+  @slot_count += kept.size()
+}
+
+pub fn Sieve.sift<E>(edit self, reading: strips.Reading, fetch: fn(Size, edit [u8]) fails E) {
+  @slots = List.filled(@slot_count + overrun, u32(0))
+  var span = Span.new(), cells = [u32(0); spans.max_size]
+  var marks = [u64(0); spans.max_blocks], positions = picks.no_positions()
+  reading.repeat(fetch, (edit strip) => {
+    for at in 0..strip.pixel_count() by spans.max_size {
+      span.load(strip, at)
+      @buckets.find_cells(span, edit cells)
+      mark_wanted(@wanted, cells, span.block_count(), edit marks)
+      count = picks.list(marks, span.size, edit positions)
+      keep(span, cells, positions[..count], @wanted, @earlier, edit @cursors, edit @slots)
+    }
+  })
+}
+
+simd fn mark_wanted(wanted: [u32], cells: Cells, block_count: spans.BlockCount, edit marks: Marks) {
+  simd512.enable()
+  simd.enable_gathers()
+  for block in 0..block_count {
+    var mask = u64(0)
+    for row in 0..4 {
+      at = block * spans.block_size + 16 * row
+      var numbers = [u32(0); 16], words = [u32(0); 16], bits = [u32(0); 16]
+      for k in 0..16 { numbers[k] = cells[at + k] >> 5 }
+      for k in 0..16 { words[k] = wanted[Int(numbers[k])] }
+      for k in 0..16 { bits[k] = (words[k] >> Int(cells[at + k] & 31)) & 1 }
+      mask |= u64(masks.bitmask_x16(k => bits[k] != 0)) << (16 * row)
+    }
+
+    marks[block] = mask
+  }
+}
+
+// Both kinds of catch take the same steps, since a branch between them couldn't be predicted.
+simd fn keep(
+  span: Span,
+  cells: Cells,
+  positions: [u16],
+  wanted: [u32],
+  earlier: [u16],
+  edit cursors: [i32],
+  edit slots: [u32],
+) {
+  require earlier.size == wanted.size
+
+  for x in positions {
+    (cell, sum) = (cells[x], Int(span.sums[x]))
+    word = cell / 32
+    before = wanted[word] & ((u32(1) << (cell % 32)) - 1)
+    edit cursor = cursors[Int(earlier[word]) + before.count_ones()]
+    is_counted = Int(cursor & 1)
+    slots[(cursor >> 1) + is_counted * sum] += u32(sum - is_counted * (sum - 1))
+    cursor += i32(2 - 2 * is_counted)
+  }
+}
