@@ -1,41 +1,19 @@
-// Corrects a whole film. Each frame is surveyed ahead of its turn, and read again to be corrected.
+// Corrects a whole film, on several cores. Each frame is read in strips, up to three times: for its
+// survey, to divide its tied groups, and to deal out its new levels.
+import cores
 import io
-import ./corrections { Largest }
+import ./corrections
 import ./dealing { Plan }
 import ./frames { Format }
-import ./layouts { Layout, Percent }
-import ./report { Cut, CutKind, Report }
-import ./sizes
+import ./problems { Problem }
+import ./report { Report }
+import ./schedule { Notes, Outcome, Planned, Schedule, Settings, Surveyed, Turn, Work }
+import ./sizes { Sizes }
 import ./splitting
 import ./strips
 import ./surveys { Survey }
-import ./window { Radius, Summary }
-
-// `marked_cuts` has the numbers of frames that begin a scene, counting from 0. `top` is how many
-// corrections to report.
-pub data Settings { radius: Radius, marked_cuts: Set<Size>, cut_threshold: Percent, top: Size }
-
-// Says whether a scene begins at this frame, and why. `change` is from the frame before it.
-fn Settings.cut_at(self, frame: Size, change: Percent) -> CutKind? {
-  claim (result is not none) == (@marked_cuts.has(frame) or change >= @cut_threshold)
-
-  if @marked_cuts.has(frame) {
-    :marked
-  } else if change >= @cut_threshold {
-    :detected
-  } else {
-    none
-  }
-}
-
-pub type Problem =
-  | not_a_file
-  | empty
-  | partial_frame(size: Size, frame_bytes: Size)
-  | too_bright(frame: Size, level: Int)
-  | cut_past_end(frame: Size, frame_count: Size)
-  | changed(frame: Size)
-  | unreadable(io.Error)
+import ./tallies
+import ./window
 
 pub type Film { file: io.File, format: Format, frame_count: Size }
 
@@ -51,77 +29,121 @@ pub fn open(path: Path, format: Format) -> Film {
   Film { file, format, frame_count: stat.size / format.frame_bytes() }
 }
 
-// Passes each corrected frame to `write`, in order.
-pub fn Film.steady(self, settings: Settings, write: fn([u8]) fails io.Error) -> Report {
+// Saves the corrected frames to `out`, or prints them if it's none.
+pub fn Film.steady(self, settings: Settings, out: Path?) -> Report {
+  worker_count = sizes.worker_count(cores.count(), @frame_count)
+  chosen = sizes.for_format(@format, worker_count)
+  with Work = Schedule.new(settings, @frame_count, worker_count) {
+    cores.each(worker_count + 1, core => {
+      if core > 0 {
+        @work(settings.radius, chosen)
+      } else {
+        io.save_or_print(out, write => {
+          @check_marks(settings)
+          @write_in_order(write)
+        })
+      }
+    })
+
+    results = Work.results()
+    Report {
+      frame_count: @frame_count,
+      pixel_count: @format.pixel_count(),
+      cuts: results.cuts,
+      largest: results.largest,
+    }
+  }
+}
+
+fn Film.check_marks(self, settings: Settings) {
   for cut in settings.marked_cuts {
     if cut >= @frame_count { fail Problem.cut_past_end(cut, @frame_count) }
   }
+}
 
-  work_sizes = sizes.for_format(@format)
-  var waiting = Deque<Survey>()
-
-  // The summaries of consecutive frames, beginning with frame number `first`.
-  var summaries = List<Summary>(), first = 0
-  var last_layout: Layout? = none
-  var cuts = List<Cut>(), largest = Largest.new(settings.top)
-  for number in 0..@frame_count {
-    if number - first > settings.radius {
-      summaries.remove(0)
-      first += 1
-    }
-
-    for ahead in first + summaries.size..min(number + settings.radius + 1, @frame_count) {
-      survey = @survey(ahead, work_sizes)
-      (histogram, layout) = (survey.tally.histogram(), survey.layout)
-      cut = if last_layout is some(last) {
-        settings.cut_at(ahead, layouts.change(last, layout))
-      } else {
-        none
-      }
-
-      if cut is some(kind) { cuts.push(Cut { frame: ahead, kind }) }
-      summaries.push(Summary { histogram, follows_cut: cut is not none })
-      last_layout = layout
-      waiting.push_back(survey)
-    }
-
-    survey = waiting.pop_front() else panic("a frame is surveyed before its turn")
-    histogram = summaries[number - first].histogram
-    target = window.target(summaries, number - first, settings.radius)
-    correction = corrections.measure(number, histogram, target)
-    if correction.total > 0 { largest.offer(correction) }
-    {
-      splits = splitting.find(
-        survey.reading,
-        survey.tally,
-        histogram,
-        target,
-        work_sizes,
-        (at, edit into) => @fetch(number, at, edit into),
-      )
-
-      Plan.new(survey.reading, splits, target)
-        .carry_out((at, edit into) => @fetch(number, at, edit into), (_, bytes) => write(bytes))
-    } catch strips.Changed(_) {
-      fail Problem.changed(number)
+// Does jobs until there are none left, or another core has failed.
+fn Film.work(self, radius: window.Radius, chosen: Sizes) {
+  loop {
+    :ok(job) = schedule.changed.wait_for_item(() => Work.next_job()) else return
+    match take job {
+      :survey(number) => Work.add_survey(number, @survey_ahead(number, radius, chosen))
+      :correct(turn) => Work.add_plan(@plan(turn, radius, chosen))
+      :stop => return
     }
   }
+}
 
-  Report { frame_count: @frame_count, pixel_count: @format.pixel_count(), cuts, largest }
+fn Film.write_in_order(self, write: fn([u8]) fails io.Error) {
+  loop {
+    :ok(delivery) = schedule.changed.wait_for_item(() => Work.next_plan()) else fail Stopped {}
+    :planned(planned) = take delivery else break
+    Planned { correction, plan } = take planned
+    @carry_out(correction.frame, plan, (_, bytes) => write(bytes))
+    Work.add_written(correction)
+  }
+
+  if Work.results().problem is some(problem) { fail problem }
+}
+
+// Another core has failed, so the output has to be dropped.
+pub data Stopped {}
+
+fn Film.survey_ahead(self, number: Size, radius: window.Radius, chosen: Sizes) -> Outcome {
+  Survey { reading, tally, layout } = @survey(number, chosen) catch problem {
+    return :failed(problem)
+  }
+
+  histogram = Frozen.of(tally.histogram())
+  is_kept = sizes.can_keep_tallies(radius, tally.buckets.cell_count())
+  notes = Notes { reading, tally: if is_kept { tally } else { none } }
+  :surveyed(Surveyed { histogram, layout, notes })
+}
+
+fn Film.survey(self, number: Size, chosen: Sizes) -> Survey {
+  surveys.survey(
+    @format,
+    chosen,
+    (at, edit into) => @fetch(number, at, edit into),
+  ) catch surveys.TooBright(e) {
+    fail Problem.too_bright(number, e.level)
+  }
+}
+
+fn Film.plan(self, take turn: Turn, radius: window.Radius, chosen: Sizes) -> Planned {
+  Turn { number, notes, summaries, center } = take turn
+  Notes { reading, tally: kept } = take notes
+  tally = take kept else @count_again(number, reading, chosen)
+  histogram = summaries[center].histogram.value
+  target = window.target(summaries, center, radius)
+  correction = corrections.measure(number, histogram, target)
+  splits = splitting.find(
+    reading,
+    tally,
+    histogram,
+    target,
+    chosen,
+    (at, edit into) => @fetch(number, at, edit into),
+  ) catch strips.Changed(_) {
+    fail Problem.changed(number)
+  }
+
+  Planned { correction, plan: Plan.new(reading, splits, target) }
+}
+
+fn Film.count_again(self, number: Size, first: strips.Reading, chosen: Sizes) -> tallies.Tally {
+  again = @survey(number, chosen)
+  if again.reading != first { fail Problem.changed(number) }
+  take again.tally
+}
+
+fn Film.carry_out(self, number: Size, take plan: Plan, write: fn(Size, [u8]) fails io.Error) {
+  plan.carry_out((at, edit into) => @fetch(number, at, edit into), write) catch strips.Changed(_) {
+    fail Problem.changed(number)
+  }
 }
 
 fn Film.fetch(self, number: Size, at: Size, edit into: [u8]) {
   start = number * @format.frame_bytes() + at
   size = @file.read_at(start, edit into) catch e { fail Problem.unreadable(e) }
   if size < into.size { fail Problem.changed(number) }
-}
-
-fn Film.survey(self, number: Size, work_sizes: sizes.Sizes) -> Survey {
-  surveys.survey(
-    @format,
-    work_sizes,
-    (at, edit into) => @fetch(number, at, edit into),
-  ) catch surveys.TooBright(e) {
-    fail Problem.too_bright(number, e.level)
-  }
 }

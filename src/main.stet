@@ -8,6 +8,8 @@ import ./film
 import ./frames
 import ./layouts
 import ./marks
+import ./problems { Problem }
+import ./schedule
 import ./window
 
 // Removes flicker from a file of raw grayscale frames.
@@ -56,7 +58,7 @@ fn refuse_to_overwrite_inputs(options: Options) {
 fn run(options: Options) {
   format = frames.Format { width: options.width, height: options.height, depth: options.depth }
   scan = film.open(options.scan.path(), format)
-  settings = film.Settings {
+  settings = schedule.Settings {
     radius: options.radius,
     marked_cuts: read_marked_cuts(options),
     cut_threshold: options.cut_threshold,
@@ -64,8 +66,7 @@ fn run(options: Options) {
   }
 
   refuse_to_overwrite_inputs(options)
-  var report = ""
-  io.save_or_print(options.out.path(), write => { report = scan.steady(settings, write).text() })
+  report = scan.steady(settings, options.out.path()).text()
 
   // The report mustn't end up among the frames.
   if is_standard_output(options.out) {
@@ -84,7 +85,7 @@ fn report_error(exit_code: u8, message: Str) -> u8 {
   io.report(exit_code, "steady: {system.unquoted_line(message)}")
 }
 
-fn report_problem(problem: film.Problem) -> u8 {
+fn report_problem(problem: Problem) -> u8 {
   match problem {
     :unreadable(e) => report_error(2, "{e}")
     :not_a_file => report_error(2, "the scan has to be a regular file, since it's read twice")
@@ -105,12 +106,13 @@ fn main() -> u8 {
   options = cli.read<Options>("steady") catch e { return cli.report(e) }
   run(options) catch failure {
     return match failure {
-      film.Problem(problem) => report_problem(problem)
+      Problem(problem) => report_problem(problem)
       Refusal(:overwrites_scan) => report_error(2, "OUT would overwrite the scan")
       Refusal(:overwrites_cuts) => report_error(2, "OUT would overwrite the list of cuts")
       Refusal(:unreadable_cuts(e)) => report_error(2, "{e}")
       marks.BadLine(bad) =>
         report_error(2, "line {bad.line_number} of the list of cuts isn't a frame number")
+      film.Stopped(_) => report_error(3, "the run was stopped")
       io.Error(e) => report_error(3, "can't write the output: {e}")
     }
   }

@@ -21,11 +21,26 @@ pub type SlotCount = Int where 0 <= it <= 1 << 28
 // `max_slots` limits a sieve, unless one cell needs more.
 pub data Sizes { strip_height: Side, bucket_bits: buckets.Bits, max_slots: SlotCount }
 
-pub fn for_format(format: Format) -> Sizes {
+// More workers would only wait for the disk, and each has its own tables.
+const max_workers = 8
+
+// The most memory for the tallies of the frames that wait for their turn.
+const max_tally_bytes = 16 << 20
+
+pub fn worker_count(core_count: Size, frame_count: Size) -> Size {
+  min(min(core_count, max_workers), frame_count)
+}
+
+pub fn can_keep_tallies(radius: Size, tally_bytes: Size) -> Bool {
+  radius * tally_bytes <= max_tally_bytes
+}
+
+// The sieves of all the workers together take no more room than one frame.
+pub fn for_format(format: Format, workers: Size = 1) -> Sizes {
   Sizes {
     strip_height: min(max(strip_bytes / format.row_bytes(), min_strip_height), format.height),
     bucket_bits: bucket_bits(format),
-    max_slots: (format.frame_bytes() / 16).clamp(min_slots, 1 << 28),
+    max_slots: (format.frame_bytes() / (4 * workers)).clamp(min_slots, 1 << 28),
   }
 }
 

@@ -5,7 +5,7 @@ import ./histograms { Histogram }
 pub type Radius = Int where 0 <= it <= 65_535
 
 // What's kept of a frame while it's near the one that's being corrected.
-pub data Summary { histogram: Histogram, follows_cut: Bool }
+pub data Summary { histogram: Frozen<Histogram>, follows_cut: Bool }
 
 pub fn target(summaries: [Summary], center: Size, radius: Radius) -> Histogram {
   require center < summaries.size
@@ -50,7 +50,10 @@ fn blend_scene(scene: [Summary], center: Size, radius: Radius) -> Histogram {
 
   var shares = List<Share>()
   for at, summary in scene {
-    shares.push(Share { histogram: summary.histogram, weight: radius + 1 - (at - center).abs() })
+    shares.push(Share {
+      histogram: summary.histogram.value,
+      weight: radius + 1 - (at - center).abs(),
+    })
   }
 
   blending.blend(shares)

@@ -3,7 +3,7 @@ import ./samples
 // Each frame is one pixel.
 fn targets(levels: [Int], cuts: [Int], radius: Radius) -> List<Int> {
   summaries = List.filled_by(levels.size, at => Summary {
-    histogram: samples.histogram_of(8, [levels[at]]),
+    histogram: Frozen.of(samples.histogram_of(8, [levels[at]])),
     follows_cut: cuts.has(at),
   })
 

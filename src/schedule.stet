@@ -1,0 +1,179 @@
+// Hands out a film's work to several cores, a frame at a time, and puts the results back in order.
+// A frame is surveyed ahead of its turn, and corrected once all that it's blended with has been.
+import tasks
+import ./corrections { Correction, Largest }
+import ./dealing { Plan }
+import ./histograms { Histogram }
+import ./layouts { Layout, Percent }
+import ./problems { Problem }
+import ./report { Cut, CutKind }
+import ./strips { Reading }
+import ./tallies { Tally }
+import ./window { Radius, Summary }
+
+// `marked_cuts` has the numbers of frames that begin a scene, counting from 0. `top` is how many
+// corrections to report.
+pub data Settings { radius: Radius, marked_cuts: Set<Size>, cut_threshold: Percent, top: Size }
+
+// Says whether a scene begins at this frame, and why. `change` is from the frame before it.
+fn Settings.cut_at(self, frame: Size, change: Percent) -> CutKind? {
+  claim (result is not none) == (@marked_cuts.has(frame) or change >= @cut_threshold)
+
+  if @marked_cuts.has(frame) {
+    :marked
+  } else if change >= @cut_threshold {
+    :detected
+  } else {
+    none
+  }
+}
+
+// What's kept of a survey until the frame's turn. With no tally, the frame is counted again then.
+pub data Notes { reading: Reading, tally: Tally? }
+
+pub data Surveyed { histogram: Frozen<Histogram>, layout: Layout, notes: Notes }
+
+// A frame to correct, whose own summary is at `center`.
+pub data Turn { number: Size, notes: Notes, summaries: List<Summary>, center: Size }
+
+pub type Job = survey(Size) | correct(Turn) | stop
+
+// The frames before each of these counts have got that far, in this order.
+data Progress {
+  surveys_begun: Size = 0,
+  surveyed: Size = 0,
+  turns_begun: Size = 0,
+  written: Size = 0,
+}
+
+// - `surveys`, `plans` and `finished` hold results until those of the earlier frames have come.
+// - `summaries` are of consecutive frames, up to the last that's surveyed. So are `waiting`.
+// - `problem` is with the frame after those, and ends the film there.
+pub type Schedule {
+  settings: Settings,
+  frame_count: Size,
+  worker_count: Size,
+  progress: Progress = Progress {},
+  surveys: Map<Size, Outcome> = Map(),
+  plans: Map<Size, Planned> = Map(),
+  finished: Map<Size, Correction> = Map(),
+  summaries: Deque<Summary> = Deque(),
+  waiting: Deque<Notes> = Deque(),
+  last_layout: Layout? = none,
+  problem: Problem? = none,
+  cuts: List<Cut> = [],
+  largest: Largest,
+}
+
+pub type Outcome = surveyed(Surveyed) | failed(Problem)
+pub data Planned { correction: Correction, plan: Plan }
+
+// What there is for the core that writes frames in order.
+pub type Delivery = planned(Planned) | stop
+
+pub locked port Work = Schedule { next_job, add_survey, add_plan, next_plan, add_written, results }
+
+// This is woken whenever there may be something new to do.
+pub const changed = tasks.Notify.new()
+
+pub fn Schedule.new(take settings: Settings, frame_count: Size, worker_count: Size) -> Schedule {
+  largest = Largest.new(settings.top)
+  Schedule { settings, frame_count, worker_count, largest }
+}
+
+// Returns none if the worker has to wait. Corrections come first, as they free memory, and no work
+// gets further ahead than it takes to keep the workers busy.
+pub fn Schedule.next_job(edit self) -> Job? {
+  Progress { surveys_begun, turns_begun, written, .. } = @progress
+  if turns_begun == @turn_count() and (turns_begun == @frame_count or @problem is not none) {
+    return :stop
+  }
+
+  if turns_begun < min(@turn_count(), written + 2 * @worker_count) {
+    return :correct(@begin_turn())
+  }
+
+  if @problem is none
+      and surveys_begun < min(turns_begun + @settings.radius + @worker_count, @frame_count) {
+    @progress.surveys_begun += 1
+    return :survey(surveys_begun)
+  }
+
+  none
+}
+
+// How many frames have all of the surveys that they need.
+fn Schedule.turn_count(self) -> Size {
+  surveyed = @progress.surveyed
+  if surveyed == @frame_count { surveyed } else { max(surveyed - @settings.radius, 0) }
+}
+
+fn Schedule.begin_turn(edit self) -> Turn {
+  (number, radius) = (@progress.turns_begun, @settings.radius)
+  if number > radius { @summaries.pop_front() }
+  center = min(number, radius)
+  summaries = List.filled_by(min(center + radius + 1, @summaries.size), at => copy @summaries[at])
+  notes = @waiting.pop_front() else panic("a frame is surveyed before its turn")
+  @progress.turns_begun += 1
+  changed.wake_all()
+  Turn { number, notes, summaries, center }
+}
+
+pub fn Schedule.add_survey(edit self, number: Size, take outcome: Outcome) {
+  @surveys[number] = outcome
+  while take @surveys.swap_remove(@progress.surveyed) is some(next) {
+    match take next {
+      :surveyed(surveyed) => @add_in_order(surveyed)
+      :failed(problem) => @problem = problem
+    }
+  }
+
+  changed.wake_all()
+}
+
+fn Schedule.add_in_order(edit self, take surveyed: Surveyed) {
+  Surveyed { histogram, layout, notes } = take surveyed
+  frame = @progress.surveyed
+  cut = if @last_layout is some(last) {
+    @settings.cut_at(frame, layouts.change(last, layout))
+  } else {
+    none
+  }
+
+  if cut is some(kind) { @cuts.push(Cut { frame, kind }) }
+  @summaries.push_back(Summary { histogram, follows_cut: cut is not none })
+  @waiting.push_back(notes)
+  @last_layout = layout
+  @progress.surveyed += 1
+}
+
+pub fn Schedule.add_plan(edit self, take planned: Planned) {
+  @plans[planned.correction.frame] = planned
+  changed.wake_all()
+}
+
+// Returns none if the plan of the first frame that isn't written is still being made.
+pub fn Schedule.next_plan(edit self) -> Delivery? {
+  if @is_over() { return :stop }
+  :planned(try @plans.swap_remove(@progress.written))
+}
+
+fn Schedule.is_over(self) -> Bool {
+  @progress.written == @frame_count or (@problem is not none and @progress.written == @turn_count())
+}
+
+pub fn Schedule.add_written(edit self, correction: Correction) {
+  @finished[correction.frame] = correction
+  while @finished.swap_remove(@progress.written) is some(next) {
+    if next.total > 0 { @largest.offer(next) }
+    @progress.written += 1
+  }
+
+  changed.wake_all()
+}
+
+pub data Results { problem: Problem?, cuts: List<Cut>, largest: Largest }
+
+pub fn Schedule.results(self) -> Results {
+  Results { problem: @problem, cuts: @cuts, largest: @largest }
+}

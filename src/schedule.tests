@@ -1,0 +1,74 @@
+import random
+import ./frames { Format }
+import ./samples
+import ./sizes
+import ./surveys
+
+const format = Format { width: 1, height: 1, depth: 8 }
+
+// Each frame is one pixel, whose level is the frame's number.
+fn survey_of(number: Size) -> Outcome {
+  frame = [u8(number)]
+  survey = surveys.survey(
+    format,
+    sizes.for_format(format),
+    (at, edit into) => samples.fetch(frame, at, edit into),
+  )
+
+  notes = Notes { reading: survey.reading, tally: none }
+  :surveyed(Surveyed {
+    histogram: Frozen.of(survey.tally.histogram()),
+    layout: survey.layout,
+    notes,
+  })
+}
+
+type Few = Int where 1 <= it <= 5
+type Length = Int where 1 <= it <= 20
+
+test "in whatever order jobs end, each turn gets its own neighbors, and the first problem wins" (
+  seed: Int,
+  frame_count: Length,
+  worker_count: Few,
+  reach: Few,
+) {
+  var rng = random.new(seed), running = List<Job>(), turns = List<Int>(), is_stopped = false
+  (radius, first_bad) = (reach - 1, rng.below(2 * frame_count))
+  settings = Settings { radius, marked_cuts: Set(), cut_threshold: 100, top: frame_count }
+  var schedule = Schedule.new(settings, frame_count, worker_count)
+  while not is_stopped or not running.is_empty() {
+    while not is_stopped and running.size < worker_count and schedule.next_job() is some(job) {
+      if job is :stop { is_stopped = true } else { running.push(job) }
+    }
+
+    expect schedule.summaries.size <= 2 * radius + worker_count + 1
+    expect is_stopped or not running.is_empty()
+    if running.is_empty() { break }
+    match running.remove(rng.below(running.size)) {
+      :survey(number) => schedule.add_survey(
+        number,
+        if number < first_bad { survey_of(number) } else { :failed(:changed(number)) },
+      )
+      :correct(turn) => {
+        (first, end) = (max(turn.number - radius, 0), min(turn.number + radius + 1, frame_count))
+        expect turn.summaries.map(summary => samples.levels_of(summary.histogram.value)[0])
+          == List.filled_by(end - first, at => first + at)
+        expect turn.center == turn.number - first
+        turns.push(turn.number)
+        schedule.add_written(Correction { frame: turn.number, total: 1, net: 1, peak: 1 })
+      }
+      :stop => panic("that isn't run")
+    }
+  }
+
+  is_sound = first_bad >= frame_count
+  expected =
+    List.filled_by(if is_sound { frame_count } else { max(first_bad - radius, 0) }, at => at)
+  expect turns.sorted() == expected and schedule.is_over()
+  expect schedule.largest.kept.map(correction => correction.frame) == expected
+  expect if is_sound {
+    schedule.problem is none
+  } else {
+    schedule.problem is some(:changed(frame)) and frame == first_bad
+  }
+}
