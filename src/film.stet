@@ -4,6 +4,7 @@ import cores
 import io
 import ./corrections
 import ./dealing { Plan }
+import ./drafts { Draft }
 import ./frames { Format }
 import ./problems { Problem }
 import ./report { Report }
@@ -34,16 +35,11 @@ pub fn Film.steady(self, settings: Settings, out: Path?) -> Report {
   worker_count = sizes.worker_count(cores.count(), @frame_count)
   chosen = sizes.for_format(@format, worker_count)
   with Work = Schedule.new(settings, @frame_count, worker_count) {
-    cores.each(worker_count + 1, core => {
-      if core > 0 {
-        @work(settings.radius, chosen)
-      } else {
-        io.save_or_print(out, write => {
-          @check_marks(settings)
-          @write_in_order(write)
-        })
-      }
-    })
+    if out is some(path) and drafts.begin(path) is some(draft) {
+      draft.save(() => @steady_to_draft(settings, worker_count, chosen, draft))
+    } else {
+      @steady_in_order(settings, worker_count, chosen, out)
+    }
 
     results = Work.results()
     Report {
@@ -55,34 +51,76 @@ pub fn Film.steady(self, settings: Settings, out: Path?) -> Report {
   }
 }
 
+// Each worker writes its own frames, and one more core sends them to the disk meanwhile.
+fn Film.steady_to_draft(self, settings: Settings, worker_count: Size, chosen: Sizes, draft: Draft) {
+  @check_marks(settings)
+  frame_bytes = @format.frame_bytes()
+  draft.reserve(@frame_count * frame_bytes)
+  cores.each(worker_count + 1, core => {
+    if core == 0 { return sync_as_written(draft, chosen.frames_per_sync) }
+
+    @work(settings.radius, chosen, (take planned) => {
+      start = planned.correction.frame * frame_bytes
+      @carry_out(planned, (at, bytes) => draft.write_at(start + at, bytes))
+    })
+  })
+
+  fail_unless_whole()
+}
+
+// A stream takes frames in order, so the workers only plan them, and one more core does the rest.
+fn Film.steady_in_order(self, settings: Settings, worker_count: Size, chosen: Sizes, out: Path?) {
+  cores.each(worker_count + 1, core => {
+    if core > 0 {
+      return @work(settings.radius, chosen, (take planned) => Work.add_plan(planned))
+    }
+
+    io.save_or_print(out, write => {
+      @check_marks(settings)
+      loop {
+        :ok(next) = schedule.changed.wait_for_item(() => Work.next_plan()) else fail Stopped {}
+        :planned(planned) = take next else break
+        @carry_out(planned, (_, bytes) => write(bytes))
+      }
+
+      fail_unless_whole()
+    })
+  })
+}
+
 fn Film.check_marks(self, settings: Settings) {
   for cut in settings.marked_cuts {
     if cut >= @frame_count { fail Problem.cut_past_end(cut, @frame_count) }
   }
 }
 
+fn fail_unless_whole() {
+  if Work.results().problem is some(problem) { fail problem }
+  if not Work.is_over() { fail Stopped {} }
+}
+
+fn sync_as_written(draft: Draft, frames_apart: Size) {
+  var synced = 0
+  while schedule.changed.wait_until(
+    forever,
+    () => Work.written() >= synced + frames_apart or Work.is_over(),
+  ) {
+    if Work.is_over() { return }
+    synced = Work.written()
+    draft.sync()
+  }
+}
+
 // Does jobs until there are none left, or another core has failed.
-fn Film.work(self, radius: window.Radius, chosen: Sizes) {
+fn Film.work<E>(self, radius: window.Radius, chosen: Sizes, deliver: fn(take Planned) fails E) {
   loop {
     :ok(job) = schedule.changed.wait_for_item(() => Work.next_job()) else return
     match take job {
       :survey(number) => Work.add_survey(number, @survey_ahead(number, radius, chosen))
-      :correct(turn) => Work.add_plan(@plan(turn, radius, chosen))
+      :correct(turn) => deliver(@plan(turn, radius, chosen))
       :stop => return
     }
   }
-}
-
-fn Film.write_in_order(self, write: fn([u8]) fails io.Error) {
-  loop {
-    :ok(delivery) = schedule.changed.wait_for_item(() => Work.next_plan()) else fail Stopped {}
-    :planned(planned) = take delivery else break
-    Planned { correction, plan } = take planned
-    @carry_out(correction.frame, plan, (_, bytes) => write(bytes))
-    Work.add_written(correction)
-  }
-
-  if Work.results().problem is some(problem) { fail problem }
 }
 
 // Another core has failed, so the output has to be dropped.
@@ -136,10 +174,16 @@ fn Film.count_again(self, number: Size, first: strips.Reading, chosen: Sizes) ->
   take again.tally
 }
 
-fn Film.carry_out(self, number: Size, take plan: Plan, write: fn(Size, [u8]) fails io.Error) {
-  plan.carry_out((at, edit into) => @fetch(number, at, edit into), write) catch strips.Changed(_) {
-    fail Problem.changed(number)
+fn Film.carry_out(self, take planned: Planned, write: fn(Size, [u8]) fails io.Error) {
+  Planned { correction, plan } = take planned
+  plan.carry_out(
+    (at, edit into) => @fetch(correction.frame, at, edit into),
+    write,
+  ) catch strips.Changed(_) {
+    fail Problem.changed(correction.frame)
   }
+
+  Work.add_written(correction)
 }
 
 fn Film.fetch(self, number: Size, at: Size, edit into: [u8]) {

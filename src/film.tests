@@ -1,3 +1,4 @@
+import sim
 import system { FakeDisk }
 
 test "a scan that changes after its survey is noticed, whether or not its tally was kept"
@@ -19,5 +20,33 @@ test "a scan that changes after its survey is noticed, whether or not its tally 
 
 fn correct(scan: Film, take turn: Turn) {
   planned = scan.plan(turn, 1, sizes.for_format(scan.format))
-  scan.carry_out(1, planned.plan, (_, _) => panic("nothing of a changed strip is written"))
+  settings = Settings { radius: 1, marked_cuts: Set(), cut_threshold: 100, top: 0 }
+  with Work = Schedule.new(settings, 2, 1) {
+    scan.carry_out(planned, (_, _) => panic("nothing of a changed strip is written"))
+  }
+}
+
+fn save_with_syncs(settings: Settings) {
+  scan = open("in", Format { width: 2, height: 1, depth: 8 })
+  chosen = Sizes { ..sizes.for_format(scan.format), frames_per_sync: 1 }
+  draft = drafts.begin("out") else fail Stopped {}
+  with Work = Schedule.new(settings, scan.frame_count, 3) {
+    draft.save(() => scan.steady_to_draft(settings, 3, chosen, draft))
+  }
+}
+
+test "with several workers and a sync after each frame, a save that succeeds lasts"
+    with Fs, Disk, FileInfo, FileControl = FakeDisk.new() {
+  io.save("in", [10, 50, 30, 70, 10, 50, 30, 70])
+  io.save("out", "old")
+  settings = Settings { radius: 1, marked_cuts: Set(), cut_threshold: 100, top: 0 }
+  var is_saved = false
+  simulate(() => {
+    save_with_syncs(settings) catch _ { return }
+    is_saved = true
+  })
+
+  Disk.restart(Sim.below(9))
+  out = io.read("out")
+  expect out == [17, 57, 20, 60, 20, 60, 23, 63] or (out == "old".bytes and not is_saved)
 }

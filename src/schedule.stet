@@ -71,7 +71,16 @@ pub data Planned { correction: Correction, plan: Plan }
 // What there is for the core that writes frames in order.
 pub type Delivery = planned(Planned) | stop
 
-pub locked port Work = Schedule { next_job, add_survey, add_plan, next_plan, add_written, results }
+pub locked port Work = Schedule {
+  next_job,
+  add_survey,
+  add_plan,
+  next_plan,
+  add_written,
+  written,
+  is_over,
+  results,
+}
 
 // This is woken whenever there may be something new to do.
 pub const changed = tasks.Notify.new()
@@ -158,7 +167,9 @@ pub fn Schedule.next_plan(edit self) -> Delivery? {
   :planned(try @plans.swap_remove(@progress.written))
 }
 
-fn Schedule.is_over(self) -> Bool {
+pub fn Schedule.written(self) -> Size { @progress.written }
+
+pub fn Schedule.is_over(self) -> Bool {
   @progress.written == @frame_count or (@problem is not none and @progress.written == @turn_count())
 }
 

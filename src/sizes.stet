@@ -19,7 +19,15 @@ const min_slots = 1 << 19
 pub type SlotCount = Int where 0 <= it <= 1 << 28
 
 // `max_slots` limits a sieve, unless one cell needs more.
-pub data Sizes { strip_height: Side, bucket_bits: buckets.Bits, max_slots: SlotCount }
+pub data Sizes {
+  strip_height: Side,
+  bucket_bits: buckets.Bits,
+  max_slots: SlotCount,
+  frames_per_sync: Size = 1,
+}
+
+// A draft is synced each time that this much more is written, so that little is left for the end.
+const sync_bytes = 16 << 20
 
 // More workers would only wait for the disk, and each has its own tables.
 const max_workers = 8
@@ -41,6 +49,7 @@ pub fn for_format(format: Format, workers: Size = 1) -> Sizes {
     strip_height: min(max(strip_bytes / format.row_bytes(), min_strip_height), format.height),
     bucket_bits: bucket_bits(format),
     max_slots: (format.frame_bytes() / (4 * workers)).clamp(min_slots, 1 << 28),
+    frames_per_sync: sync_bytes.ceil_div(format.frame_bytes()),
   }
 }
 
@@ -55,5 +64,4 @@ fn bucket_bits(format: Format) -> buckets.Bits {
 expect [8, 10, 16].map(depth => bucket_bits(Format { width: 2048, height: 1556, depth }))
   == [11, 6, 4]
 
-expect for_format(Format { width: 2, height: 1, depth: 8 })
-  == Sizes { strip_height: 1, bucket_bits: 0, max_slots: min_slots }
+expect for_format(Format { width: 65_535, height: 100, depth: 16 }).strip_height == 8

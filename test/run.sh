@@ -26,6 +26,19 @@ expect_text out "3 frames in 1 scene"
 "$PROGRAM" scan - --width 2 --height 1 -r 1 2> err | cmp expected -
 "$PROGRAM" scan /dev/stdout --width 2 --height 1 -r 1 2> err | cmp expected -
 
+# A file keeps its mode, a link stays a link, and a run that fails leaves nothing behind.
+chmod 640 steady
+expect_exit 0 "$PROGRAM" scan steady --width 2 --height 1 -r 0
+cmp scan steady
+[ "$(stat -c %a steady)" = 640 ]
+ln -s steady to_steady
+expect_exit 0 "$PROGRAM" scan to_steady --width 2 --height 1 -r 1
+[ -L to_steady ]
+cmp expected steady
+mkdir empty
+expect_exit 1 "$PROGRAM" scan empty/steady --width 1 --height 1 --depth 9
+rmdir empty
+
 ln -s scan link
 expect_exit 2 "$PROGRAM" scan link --width 2 --height 1
 expect_text err 'would overwrite the scan'
