@@ -1,28 +1,38 @@
 // Measures how much each frame is changed, and keeps the largest corrections.
 import ./histograms { Histogram }
+import ./splitting { Splits }
+
+type LevelCount = Int where 1 <= it <= 65_536
 
 // These are in levels. `total` adds up how far each pixel moves, `net` adds up the same with its
 // sign, and `peak` is the furthest that any pixel moves.
 pub data Correction { frame: Size, total: Int, net: Int, peak: Int }
 
-// Pixels keep their ranks, so the two histograms say how far each one moves.
-pub fn measure(frame: Size, before: Histogram, after: Histogram) -> Correction {
+// Pixels keep their ranks, so the two histograms say how many cross each edge between levels, and
+// the splits say how far they go.
+pub simd fn measure(
+  frame: Size,
+  before: Histogram,
+  after: Histogram,
+  splits: Splits,
+) -> Correction {
   require before.level_count() == after.level_count(), before.pixel_count() == after.pixel_count()
 
-  var correction = Correction { frame, total: 0, net: 0, peak: 0 }, rank = u32(0), from = 0, to = 0
-  while rank < before.pixel_count() {
-    while before.starts[from + 1] <= rank { from += 1 }
-    while after.starts[to + 1] <= rank { to += 1 }
-
-    // All the pixels up to this rank make the same move.
-    end = min(before.starts[from + 1], after.starts[to + 1])
-    correction.total += (to - from).abs() * (end - rank)
-    correction.net += (to - from) * (end - rank)
-    correction.peak = max(correction.peak, (to - from).abs())
-    rank = end
+  size = LevelCount(before.level_count())
+  (from, to) = (before.starts[..size + 1], after.starts[..size + 1])
+  (lowest, highest) = (splits.lowest[..size], splits.highest[..size])
+  var total = 0, net = 0, peak = i32(0)
+  for level in 0..size {
+    total += Int(max(from[level], to[level]) - min(from[level], to[level]))
+    net += Int(from[level]) - Int(to[level])
   }
 
-  correction
+  for level in 0..size {
+    furthest = max(i32(highest[level]) - i32(level), i32(level) - i32(lowest[level]))
+    peak = max(peak, if from[level] < from[level + 1] { furthest } else { 0 })
+  }
+
+  Correction { frame, total, net, peak }
 }
 
 // The largest corrections so far, from the largest down. Of equal ones, the earlier comes first.

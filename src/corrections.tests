@@ -2,6 +2,7 @@ import random
 import ./dealing
 import ./frames { Depth, Format }
 import ./samples
+import ./sizes
 
 test "the measure agrees with comparing the pixels" (seed: Int, depth: Depth) {
   var rng = random.new(seed)
@@ -14,7 +15,8 @@ test "the measure agrees with comparing the pixels" (seed: Int, depth: Depth) {
   dealt = samples.decode(depth, frame)
   moves = List.filled_by(30, at => dealt[at] - levels[at])
   distances = moves.map(move => move.abs())
-  correction = measure(7, before, after)
+  (splits, _) = samples.split(format, levels, after, sizes.for_format(format))
+  correction = measure(7, before, after, splits)
   expect correction.total == distances.sum() and correction.net == moves.sum()
   expect correction.peak == distances.max() and correction.frame == 7
 }

@@ -153,7 +153,6 @@ fn Film.plan(self, take turn: Turn, radius: window.Radius, chosen: Sizes) -> Pla
   tally = take kept else @count_again(number, reading, chosen)
   histogram = summaries[center].histogram.value
   target = window.target(summaries, center, radius)
-  correction = corrections.measure(number, histogram, target)
   splits = splitting.find(
     reading,
     tally,
@@ -165,6 +164,7 @@ fn Film.plan(self, take turn: Turn, radius: window.Radius, chosen: Sizes) -> Pla
     fail Problem.changed(number)
   }
 
+  correction = corrections.measure(number, histogram, target, splits)
   Planned { correction, plan: Plan.new(reading, splits, target) }
 }
 

@@ -17,6 +17,10 @@ pub fn Format.pixel_bytes(self) -> Size {
 pub fn Format.row_bytes(self) -> Size { @width * @pixel_bytes() }
 pub fn Format.frame_bytes(self) -> Size { @height * @row_bytes() }
 
+pub inline fn level_at<pixel_bytes>(bytes: [u8], x: Size) -> u16 {
+  if pixel_bytes == 1 { bytes[x] } else { bytes.load_le16(2 * x) }
+}
+
 // The levels have to fit the depth.
 pub simd fn store(depth: Depth, levels: [u16], edit bytes: [u8]) {
   if depth == 8 {

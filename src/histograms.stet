@@ -12,6 +12,12 @@ pub fn Histogram.of_counts(counts: [u32]) -> Histogram {
   Histogram { starts }
 }
 
+pub fn Histogram.of_starts(take starts: List<u32>) -> Histogram {
+  require starts.size >= 2
+
+  Histogram { starts }
+}
+
 pub fn Histogram.level_count(self) -> Size { @starts.size - 1 }
 pub fn Histogram.pixel_count(self) -> u32 { @starts[@level_count()] }
 pub fn Histogram.count(self, level: Size) -> u32 { @starts[level + 1] - @starts[level] }

@@ -49,7 +49,13 @@ pub fn Meter.new(format: Format) -> Meter {
 pub fn Meter.add(edit self, strip: Strip) {
   margin = @column_edges[0]
   for y in max(strip.top, @row_edges[0])..min(strip.bottom, @row_edges[@row_edges.size - 1]) {
-    add_row(@depth, strip.row(y)[margin * strip.format.pixel_bytes()..], edit @column_sums)
+    bytes = strip.row(y)[margin * strip.format.pixel_bytes()..]
+    if @depth == 8 {
+      add_row<1>(bytes, edit @column_sums)
+    } else {
+      add_row<2>(bytes, edit @column_sums)
+    }
+
     row = @cells.size / (@column_edges.size - 1)
     if y + 1 < @row_edges[row + 1] { continue }
 
@@ -78,14 +84,19 @@ fn cell_edges(side: frames.Side) -> List<Int> {
   List.filled_by(cell_count + 1, edge => margin + edge * inside / cell_count)
 }
 
-simd fn add_row(depth: frames.Depth, row: [u8], edit sums: [u32]) {
-  if depth == 8 {
-    narrow = row[..sums.size]
-    for x in 0..sums.size { sums[x] += narrow[x] }
-  } else {
-    wide = row[..2 * sums.size]
-    for x in 0..sums.size { sums[x] += wide.load_le16(2 * x) }
+simd fn add_row<pixel_bytes>(bytes: [u8], edit sums: [u32]) {
+  own = bytes[..sums.size * pixel_bytes]
+  whole = sums.size / 16 * 16
+  for row in 0..whole / 16 {
+    (part, at) = (own[16 * row * pixel_bytes..][..16 * pixel_bytes], 16 * row)
+    var levels = [u32(0); 16], totals = [u32(0); 16]
+    for k in 0..16 { levels[k] = frames.level_at<pixel_bytes>(part, k) }
+    for k in 0..16 { totals[k] = sums[at + k] }
+    for k in 0..16 { totals[k] += levels[k] }
+    for k in 0..16 { sums[at + k] = totals[k] }
   }
+
+  for x in whole..sums.size { sums[x] += frames.level_at<pixel_bytes>(own, x) }
 }
 
 // How much two frames differ, in their pictures or in their mean brightness, whichever is more.

@@ -4,6 +4,8 @@ import ./buckets
 import ./frames { Depth, Format }
 import ./histograms { Histogram }
 import ./sizes { Sizes }
+import ./splitting { Splits }
+import ./surveys
 
 pub fn encode(depth: Depth, levels: [Int]) -> List<u8> {
   var bytes = List<u8>()
@@ -86,4 +88,25 @@ pub fn random_sizes(edit rng: random.Rng, format: Format) -> Sizes {
     bucket_bits: if is_exact { buckets.exact_bits } else { rng.below(min(7, 19 - format.depth)) },
     max_slots: format.pixel_count() >> rng.below(4),
   }
+}
+
+// Returns a frame's splits, and whether finding them read the frame again.
+pub fn split(format: Format, levels: [Int], target: Histogram, sizes: Sizes) -> (Splits, Bool) {
+  frame = encode(format.depth, levels)
+  survey = surveys.survey(format, sizes, (at, edit into) => fetch(frame, at, edit into))
+  var was_read = false
+  histogram = survey.tally.histogram()
+  splits = splitting.find(
+    survey.reading,
+    survey.tally,
+    histogram,
+    target,
+    sizes,
+    (at, edit into) => {
+      was_read = true
+      fetch(frame, at, edit into)
+    },
+  )
+
+  (splits, was_read)
 }

@@ -1,7 +1,7 @@
 // The order of a frame's pixels: by level, and then by the sum of the eight levels around each.
 // Beyond the frame's edge, the nearest pixel is repeated.
 import cpu/simd512
-import ./frames { Depth }
+import ./frames { Depth, level_at }
 import ./strips { Strip }
 
 // Vector code works on whole blocks of pixels.
@@ -77,8 +77,4 @@ simd fn Span.add_up<pixel_bytes>(edit self, above: [u8], middle: [u8], below: [u
 
   for x in 0..size { @levels[x] = level_at<pixel_bytes>(own, x + 1) }
   for x in 0..size { @sums[x] = @columns[x] + @pairs[x + 1] + @columns[x + 2] }
-}
-
-inline fn level_at<pixel_bytes>(bytes: [u8], x: Size) -> u16 {
-  if pixel_bytes == 1 { bytes[x] } else { bytes.load_le16(2 * x) }
 }

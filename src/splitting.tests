@@ -2,30 +2,13 @@ import random
 import ./frames { Depth, Format }
 import ./model
 import ./samples
-import ./surveys
 
 type Small = Int where 1 <= it <= 12
 
-// Returns the splits, and whether finding them read the frame again. `ranks` are the boundaries of
-// the target's levels from 1 up.
+// `ranks` are the boundaries of the target's levels from 1 up.
 fn split(format: Format, levels: [Int], ranks: [Int], sizes: Sizes) -> (Splits, Bool) {
-  frame = samples.encode(format.depth, levels)
-  survey = surveys.survey(format, sizes, (at, edit into) => samples.fetch(frame, at, edit into))
   target = List.filled_by(levels.size, rank => ranks.count(boundary => boundary <= rank))
-  var was_read = false
-  splits = find(
-    survey.reading,
-    survey.tally,
-    survey.tally.histogram(),
-    samples.histogram_of(format.depth, target),
-    sizes,
-    (at, edit into) => {
-      was_read = true
-      samples.fetch(frame, at, edit into)
-    },
-  )
-
-  (splits, was_read)
+  samples.split(format, levels, samples.histogram_of(format.depth, target), sizes)
 }
 
 test "boundaries between levels need no look at the pixels" {
