@@ -127,7 +127,7 @@ pub fn Plan.carry_out<E>(
   write: fn(Size, [u8]) fails E,
 ) {
   format = @reading.format
-  var ties = take @ties, span = Span.new(), dealt = [u16(0); spans.max_size]
+  var ties = take @ties, span = Span.new(), dealt = Box.of([u16(0); spans.max_size])
   var marks = [u64(0); spans.max_blocks], positions = picks.no_positions()
   var tied = [Tied { x: 0, boundary: 0 }; spans.max_size]
   @reading.repeat(fetch, (edit strip) => {

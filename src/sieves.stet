@@ -64,7 +64,7 @@ pub fn Sieve.want(edit self, cell: u32, kept: Catch) {
 
 pub fn Sieve.sift<E>(edit self, reading: strips.Reading, fetch: fn(Size, edit [u8]) fails E) {
   @slots = List.filled(@slot_count + overrun, u32(0))
-  var span = Span.new(), cells = [u32(0); spans.max_size]
+  var span = Span.new(), cells = Box.of([u32(0); spans.max_size])
   var marks = [u64(0); spans.max_blocks], positions = picks.no_positions()
   reading.repeat(fetch, (edit strip) => {
     for at in 0..strip.pixel_count() by spans.max_size {

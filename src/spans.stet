@@ -18,40 +18,32 @@ type Column = u32 where it <= 3 * 65_535
 pub fn max_sum(depth: Depth) -> Size { 8 * ((1 << depth) - 1) }
 
 // A run of a strip's pixels, which may cross the ends of rows. The rest of its last block is zeros.
-// `pairs` adds up the levels above and below each pixel, and `columns` adds its own as well. Both
-// begin one pixel early.
 pub type Span {
-  pub readonly size: SpanSize = 0,
   pub readonly levels: [u16; max_size] = [0; max_size],
   pub readonly sums: [Sum; max_size] = [0; max_size],
-  pairs: [Pair; max_size + 32] = [0; max_size + 32],
-  columns: [Column; max_size + 32] = [0; max_size + 32],
+  pub readonly size: SpanSize = 0,
 }
 
-pub fn Span.new() -> Span { Span {} }
+// Scratch space for vector code is boxed. That aligns it to the cache's lines, as the stack
+// doesn't.
+pub fn Span.new() -> Box<Span> { Box.of(Span {}) }
+
 pub fn Span.block_count(self) -> BlockCount { (@size + block_size - 1) / block_size }
 
 // Takes as many of the strip's pixels as fit, from number `at` on.
 pub fn Span.load(edit self, strip: Strip, at: Size) {
   @size = min(strip.pixel_count() - at, max_size)
   (above, middle, below) = (strip.around(at, 0), strip.around(at, 1), strip.around(at, 2))
+  match strip.format.depth {
+    8 => @add_up_narrow<1>(above, middle, below)
+    9..=13 => @add_up_narrow<2>(above, middle, below)
+    else => @add_up_wide(above, middle, below)
+  }
+
   if strip.format.depth == 8 {
-    @add_up<1>(above, middle, below)
+    @mend_ends<1>(above, middle, below, strip.format.width, at)
   } else {
-    @add_up<2>(above, middle, below)
-  }
-
-  // A pixel at the end of a row is its own neighbor.
-  width = strip.format.width
-  first_start = (width - at % width) % width
-  for x in first_start..@size by width {
-    @sums[x] = @columns[x + 1] + @pairs[x + 1] + @columns[if width > 1 { x + 2 } else { x + 1 }]
-  }
-
-  if width > 1 {
-    for x in (first_start + width - 1) % width..@size by width {
-      @sums[x] = @columns[x] + @pairs[x + 1] + @columns[x + 1]
-    }
+    @mend_ends<2>(above, middle, below, strip.format.width, at)
   }
 
   for x in @size..@block_count() * block_size { (@levels[x], @sums[x]) = (0, 0) }
@@ -64,17 +56,89 @@ pub simd fn Span.brightest(self) -> u16 {
   level
 }
 
-simd fn Span.add_up<pixel_bytes>(edit self, above: [u8], middle: [u8], below: [u8]) {
+// Eight levels of up to 13 bits add up in 16. A sum only wraps if a level is too high for the
+// depth, and then the frame is refused.
+simd fn Span.add_up_narrow<pixel_bytes>(edit self, above: [u8], middle: [u8], below: [u8]) {
   simd512.enable()
-  size = @block_count() * block_size
-  byte_count = (size + 32) * pixel_bytes
+  byte_count = (@block_count() * block_size + 2) * pixel_bytes
   (top, own, bottom) = (above[..byte_count], middle[..byte_count], below[..byte_count])
-  for x in 0..size + 32 {
-    pair = u32(level_at<pixel_bytes>(top, x)) + u32(level_at<pixel_bytes>(bottom, x))
-    @pairs[x] = pair
-    @columns[x] = pair + u32(level_at<pixel_bytes>(own, x))
+  for row in 0..2 * @block_count() {
+    at = 32 * row
+    var sums = [u16(0); 32]
+    for column in 0..3 {
+      for k in 0..32 { sums[k] +%= level_at<pixel_bytes>(top, at + k + column) }
+      for k in 0..32 { sums[k] +%= level_at<pixel_bytes>(bottom, at + k + column) }
+    }
+
+    for k in 0..32 { sums[k] +%= level_at<pixel_bytes>(own, at + k) }
+    for k in 0..32 { sums[k] +%= level_at<pixel_bytes>(own, at + k + 2) }
+    for k in 0..32 { @sums[at + k] = u32(sums[k]) }
+    for k in 0..32 { @levels[at + k] = level_at<pixel_bytes>(own, at + k + 1) }
+  }
+}
+
+// Each column is added up once, and shifted into place for the pixels on both sides of it.
+simd fn Span.add_up_wide(edit self, above: [u8], middle: [u8], below: [u8]) {
+  simd512.enable()
+  byte_count = (@block_count() * block_size + 16) * 2
+  (top, own, bottom) = (above[..byte_count], middle[..byte_count], below[..byte_count])
+  var pairs = [Pair(0); 16], columns = [Column(0); 16]
+  add_columns(top, own, bottom, 0, edit pairs, edit columns)
+  for row in 0..4 * @block_count() {
+    at = 16 * row
+    var next_pairs = [Pair(0); 16], next_columns = [Column(0); 16]
+    var centers = [Pair(0); 16], rights = [Column(0); 16]
+    add_columns(top, own, bottom, at + 16, edit next_pairs, edit next_columns)
+    for k in 0..16 {
+      centers[k] = if k < 15 { pairs[k + 1] } else { next_pairs[k - 15] }
+    }
+
+    for k in 0..16 {
+      rights[k] = if k < 14 { columns[k + 2] } else { next_columns[k - 14] }
+    }
+
+    for k in 0..16 { @sums[at + k] = columns[k] + centers[k] + rights[k] }
+    for k in 0..16 { @levels[at + k] = level_at<2>(own, at + k + 1) }
+    (pairs, columns) = (next_pairs, next_columns)
+  }
+}
+
+// A pair is the levels above and below a pixel, and a column has its own too.
+inline fn add_columns(
+  top: [u8],
+  own: [u8],
+  bottom: [u8],
+  at: Size,
+  edit pairs: [Pair; 16],
+  edit columns: [Column; 16],
+) {
+  for k in 0..16 {
+    pairs[k] = u32(level_at<2>(top, at + k)) + u32(level_at<2>(bottom, at + k))
   }
 
-  for x in 0..size { @levels[x] = level_at<pixel_bytes>(own, x + 1) }
-  for x in 0..size { @sums[x] = @columns[x] + @pairs[x + 1] + @columns[x + 2] }
+  for k in 0..16 { columns[k] = pairs[k] + u32(level_at<2>(own, at + k)) }
+}
+
+// A pixel at the end of a row is its own neighbor, in place of the one from the other end.
+fn Span.mend_ends<pixel_bytes>(
+  edit self,
+  above: [u8],
+  middle: [u8],
+  below: [u8],
+  width: frames.Side,
+  at: Size,
+) {
+  for start in -(at % width)..@size by width {
+    for x in [start, start + width - 1] {
+      if x < 0 or x >= @size { continue }
+      var sum = -Int(@levels[x])
+      for column in [max(x - 1, start), x, min(x + 1, start + width - 1)] {
+        sum += level_at<pixel_bytes>(above, column + 1)
+        sum += level_at<pixel_bytes>(middle, column + 1)
+        sum += level_at<pixel_bytes>(below, column + 1)
+      }
+
+      @sums[x] = u32(sum)
+    }
+  }
 }

@@ -47,9 +47,11 @@ test "a span has each pixel's level and surroundings" (
 test "spans may begin and end anywhere in a row" {
   width = each(1, 2, 33, max_size - 1, max_size, max_size + 1, 2 * max_size + 5)
   height = 3 + 2 * max_size / width
-  check(width, Format { width, height, depth: each(8, 16) }, height - 1)
+  check(width, Format { width, height, depth: each(8, 13, 16) }, height - 1)
 }
 
 test "the brightest surroundings fit" {
-  expect scan(Format { width: 1, height: 1, depth: 16 }, 1, [65_535]).0 == [(65_535, max_sum(16))]
+  depth = each(8..17)
+  white = (1 << depth) - 1
+  expect scan(Format { width: 3, height: 1, depth }, 1, [white; 3]).0 == [(white, 8 * white); 3]
 }

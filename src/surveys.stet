@@ -14,7 +14,10 @@ pub data TooBright { level: Int }
 
 pub fn survey<E>(format: Format, sizes: Sizes, fetch: fn(Size, edit [u8]) fails E) -> Survey {
   var counter = Counter.new(buckets.fit(format, sizes.bucket_bits, fetch))
-  var meter = Meter.new(format), span = Span.new(), cells = [u32(0); spans.max_size], brightest = 0
+  var meter = Meter.new(format)
+  var span = Span.new()
+  var cells = Box.of([u32(0); spans.max_size])
+  var brightest = 0
   has_spare_bits = format.depth % 8 != 0
   reading = strips.read_first(format, sizes.strip_height, fetch, strip => {
     for at in 0..strip.pixel_count() by spans.max_size {
