@@ -6,8 +6,9 @@ import cpu/simd512
 import ./frames { Format }
 import ./histograms { Histogram }
 import ./picks { Marks }
+import ./plateaus { Plateau }
 import ./sizes { Sizes }
-import ./spans { Span }
+import ./spans { Levels, Span }
 import ./splitting { Splits }
 import ./strips { Reading }
 import ./surveys
@@ -18,17 +19,15 @@ import ./ties { Ties }
 const no_threshold = 0x8000
 const several_thresholds = 0xffff
 
-// What each pixel of a frame is to become. `boundaries` are the target's starts.
+// What each pixel of a frame is to become. A plateau's position is its tie's first boundary.
 pub type Plan {
   reading: Reading,
   entries: List<u32>,
   highest: List<u16>,
   thresholds: List<u32>,
-  boundaries: List<u32>,
   ties: Ties,
+  plateaus: List<Plateau>,
 }
-
-type Levels = [u16; spans.max_size]
 
 // A pixel of a span that's in the tie whose first boundary this is.
 data Tied { x: u16, boundary: u16 }
@@ -106,15 +105,31 @@ pub fn Plan.new(take reading: Reading, take splits: Splits, take target: Histogr
     (threshold << 16) | lowest
   })
 
-  ties = Ties.new(splits.ties, target.starts)
+  flat = find_plateaus(splits, reading.format)
+  ties = Ties.new(splits.ties, target.into_starts())
   Plan {
     reading,
     entries,
     highest: take splits.highest,
     thresholds: take splits.thresholds,
-    boundaries: target.into_starts(),
     ties,
+    plateaus: flat,
   }
+}
+
+// A tie is a plateau's if its sum is 8 times its level.
+fn find_plateaus(splits: Splits, format: Format) -> List<Plateau> {
+  var found = List<Plateau>()
+  for tie in splits.ties {
+    sum = splits.thresholds[tie.boundary] / 2
+    level = u16(sum / 8)
+    if sum % 8 == 0 and splits.lowest[level] < tie.boundary <= splits.highest[level] {
+      plateau = Plateau { level, pixel_count: tie.count, position: tie.boundary }
+      plateaus.offer(edit found, plateau, format.pixel_count())
+    }
+  }
+
+  found
 }
 
 // This leaves 15 bits of a sum.
@@ -130,15 +145,22 @@ pub fn Plan.carry_out<E>(
   var ties = take @ties, span = Span.new(), dealt = Box.of([u16(0); spans.max_size])
   var marks = [u64(0); spans.max_blocks], positions = picks.no_positions()
   var tied = [Tied { x: 0, boundary: 0 }; spans.max_size]
+  var taken = [u64(0); spans.max_blocks]
+  gaps = @plateaus.map(plateau => ties.gaps(plateau.position))
   @reading.repeat(fetch, (edit strip) => {
     for at in 0..strip.pixel_count() by spans.max_size {
       span.load(strip, at)
       deal_by_entries(@entries, format.depth, span, edit dealt, edit marks)
+      for i, plateau in @plateaus {
+        if plateau.take_marks(span, edit marks, edit taken) == 0 { continue }
+        ties.deal_marked(plateau.position, gaps[i], taken[..span.block_count()], edit dealt)
+      }
+
       unsure_count = picks.list(marks, span.size, edit positions)
       unsure = positions[..unsure_count]
       tied_count =
         deal_by_thresholds(@entries, @highest, @thresholds, span, unsure, edit dealt, edit tied)
-      deal_ties(edit ties, @boundaries, tied[..tied_count], edit dealt)
+      deal_ties(edit ties, tied[..tied_count], edit dealt)
       strip.replace(at, dealt[..span.size])
     }
 
@@ -217,7 +239,7 @@ fn deal_by_thresholds(
   tied_count
 }
 
-fn deal_ties(edit ties: Ties, boundaries: [u32], tied: [Tied], edit dealt: Levels) {
+fn deal_ties(edit ties: Ties, tied: [Tied], edit dealt: Levels) {
   hint.no_inline()
-  for pixel in tied { dealt[pixel.x] = ties.next_level(pixel.boundary, boundaries) }
+  for pixel in tied { dealt[pixel.x] = ties.next_level(pixel.boundary) }
 }

@@ -88,3 +88,21 @@ test "a frame of several spans, with flat areas, matches the model" (seed: Int, 
   target.sort()
   expect deal_levels(depth, width, levels, target, seed) == model.deal(levels, width, target)
 }
+
+test "clipped areas that are spread over many levels match the model" (seed: Int, depth: Depth) {
+  var rng = random.new(seed), levels = List<Int>(), target = List<Int>()
+  (width, white) = (40 + rng.below(40), (1 << depth) - 1)
+  flats = [0, white, rng.below(white)]
+  for row in 0..18 {
+    for _ in 0..width {
+      levels.push(if rng.below(40) == 0 { rng.below(white) } else { flats[row / 6] })
+    }
+  }
+
+  for _ in 0..6 {
+    target.extend(samples.random_levels(edit rng, depth, 3 * width))
+  }
+
+  target.sort()
+  expect deal_levels(depth, width, levels, target, seed) == model.deal(levels, width, target)
+}

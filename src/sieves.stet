@@ -4,6 +4,7 @@ import cpu/simd
 import cpu/simd512
 import ./buckets { Buckets, Cells }
 import ./picks { Marks, Positions }
+import ./plateaus { Plateau }
 import ./spans { Span }
 import ./strips
 
@@ -30,19 +31,22 @@ pub const overrun = 16
 // - `wanted` has a bit for each cell, and `earlier` says how many are set before each of its words.
 // - `cursors` has one for each wanted cell. A listed cell's is twice its next slot. A counted one's
 //   is odd, and twice the slot that a sum of 0 would have.
-// - `slots` has the catches, one after another.
+// - `slots` has the catches, one after another. A plateau's position is the slot that counts it.
 pub type Sieve {
+  reading: strips.Reading,
   buckets: Buckets,
   wanted: List<u32>,
   earlier: List<u16>,
   cursors: List<i32> = [],
+  plateaus: List<Plateau> = [],
   pub readonly slot_count: Size = 0,
   pub readonly slots: List<u32> = [],
 }
 
-pub fn Sieve.new(buckets: Buckets) -> Sieve {
+pub fn Sieve.new(take reading: strips.Reading, buckets: Buckets) -> Sieve {
   word_count = buckets.cell_count() / 32
   Sieve {
+    reading,
     buckets,
     wanted: List.filled(word_count, u32(0)),
     earlier: List.filled(word_count, u16(0)),
@@ -50,7 +54,7 @@ pub fn Sieve.new(buckets: Buckets) -> Sieve {
 }
 
 // Cells have to be added in rising order, and before the frame is sifted.
-pub fn Sieve.want(edit self, cell: u32, kept: Catch) {
+pub fn Sieve.want(edit self, cell: u32, pixel_count: Size, kept: Catch) {
   word = cell / 32
   if @wanted[word] == 0 { @earlier[word] = u16(@cursors.size) }
   @wanted[word] |= u32(1) << (cell % 32)
@@ -59,18 +63,30 @@ pub fn Sieve.want(edit self, cell: u32, kept: Catch) {
     :counted(_, lowest_sum) => i32(2 * (@slot_count - lowest_sum) + 1)
   })
 
+  level = u16(cell >> @buckets.bits)
+  if kept is :counted(size, lowest_sum) and 0 <= 8 * Int(level) - lowest_sum < size {
+    position = @slot_count + 8 * Int(level) - lowest_sum
+    plateau = Plateau { level, pixel_count, position }
+    plateaus.offer(edit @plateaus, plateau, @reading.format.pixel_count())
+  }
+
   @slot_count += kept.size()
 }
 
-pub fn Sieve.sift<E>(edit self, reading: strips.Reading, fetch: fn(Size, edit [u8]) fails E) {
+pub fn Sieve.sift<E>(edit self, fetch: fn(Size, edit [u8]) fails E) {
   @slots = List.filled(@slot_count + overrun, u32(0))
   var span = Span.new(), cells = Box.of([u32(0); spans.max_size])
   var marks = [u64(0); spans.max_blocks], positions = picks.no_positions()
-  reading.repeat(fetch, (edit strip) => {
+  var taken = [u64(0); spans.max_blocks]
+  @reading.repeat(fetch, (edit strip) => {
     for at in 0..strip.pixel_count() by spans.max_size {
       span.load(strip, at)
       @buckets.find_cells(span, edit cells)
       mark_wanted(@wanted, cells, span.block_count(), edit marks)
+      for plateau in @plateaus {
+        @slots[plateau.position] += u32(plateau.take_marks(span, edit marks, edit taken))
+      }
+
       count = picks.list(marks, span.size, edit positions)
       keep(span, cells, positions[..count], @wanted, @earlier, edit @cursors, edit @slots)
     }

@@ -10,6 +10,7 @@ pub const max_blocks = 16
 pub const max_size = max_blocks * block_size
 
 pub type Sum = u32 where it <= 8 * 65_535
+pub type Levels = [u16; max_size]
 pub type BlockCount = Int where 0 <= it <= max_blocks
 pub type SpanSize = Int where 0 <= it <= max_size
 type Pair = u32 where it <= 2 * 65_535
@@ -19,7 +20,7 @@ pub fn max_sum(depth: Depth) -> Size { 8 * ((1 << depth) - 1) }
 
 // A run of a strip's pixels, which may cross the ends of rows. The rest of its last block is zeros.
 pub type Span {
-  pub readonly levels: [u16; max_size] = [0; max_size],
+  pub readonly levels: Levels = [0; max_size],
   pub readonly sums: [Sum; max_size] = [0; max_size],
   pub readonly size: SpanSize = 0,
 }
@@ -27,6 +28,12 @@ pub type Span {
 // Scratch space for vector code is boxed. That aligns it to the cache's lines, as the stack
 // doesn't.
 pub fn Span.new() -> Box<Span> { Box.of(Span {}) }
+
+// The bits of the pixels that a block has.
+pub inline fn Span.mask_of(self, block: Size) -> u64 {
+  left = @size - block * block_size
+  if left >= block_size { u64.max_value() } else { (u64(1) << left) - 1 }
+}
 
 pub fn Span.block_count(self) -> BlockCount { (@size + block_size - 1) / block_size }
 

@@ -48,15 +48,15 @@ pub fn find<E>(
   // Only an unusual frame has so many pixels in open cells that it takes more than one pass.
   var first = 0
   while first < open.size {
-    var sieve = Sieve.new(tally.buckets), end = first
+    var sieve = Sieve.new(reading, tally.buckets), end = first
     while end < open.size {
       kept = Catch.of(tally.buckets, open[end].cell, open[end].group.count)
       if end > first and sieve.slot_count + kept.size() > sizes.max_slots { break }
-      sieve.want(open[end].cell, kept)
+      sieve.want(open[end].cell, open[end].group.count, kept)
       end += 1
     }
 
-    sieve.sift(reading, fetch)
+    sieve.sift(fetch)
     splits.divide_cells(tally.buckets, open[first..end], sieve.slots, target.starts)
     first = end
   }

@@ -4,6 +4,9 @@ import ./buckets { Buckets, Cells }
 import ./histograms { Histogram }
 import ./spans
 
+// So many pixels in a row that have one cell, as on a plateau, are counted in one step.
+const run_size = 32
+
 // A count takes one byte, so that the table stays in the processor's cache. Each time that one
 // wraps around, its cell is added to `carries`.
 pub type Counter { buckets: Buckets, low_bytes: List<u8>, carries: List<u32> = [] }
@@ -20,21 +23,36 @@ pub fn Counter.add(edit self, span: spans.Span, edit cells: Cells) {
   count_cells(cells[..span.size], edit @low_bytes, edit @carries)
 }
 
-fn count_cells(cells: [u32], edit low_bytes: [u8], edit carries: List<u32>) {
-  hint.no_inline()
-  for four in 0..cells.size / 4 {
-    for k in 0..4 {
-      count_cell(cells[4 * four + k], edit low_bytes, edit carries)
+simd fn count_cells(cells: [u32], edit low_bytes: [u8], edit carries: List<u32>) {
+  for at in 0..cells.size / run_size {
+    run = cells[at * run_size..][..run_size]
+    if is_flat(run) {
+      count_cell(run[0], run_size, edit low_bytes, edit carries)
+      continue
+    }
+
+    for eight in 0..run_size / 8 {
+      for k in 0..8 {
+        count_cell(run[8 * eight + k], 1, edit low_bytes, edit carries)
+      }
     }
   }
 
-  for cell in cells[cells.size / 4 * 4..] { count_cell(cell, edit low_bytes, edit carries) }
+  for cell in cells[cells.size / run_size * run_size..] {
+    count_cell(cell, 1, edit low_bytes, edit carries)
+  }
 }
 
-inline fn count_cell(cell: u32, edit low_bytes: [u8], edit carries: List<u32>) {
-  count = low_bytes[cell] +% 1
-  low_bytes[cell] = count
-  if count == 0 {
+inline fn is_flat(run: [u32]) -> Bool {
+  var differences = u32(0)
+  for k in 0..run_size { differences |= run[k] ^ run[0] }
+  differences == 0
+}
+
+inline fn count_cell(cell: u32, count: u8, edit low_bytes: [u8], edit carries: List<u32>) {
+  total = low_bytes[cell] +% count
+  low_bytes[cell] = total
+  if total < count {
     hint.cold_path()
     carries.push(cell)
   }

@@ -3,27 +3,35 @@
 // If they were ranked from the top of the frame, a flat area would break into bands. So each takes
 // a rank that's `stride` after the last one's, wrapping around, which visits every rank once and
 // spreads the levels evenly.
+import masks
+import cpu/simd
+import cpu/simd512
+import ./spans { Levels }
 import ./splitting { Group }
 
-// A tie's guide has at least this many entries for each level that it's divided into, unless it has
-// one for every pixel.
+// A tie's turns are looked up in its guide, which has an entry for each run of `1 << shift`. That
+// has the run's first level in its low half. The high half says where in the run the next level
+// starts, or is one of these.
+const no_boundary = 0x8000
+const several_boundaries = 0xffff
+type Shift = u8 where it <= 15
+
+// A guide has at least this many entries for each of the tie's boundaries, or one for each turn.
 const guide_density = 4
 
-// The tie's guide begins at `guide`, and has the level of every rank that's a multiple of
-// `1 << shift` after its first.
+// A turn is a rank, counted from `first_rank`. `guide` is the position of the tie's first entry.
 type Tie { first_rank: u32, count: u32, stride: u32, turn: u32, guide: u32, shift: Shift }
-type Shift = u8 where it < 32
 
 // `numbers` has each tie's position, at the first boundary that divides it.
-pub type Ties { numbers: List<u16>, ties: List<Tie>, guides: List<u16> }
+pub type Ties { boundaries: List<u32>, numbers: List<u16>, ties: List<Tie>, guides: List<u32> }
 
-pub fn Ties.new(groups: [Group], boundaries: [u32]) -> Ties {
-  var numbers = List.filled(boundaries.size, u16(0)), ties = List<Tie>(), guides = List<u16>()
+pub fn Ties.new(groups: [Group], take boundaries: List<u32>) -> Ties {
+  var numbers = List.filled(boundaries.size, u16(0)), ties = List<Tie>(), guides = List<u32>()
   for number, group in groups {
     var end = Int(group.boundary)
     while boundaries[end] < group.first_rank + group.count { end += 1 }
     spacing = group.count / (guide_density * (end - group.boundary))
-    shift = max(u64(spacing).bit_width() - 1, 0)
+    shift = u8((u64(spacing).bit_width() - 1).clamp(0, 15))
     numbers[group.boundary] = u16(number)
     ties.push(Tie {
       first_rank: group.first_rank,
@@ -31,32 +39,31 @@ pub fn Ties.new(groups: [Group], boundaries: [u32]) -> Ties {
       stride: stride_for(group.count),
       turn: 0,
       guide: u32(guides.size),
-      shift: u8(shift),
+      shift,
     })
 
-    var level = Int(group.boundary) - 1
-    for turn in 0..Int(group.count) by 1 << shift {
-      while boundaries[level + 1] <= group.first_rank + turn { level += 1 }
-      guides.push(u16(level))
-    }
+    add_guide(group, shift, boundaries, edit guides)
   }
 
-  Ties { numbers, ties, guides }
+  Ties { boundaries, numbers, ties, guides }
 }
 
-// Ranks the next pixel of the tie whose first boundary this is, and returns its level.
-pub inline fn Ties.next_level(edit self, boundary: Size, boundaries: [u32]) -> u16 {
-  edit tie = @ties[@numbers[boundary]]
-  turn = Int(tie.turn)
-  next = turn + tie.stride
-  tie.turn = u32(next - Int(next >= tie.count) * tie.count)
+fn add_guide(group: Group, shift: Shift, boundaries: [u32], edit guides: List<u32>) {
+  end = Int(group.first_rank) + group.count
+  var level = Int(group.boundary) - 1
+  for rank in Int(group.first_rank)..end by 1 << shift {
+    while boundaries[level + 1] <= rank { level += 1 }
+    run_end = min(rank + (1 << shift), end)
+    next = if boundaries[level + 1] >= run_end {
+      no_boundary
+    } else if boundaries[level + 2] >= run_end {
+      boundaries[level + 1] - rank
+    } else {
+      several_boundaries
+    }
 
-  // The guide is seldom more than one short, and that step needs no branch.
-  rank = turn + tie.first_rank
-  var level = Int(@guides[tie.guide + (turn >> tie.shift)])
-  level += Int(boundaries[level + 1] <= rank)
-  while boundaries[level + 1] <= rank { level += 1 }
-  u16(level)
+    guides.push(u32((next << 16) | level))
+  }
 }
 
 // Steps of the golden ratio stay the most evenly spread, however many have been taken.
@@ -66,4 +73,89 @@ fn stride_for(count: u32) -> u32 {
   var stride = u32(Int(count) * 618_033_989 / 1_000_000_000)
   while stride.gcd(count) != 1 { stride += 1 }
   stride
+}
+
+// Ranks the next pixel of the tie whose first boundary this is, and returns its level.
+pub inline fn Ties.next_level(edit self, boundary: Size) -> u16 {
+  edit tie = @ties[@numbers[boundary]]
+  turn = Int(tie.turn)
+  tie.turn = tie.turn_after(tie.count - tie.stride)
+  entry = Int(@guides[tie.guide + (turn >> tie.shift)])
+  if entry >> 16 == several_boundaries {
+    return search(@boundaries, entry & 0xffff, tie.first_rank + turn)
+  }
+
+  u16((entry & 0xffff) + Int(turn & ((1 << tie.shift) - 1) >= entry >> 16))
+}
+
+// Goes back by `gap`, around the tie's turns. Unlike a step forward, that can't overflow.
+inline fn Tie.turn_after(self, gap: u32) -> u32 {
+  (@turn -% gap) +% (if @turn < gap { @count } else { 0 })
+}
+
+fn search(boundaries: [u32], lowest: Size, rank: Size) -> u16 {
+  var level = lowest
+  while boundaries[level + 1] <= rank { level += 1 }
+  u16(level)
+}
+
+// For each count of pixels that a row can have, the gap that takes a tie's turn past that many.
+pub type Gaps = [u32; 17]
+
+pub fn Ties.gaps(self, boundary: Size) -> Gaps {
+  tie = @ties[@numbers[boundary]]
+  var gaps = [u32(0); 17]
+  for count, edit gap in gaps { gap = u32(tie.count - count * tie.stride % tie.count) }
+  gaps
+}
+
+// Does as `next_level` would for each marked pixel in turn, 16 at a time.
+pub simd fn Ties.deal_marked(
+  edit self,
+  boundary: Size,
+  gaps: Gaps,
+  marks: [u64],
+  edit dealt: Levels,
+) {
+  require marks.size <= spans.max_blocks
+
+  simd512.enable()
+  simd.enable_gathers()
+  var tie = copy @ties[@numbers[boundary]]
+  (guide, shift) = (@guides[tie.guide..], Int(tie.shift))
+  in_run = (u32(1) << shift) - 1
+  for row in 0..4 * marks.size {
+    mask = u32((marks[row / 4] >> (row % 4 * 16)) & 0xffff)
+    if mask == 0 { continue }
+
+    var earlier = [u32(0); 16], turns = [u32(0); 16], runs = [u32(0); 16]
+    var entries = [u32(0); 16], levels = [u32(0); 16], kept = [u32(0); 16]
+    for k in 0..16 { earlier[k] = u32((mask & ((u32(1) << k) - 1)).count_ones()) }
+    for k in 0..16 { turns[k] = gaps[Int(earlier[k])] }
+    for k in 0..16 { turns[k] = tie.turn_after(turns[k]) }
+    for k in 0..16 { runs[k] = turns[k] >> shift }
+    for k in 0..16 { entries[k] = guide[Int(runs[k])] }
+    for k in 0..16 {
+      levels[k] = (entries[k] & 0xffff) + u32(turns[k] & in_run >= entries[k] >> 16)
+    }
+
+    for k in 0..16 { kept[k] = dealt[16 * row + k] }
+    for k in 0..16 {
+      kept[k] = if (mask >> k) & 1 == 1 { levels[k] } else { kept[k] }
+    }
+
+    for k in 0..16 { dealt[16 * row + k] = u16(kept[k]) }
+
+    var crowded = u64(masks.bitmask_x16(k => entries[k] >> 16 == several_boundaries)) & u64(mask)
+    while crowded != 0 {
+      k = masks.first_set_bit(crowded)
+      turn = tie.turn_after(gaps[(mask & ((u32(1) << k) - 1)).count_ones()])
+      dealt[16 * row + k] = search(@boundaries, dealt[16 * row + k], Int(tie.first_rank) + turn)
+      crowded = masks.clear_first_set_bit(crowded)
+    }
+
+    tie.turn = tie.turn_after(gaps[mask.count_ones()])
+  }
+
+  @ties[@numbers[boundary]].turn = tie.turn
 }

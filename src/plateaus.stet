@@ -1,0 +1,44 @@
+// A plateau is a large area of one level, such as a clipped highlight. The pixels inside it all
+// have one key, so vectors can handle them together, where others that need a closer look go one by
+// one.
+import masks
+import cpu/simd512
+import ./picks { Marks }
+import ./spans { Span }
+
+// Each plateau takes one more look at every span, so only the largest few are treated as such.
+const max_count = 2
+const min_share = 128
+
+// `position` says where the caller keeps what else it knows of the plateau.
+pub data Plateau { level: u16, pixel_count: Size, position: Size }
+
+// Adds a plateau to those that have been found in a frame, if it's large enough.
+pub inline fn offer(edit found: List<Plateau>, plateau: Plateau, frame_pixels: Size) {
+  if plateau.pixel_count < frame_pixels / min_share { return }
+  found.push(plateau)
+  found.sort_by(other => -other.pixel_count)
+  found.truncate(max_count)
+}
+
+// Moves the marks of the plateau's pixels to `taken`, and returns how many there are. Each of those
+// pixels has to have been marked.
+pub simd fn Plateau.take_marks(self, span: Span, edit marks: Marks, edit taken: Marks) -> Size {
+  simd512.enable()
+  (level, sum) = (@level, 8 * u32(@level))
+  var count = 0
+  for block in 0..span.block_count() {
+    var mask = marks[block] & span.mask_of(block)
+    if mask != 0 {
+      at = block * spans.block_size
+      mask &= masks.bitmask_x64(k => span.levels[at + k] == level)
+      mask &= masks.bitmask_x64(k => span.sums[at + k] == sum)
+    }
+
+    taken[block] = mask
+    marks[block] ^= mask
+    count += mask.count_ones()
+  }
+
+  count
+}
