@@ -3,7 +3,6 @@
 //
 // The buckets are fitted to a sample of the frame, so that few pixels share one. The fit only
 // affects the speed, and never the output.
-import cpu/simd
 import cpu/simd512
 import ./frames { Depth, Format }
 import ./spans { Span }
@@ -15,12 +14,13 @@ pub type Bits = Int where 0 <= it <= 11
 // At 8 bits, this many give each sum its own bucket.
 pub const exact_bits = 11
 
-// Levels that have the same top 8 bits make a zone, and are bucketed alike.
-const zone_count = 256
+// The levels of a zone are bucketed alike. There are few enough for a vector to hold their table.
+const zone_count = 32
+type Zone = u32 where it < zone_count
 
 // The sample is one span in this many, up to `max_samples` spans.
 const sample_spacing = 16
-const max_samples = 24
+const max_samples = 16
 
 // A pixel's contrast is its sum less 8 times its level, plus this so that it's never negative.
 const neutral = 8 * 65_536
@@ -31,7 +31,13 @@ pub type Buckets { pub readonly depth: Depth, pub readonly bits: Bits, zones: [u
 
 pub type Cells = [u32; spans.max_size]
 
-data Sample { zone: u8, contrast: u32 }
+data Sample { zone: Zone, contrast: u32 }
+
+// Dark levels have narrower zones, since a border or a night scene crowds into few of them.
+inline fn zone_of(level: u32, depth: Depth) -> Zone {
+  top = level >> (depth - 8)
+  min(top, 16 + ((top >> 4) & 15))
+}
 
 pub fn fit<E>(format: Format, bits: Bits, fetch: fn(Size, edit [u8]) fails E) -> Buckets {
   var buckets = Buckets { depth: format.depth, bits, zones: [0; zone_count] }
@@ -77,7 +83,7 @@ fn take_samples<E>(format: Format, fetch: fn(Size, edit [u8]) fails E) -> List<S
     span.load(strip, i % 3 * max(strip.pixel_count() - spans.max_size, 0) / 2)
     for x in 0..span.size {
       level = Int(span.levels[x])
-      zone = u8.of(level >> (format.depth - 8)) else continue  // Counting will refuse this level.
+      zone = zone_of(u32(level), format.depth)
       samples.push(Sample { zone, contrast: u32(span.sums[x] + neutral - 8 * level) })
     }
   }
@@ -95,31 +101,34 @@ pub fn Buckets.lowest_sum(self, level: Size, bucket: Size) -> Size {
   if bucket == 1 << @bits { return end }
   if @is_exact() { return min(bucket, end) }
 
-  zone = Int(@zones[level >> (@depth - 8)])
+  zone = Int(@zones[zone_of(u32(level), @depth)])
   (zone / 32 + (bucket << (zone % 32)) + 8 * level - neutral).clamp(0, end)
 }
 
 // Sets each pixel's cell. The span's levels have to fit the depth.
 pub simd fn Buckets.find_cells(self, span: Span, edit cells: Cells) {
   simd512.enable()
-  simd.enable_gathers()
   size = span.block_count() * spans.block_size
   if @is_exact() {
-    for x in 0..size {
-      cells[x] = (u32(span.levels[x]) << exact_bits) | span.sums[x]
+    for row in 0..size / 16 {
+      var levels = [u32(0); 16]
+      for k in 0..16 { levels[k] = u32(span.levels[16 * row + k]) }
+      for k in 0..16 {
+        cells[16 * row + k] = (levels[k] << exact_bits) | span.sums[16 * row + k]
+      }
     }
 
     return
   }
 
-  (zone_shift, bits) = (@depth - 8, @bits)
+  (depth, bits, by_zone) = (@depth, @bits, copy @zones)
   last = i32((1 << bits) - 1)
   for row in 0..size / 16 {
     at = 16 * row
     var levels = [u32(0); 16], numbers = [u32(0); 16], zones = [u32(0); 16], found = [u32(0); 16]
     for k in 0..16 { levels[k] = u32(span.levels[at + k]) }
-    for k in 0..16 { numbers[k] = levels[k] >> zone_shift }
-    for k in 0..16 { zones[k] = @zones[Int(numbers[k])] }
+    for k in 0..16 { numbers[k] = zone_of(levels[k], depth) }
+    for k in 0..16 { zones[k] = by_zone[Int(numbers[k] & 31)] }
     for k in 0..16 {
       contrast = i32(span.sums[at + k]) + neutral - 8 * i32(levels[k])
       bucket = (contrast - i32(zones[k] >> 5)) >> Int(zones[k] & 31)

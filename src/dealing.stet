@@ -1,14 +1,13 @@
 // Deals out a target's levels to a frame's pixels, in the order of their keys.
-import hint
 import masks
 import cpu/simd
 import cpu/simd512
 import ./frames { Format }
 import ./histograms { Histogram }
-import ./picks { Marks }
+import ./picks { Marks, Position }
 import ./plateaus { Plateau }
 import ./sizes { Sizes }
-import ./spans { Levels, Span }
+import ./spans { Levels, Span, SpanSize }
 import ./splitting { Splits }
 import ./strips { Reading }
 import ./surveys
@@ -28,9 +27,6 @@ pub type Plan {
   ties: Ties,
   plateaus: List<Plateau>,
 }
-
-// A pixel of a span that's in the tie whose first boundary this is.
-data Tied { x: u16, boundary: u16 }
 
 // Gives a frame in memory the target's histogram, by the same steps that a film's frames take.
 pub fn deal(format: Format, edit frame: [u8], sizes: Sizes, target: Histogram) {
@@ -141,30 +137,26 @@ pub fn Plan.carry_out<E>(
   fetch: fn(Size, edit [u8]) fails E,
   write: fn(Size, [u8]) fails E,
 ) {
-  format = @reading.format
-  var ties = take @ties, span = Span.new(), dealt = Box.of([u16(0); spans.max_size])
-  var marks = [u64(0); spans.max_blocks], positions = picks.no_positions()
-  var tied = [Tied { x: 0, boundary: 0 }; spans.max_size]
-  var taken = [u64(0); spans.max_blocks]
-  gaps = @plateaus.map(plateau => ties.gaps(plateau.position))
-  @reading.repeat(fetch, (edit strip) => {
+  var plan = take self, span = Span.new(), dealt = Box.of([u16(0); spans.max_size])
+  var marks = [u64(0); spans.max_blocks], taken = [u64(0); spans.max_blocks]
+  var positions = picks.no_positions(), searches = Box.of(Searches {})
+  (reading, flat) = (copy plan.reading, copy plan.plateaus)
+  gaps = flat.map(plateau => plan.ties.gaps(plateau.position))
+  reading.repeat(fetch, (edit strip) => {
     for at in 0..strip.pixel_count() by spans.max_size {
       span.load(strip, at)
-      deal_by_entries(@entries, format.depth, span, edit dealt, edit marks)
-      for i, plateau in @plateaus {
+      deal_by_entries(plan.entries, reading.format.depth, span, edit dealt, edit marks)
+      for i, plateau in flat {
         if plateau.take_marks(span, edit marks, edit taken) == 0 { continue }
-        ties.deal_marked(plateau.position, gaps[i], taken[..span.block_count()], edit dealt)
+        plan.ties.deal_marked(plateau.position, gaps[i], taken[..span.block_count()], edit dealt)
       }
 
-      unsure_count = picks.list(marks, span.size, edit positions)
-      unsure = positions[..unsure_count]
-      tied_count =
-        deal_by_thresholds(@entries, @highest, @thresholds, span, unsure, edit dealt, edit tied)
-      deal_ties(edit ties, tied[..tied_count], edit dealt)
+      count = picks.list(marks, span.size, edit positions)
+      plan.deal_unsure(span, positions[..count], edit searches, edit dealt)
       strip.replace(at, dealt[..span.size])
     }
 
-    write(strip.top * format.row_bytes(), strip.replaced())
+    write(strip.top * reading.format.row_bytes(), strip.replaced())
   })
 }
 
@@ -201,45 +193,61 @@ simd fn deal_by_entries(
   }
 }
 
-// Deals to the pixels at these positions by their whole sums. It lists those that are in a tie, and
-// returns how many there are.
-fn deal_by_thresholds(
-  entries: [u32],
-  highest: [u16],
-  thresholds: [u32],
-  span: Span,
-  positions: [u16],
-  edit dealt: Levels,
-  edit tied: [Tied; spans.max_size],
-) -> Size {
-  require highest.size == entries.size
-
-  hint.no_inline()
-  var tied_count = 0
-  for x in positions {
-    (level, wanted) = (span.levels[x], 2 * span.sums[x] + 1)
-    last = Int(highest[level])
-    var chosen = Int(entries[level] & 0xffff)
-
-    // A level seldom has more than two thresholds, and those are passed without a branch.
-    if last - chosen > 2 {
-      chosen += thresholds[chosen + 1..last + 1].partition_point(other => other < wanted)
-    } else {
-      for _ in 0..2 {
-        chosen += Int((chosen < last) & (thresholds[chosen + 1] < wanted))
-      }
-    }
-
-    dealt[x] = u16(chosen)
-    is_tied = Int((chosen < last) & (thresholds[chosen + 1] == wanted))
-    tied[tied_count] = Tied { x, boundary: u16(chosen + is_tied) }
-    tied_count += is_tied
-  }
-
-  tied_count
+// A search among the thresholds of each unsure pixel's level. The pixel has passed those up to
+// `chosen`, and can't pass any after `last`. `wanted` is twice its sum, plus 1.
+type Searches {
+  wanted: [u32; spans.max_size] = [0; spans.max_size],
+  chosen: [u32; spans.max_size] = [0; spans.max_size],
+  last: [u32; spans.max_size] = [0; spans.max_size],
 }
 
-fn deal_ties(edit ties: Ties, tied: [Tied], edit dealt: Levels) {
-  hint.no_inline()
-  for pixel in tied { dealt[pixel.x] = ties.next_level(pixel.boundary) }
+// Deals to the pixels at these positions by their whole sums, and by their turns if they're tied.
+simd fn Plan.deal_unsure(
+  edit self,
+  span: Span,
+  positions: [Position],
+  edit searches: Searches,
+  edit dealt: Levels,
+) {
+  require positions.size <= spans.max_size
+
+  simd512.enable()
+  entries = @entries[..]
+  highest = @highest[..entries.size]
+  var spreads = u32(0)
+  for i, x in positions {
+    (lowest, last) = (entries[span.levels[x]] & 0xffff, u32(highest[span.levels[x]]))
+    (searches.wanted[i], searches.chosen[i], searches.last[i]) =
+      (2 * span.sums[x] + 1, lowest, last)
+    spreads |= last - lowest
+  }
+
+  thresholds = @thresholds[..]
+  searches.run(positions.size, u64(spreads).bit_width(), thresholds)
+  for i, x in positions {
+    chosen = searches.chosen[i]
+    is_tied = (chosen < searches.last[i]) & (thresholds[chosen + 1] == searches.wanted[i])
+    dealt[x] = if is_tied { @ties.next_level(chosen + 1) } else { u16(chosen) }
+  }
+}
+
+// Takes the first `count` searches side by side, by halving steps. Lanes past those repeat an old
+// one.
+inline fn Searches.run(edit self, count: SpanSize, step_count: Size, thresholds: [u32]) {
+  simd.enable_gathers()
+  for power in reverse 0..step_count {
+    step = u32(1) << power
+    for row in 0..count.ceil_div(16) {
+      at = 16 * row
+      var chosen = [u32(0); 16], probes = [u32(0); 16], found = [u32(0); 16]
+      for k in 0..16 { chosen[k] = @chosen[at + k] }
+      for k in 0..16 { probes[k] = min(chosen[k] + step, @last[at + k]) }
+      for k in 0..16 { found[k] = thresholds[Int(probes[k])] }
+      for k in 0..16 {
+        chosen[k] = if found[k] < @wanted[at + k] { probes[k] } else { chosen[k] }
+      }
+
+      for k in 0..16 { @chosen[at + k] = chosen[k] }
+    }
+  }
 }

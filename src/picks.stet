@@ -8,7 +8,8 @@ pub type Marks = [u64; spans.max_blocks]
 // predicted. Those past a block's last are overwritten, or left out of the result.
 const burst = 8
 
-pub type Positions = [u16; spans.max_size + burst]
+pub type Position = u16 where it < spans.max_size
+pub type Positions = [Position; spans.max_size + burst]
 
 pub fn no_positions() -> Positions { [0; spans.max_size + burst] }
 
@@ -23,7 +24,7 @@ pub simd fn list(marks: Marks, size: SpanSize, edit positions: Positions) -> Siz
     loop {
       edit written = positions[at..at + burst]
       for k in 0..burst {
-        written[k] = u16(start + mask.trailing_zeros())
+        written[k] = u16(start + mask.trailing_zeros() % block_size)
         mask &= mask -% 1
       }
 

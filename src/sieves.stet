@@ -3,9 +3,9 @@ import masks
 import cpu/simd
 import cpu/simd512
 import ./buckets { Buckets, Cells }
-import ./picks { Marks, Positions }
+import ./picks { Marks, Position }
 import ./plateaus { Plateau }
-import ./spans { Span }
+import ./spans { Span, Sum }
 import ./strips
 
 // What's kept of a cell: the sum of each of its pixels, or if that takes less room, a count for
@@ -77,8 +77,9 @@ pub fn Sieve.sift<E>(edit self, fetch: fn(Size, edit [u8]) fails E) {
   @slots = List.filled(@slot_count + overrun, u32(0))
   var span = Span.new(), cells = Box.of([u32(0); spans.max_size])
   var marks = [u64(0); spans.max_blocks], positions = picks.no_positions()
-  var taken = [u64(0); spans.max_blocks]
-  @reading.repeat(fetch, (edit strip) => {
+  var taken = [u64(0); spans.max_blocks], haul = Haul {}
+  reading = copy @reading
+  reading.repeat(fetch, (edit strip) => {
     for at in 0..strip.pixel_count() by spans.max_size {
       span.load(strip, at)
       @buckets.find_cells(span, edit cells)
@@ -88,7 +89,7 @@ pub fn Sieve.sift<E>(edit self, fetch: fn(Size, edit [u8]) fails E) {
       }
 
       count = picks.list(marks, span.size, edit positions)
-      keep(span, cells, positions[..count], @wanted, @earlier, edit @cursors, edit @slots)
+      @keep(span, cells, positions[..count], edit haul)
     }
   })
 }
@@ -111,25 +112,35 @@ simd fn mark_wanted(wanted: [u32], cells: Cells, block_count: spans.BlockCount, 
   }
 }
 
-// Both kinds of catch take the same steps, since a branch between them couldn't be predicted.
-simd fn keep(
-  span: Span,
-  cells: Cells,
-  positions: [u16],
-  wanted: [u32],
-  earlier: [u16],
-  edit cursors: [i32],
-  edit slots: [u32],
-) {
-  require earlier.size == wanted.size
+// The sums of a span's wanted pixels, and where each is to go: first its cursor, and then its slot.
+type Haul {
+  sums: [Sum; spans.max_size] = [0; spans.max_size],
+  places: [u32; spans.max_size] = [0; spans.max_size],
+}
 
-  for x in positions {
-    (cell, sum) = (cells[x], Int(span.sums[x]))
-    word = cell / 32
-    before = wanted[word] & ((u32(1) << (cell % 32)) - 1)
-    edit cursor = cursors[Int(earlier[word]) + before.count_ones()]
-    is_counted = Int(cursor & 1)
-    slots[(cursor >> 1) + is_counted * sum] += u32(sum - is_counted * (sum - 1))
-    cursor += i32(2 - 2 * is_counted)
+// Each lookup has a loop of its own, so that its cache misses overlap. Both kinds of catch take the
+// same steps, since a branch between them couldn't be predicted.
+simd fn Sieve.keep(edit self, span: Span, cells: Cells, positions: [Position], edit haul: Haul) {
+  require positions.size <= spans.max_size
+
+  wanted = @wanted[..]
+  earlier = @earlier[..wanted.size]
+  for i, x in positions {
+    word = cells[x] / 32
+    before = wanted[word] & ((u32(1) << (cells[x] % 32)) - 1)
+    haul.places[i] = u32(Int(earlier[word]) + before.count_ones())
+    haul.sums[i] = span.sums[x]
   }
+
+  edit cursors = @cursors[..]
+  for i in 0..positions.size {
+    cursor = Int(cursors[haul.places[i]])
+    cursors[haul.places[i]] = i32(cursor + 2 - 2 * (cursor & 1))
+    sum = haul.sums[i]
+    haul.places[i] = u32((cursor >> 1) + (Int(sum) & -(cursor & 1)))
+    haul.sums[i] = if cursor & 1 == 1 { 1 } else { sum }
+  }
+
+  edit slots = @slots[..]
+  for i in 0..positions.size { slots[haul.places[i]] += haul.sums[i] }
 }
