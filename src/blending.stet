@@ -81,25 +81,30 @@ simd fn Block.drain(
   edit level: Int,
   edit starts: [u32],
 ) {
-  var left = missing
-  for chunk in 0..chunk_count {
-    total = @totals[chunk]
-    if total == 0 { continue }
-
-    first = chunk * chunk_size
+  var left = missing, busy_count = 0
+  for chunk, total in @totals {
+    busy_count += Int(total > 0)
     if total < left {
       left -= total
-    } else {
-      for offset in first..first + chunk_size {
-        left -= @rises[offset]
-        pass_levels(Int(first_rank) + offset, total_weight, edit left, edit level, edit starts)
-      }
+      continue
     }
 
-    for k in 0..chunk_size { @rises[first + k] = 0 }
-    @totals[chunk] = 0
+    for offset in chunk * chunk_size..(chunk + 1) * chunk_size {
+      left -= @rises[offset]
+      pass_levels(Int(first_rank) + offset, total_weight, edit left, edit level, edit starts)
+    }
   }
 
+  // Unless few chunks have a rise, it's quicker to clear them all than to tell which.
+  if busy_count > chunk_count / 8 {
+    @rises.fill(0)
+  } else {
+    for chunk, total in @totals {
+      if total > 0 { @rises[chunk * chunk_size..(chunk + 1) * chunk_size].fill(0) }
+    }
+  }
+
+  @totals.fill(0)
   missing = left
 }
 

@@ -14,6 +14,10 @@ pub type Bits = Int where 0 <= it <= 11
 // At 8 bits, this many give each sum its own bucket.
 pub const exact_bits = 11
 
+// Those are padded by a cache line. Otherwise one sum's cells at nearby levels would compete for
+// the same few places in the cache.
+const exact_stride = (1 << exact_bits) + 64
+
 // The levels of a zone are bucketed alike. There are few enough for a vector to hold their table.
 const zone_count = 32
 type Zone = u32 where it < zone_count
@@ -92,17 +96,23 @@ fn take_samples<E>(format: Format, fetch: fn(Size, edit [u8]) fails E) -> List<S
 }
 
 fn Buckets.is_exact(self) -> Bool { @depth == 8 and @bits == exact_bits }
-pub fn Buckets.cell_count(self) -> Size { 1 << (@depth + @bits) }
+pub fn Buckets.cell_count(self) -> Size { @stride() << @depth }
 
-// The lowest sum that's in this bucket or a later one. The bucket may be one past the last.
-pub fn Buckets.lowest_sum(self, level: Size, bucket: Size) -> Size {
-  end = spans.max_sum(@depth) + 1
-  if bucket == 0 { return 0 }
-  if bucket == 1 << @bits { return end }
-  if @is_exact() { return min(bucket, end) }
+// A pixel's cell is its level times this, plus its bucket.
+pub fn Buckets.stride(self) -> Size {
+  if @is_exact() { exact_stride } else { 1 << @bits }
+}
+
+// The lowest sum that's in this bucket, and the lowest that's in a later one.
+pub inline fn Buckets.sums_in(self, level: Size, bucket: Size) -> (Size, Size) {
+  if @is_exact() { return (bucket, bucket + 1) }
 
   zone = Int(@zones[zone_of(u32(level), @depth)])
-  (zone / 32 + (bucket << (zone % 32)) + 8 * level - neutral).clamp(0, end)
+  (width, limit) = (1 << (zone % 32), spans.max_sum(@depth) + 1)
+  start = zone / 32 + bucket * width + 8 * level - neutral
+  lowest = start.clamp(0, limit) * Int(bucket > 0)
+  end = if bucket == (1 << @bits) - 1 { limit } else { (start + width).clamp(0, limit) }
+  (lowest, end)
 }
 
 // Sets each pixel's cell. The span's levels have to fit the depth.
@@ -114,7 +124,7 @@ pub simd fn Buckets.find_cells(self, span: Span, edit cells: Cells) {
       var levels = [u32(0); 16]
       for k in 0..16 { levels[k] = u32(span.levels[16 * row + k]) }
       for k in 0..16 {
-        cells[16 * row + k] = (levels[k] << exact_bits) | span.sums[16 * row + k]
+        cells[16 * row + k] = levels[k] * exact_stride + span.sums[16 * row + k]
       }
     }
 

@@ -151,7 +151,7 @@ pub fn Plan.carry_out<E>(
         plan.ties.deal_marked(plateau.position, gaps[i], taken[..span.block_count()], edit dealt)
       }
 
-      count = picks.list(marks, span.size, edit positions)
+      count = picks.list<4>(marks, span.size, edit positions)
       plan.deal_unsure(span, positions[..count], edit searches, edit dealt)
       strip.replace(at, dealt[..span.size])
     }

@@ -4,17 +4,18 @@ import ./spans { BlockCount, SpanSize, block_size }
 // Each block of the span has a mask, with a bit for each pixel.
 pub type Marks = [u64; spans.max_blocks]
 
-// Positions are written this many at a time, which saves most of the branches that can't be
-// predicted. Those past a block's last are overwritten, or left out of the result.
-const burst = 8
+const max_burst = 8
 
 pub type Position = u16 where it < spans.max_size
-pub type Positions = [Position; spans.max_size + burst]
+pub type Positions = [Position; spans.max_size + max_burst]
 
-pub fn no_positions() -> Positions { [0; spans.max_size + burst] }
+pub fn no_positions() -> Positions { [0; spans.max_size + max_burst] }
 
 // Writes the positions of the marks below `size` in order, and returns how many there are.
-pub simd fn list(marks: Marks, size: SpanSize, edit positions: Positions) -> Size {
+//
+// They're written `burst` at a time, which saves most of the branches that can't be predicted if a
+// block seldom has more. Those past a block's last are overwritten, or left out of the result.
+pub simd fn list<burst>(marks: Marks, size: SpanSize, edit positions: Positions) -> Size {
   var count = 0
   for block in 0..size.ceil_div(block_size) {
     start = block * block_size
@@ -22,7 +23,7 @@ pub simd fn list(marks: Marks, size: SpanSize, edit positions: Positions) -> Siz
     if size - start < block_size { mask &= (u64(1) << (size - start)) - 1 }
     count += mask.count_ones()
     loop {
-      edit written = positions[at..at + burst]
+      edit written = positions[at..at + max_burst]
       for k in 0..burst {
         written[k] = u16(start + mask.trailing_zeros() % block_size)
         mask &= mask -% 1

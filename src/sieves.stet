@@ -10,12 +10,9 @@ import ./strips
 
 // What's kept of a cell: the sum of each of its pixels, or if that takes less room, a count for
 // each sum from the lowest that it may have.
-pub type Catch = listed(size: Size) | counted(size: Size, lowest_sum: Size)
+pub type Catch = listed(size: u32) | counted(size: u32, lowest_sum: Sum)
 
-pub fn Catch.of(buckets: Buckets, cell: u32, pixel_count: Size) -> Catch {
-  (level, bucket) = (Int(cell) >> buckets.bits, Int(cell) & ((1 << buckets.bits) - 1))
-  lowest_sum = buckets.lowest_sum(level, bucket)
-  sum_count = buckets.lowest_sum(level, bucket + 1) - lowest_sum
+pub fn Catch.of(pixel_count: u32, lowest_sum: Sum, sum_count: u32) -> Catch {
   if sum_count < pixel_count { :counted(sum_count, lowest_sum) } else { :listed(pixel_count) }
 }
 
@@ -88,10 +85,12 @@ pub fn Sieve.sift<E>(edit self, fetch: fn(Size, edit [u8]) fails E) {
         @slots[plateau.position] += u32(plateau.take_marks(span, edit marks, edit taken))
       }
 
-      count = picks.list(marks, span.size, edit positions)
+      count = picks.list<8>(marks, span.size, edit positions)
       @keep(span, cells, positions[..count], edit haul)
     }
   })
+
+  haul.land(edit @slots)
 }
 
 simd fn mark_wanted(wanted: [u32], cells: Cells, block_count: spans.BlockCount, edit marks: Marks) {
@@ -112,8 +111,10 @@ simd fn mark_wanted(wanted: [u32], cells: Cells, block_count: spans.BlockCount, 
   }
 }
 
-// The sums of a span's wanted pixels, and where each is to go: first its cursor, and then its slot.
+// What a span's wanted pixels add to the slots, and where each goes: first to its cursor, and then
+// to its slot. The slots are fetched while the next span is read, and only then changed.
 type Haul {
+  size: spans.SpanSize = 0,
   sums: [Sum; spans.max_size] = [0; spans.max_size],
   places: [u32; spans.max_size] = [0; spans.max_size],
 }
@@ -123,6 +124,8 @@ type Haul {
 simd fn Sieve.keep(edit self, span: Span, cells: Cells, positions: [Position], edit haul: Haul) {
   require positions.size <= spans.max_size
 
+  haul.land(edit @slots)
+  haul.size = positions.size
   wanted = @wanted[..]
   earlier = @earlier[..wanted.size]
   for i, x in positions {
@@ -139,8 +142,10 @@ simd fn Sieve.keep(edit self, span: Span, cells: Cells, positions: [Position], e
     sum = haul.sums[i]
     haul.places[i] = u32((cursor >> 1) + (Int(sum) & -(cursor & 1)))
     haul.sums[i] = if cursor & 1 == 1 { 1 } else { sum }
+    @slots.prefetch(haul.places[i])
   }
+}
 
-  edit slots = @slots[..]
-  for i in 0..positions.size { slots[haul.places[i]] += haul.sums[i] }
+inline fn Haul.land(self, edit slots: [u32]) {
+  for i in 0..@size { slots[@places[i]] += @sums[i] }
 }

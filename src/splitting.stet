@@ -19,7 +19,7 @@ const max_selected = 64
 pub data Group { first_rank: u32, count: u32, boundary: u16 }
 
 // The pixels of a cell that has to be divided.
-data OpenCell { cell: u32, group: Group }
+data OpenCell { cell: u32, group: Group, kept: Catch }
 
 // - `lowest` and `highest`: for each level of the frame, the range of target levels that it gets.
 // - `thresholds`: for each boundary inside such a range, twice the sum at which it falls. That's
@@ -50,14 +50,14 @@ pub fn find<E>(
   while first < open.size {
     var sieve = Sieve.new(reading, tally.buckets), end = first
     while end < open.size {
-      kept = Catch.of(tally.buckets, open[end].cell, open[end].group.count)
+      OpenCell { cell, group, kept } = open[end]
       if end > first and sieve.slot_count + kept.size() > sizes.max_slots { break }
-      sieve.want(open[end].cell, open[end].group.count, kept)
+      sieve.want(cell, group.count, kept)
       end += 1
     }
 
     sieve.sift(fetch)
-    splits.divide_cells(tally.buckets, open[first..end], sieve.slots, target.starts)
+    splits.divide_cells(open[first..end], sieve.slots, target.starts)
     first = end
   }
 
@@ -88,15 +88,16 @@ simd fn Splits.divide_levels(
         bucket += 1
       }
 
-      lowest_sum = tally.buckets.lowest_sum(level, bucket)
+      (lowest_sum, end_sum) = tally.buckets.sums_in(level, bucket)
       group = Group { first_rank: rank, count: counts[bucket], boundary: u16(boundary) }
       if next == rank {
         @thresholds[boundary] = u32(2 * lowest_sum)
         boundary += 1
-      } else if tally.buckets.lowest_sum(level, bucket + 1) == lowest_sum + 1 {
+      } else if end_sum == lowest_sum + 1 {
         boundary = @add_tie(group, lowest_sum, boundaries)
       } else {
-        open.push(OpenCell { cell: u32((level << tally.buckets.bits) + bucket), group })
+        kept = Catch.of(group.count, u32(lowest_sum), u32(end_sum - lowest_sum))
+        open.push(OpenCell { cell: u32(level * tally.buckets.stride() + bucket), group, kept })
         while boundaries[boundary] < rank + group.count { boundary += 1 }
       }
     }
@@ -108,18 +109,11 @@ simd fn Splits.divide_levels(
 }
 
 // Places the boundaries inside each cell, given the slots of a sieve that wanted just those.
-simd fn Splits.divide_cells(
-  edit self,
-  buckets: Buckets,
-  open: [OpenCell],
-  slots: [u32],
-  boundaries: [u32],
-) {
+simd fn Splits.divide_cells(edit self, open: [OpenCell], slots: [u32], boundaries: [u32]) {
   simd512.enable()
   var at = 0
   for part in open {
-    kept = Catch.of(buckets, part.cell, part.group.count)
-    match kept {
+    match part.kept {
       :counted(size, lowest_sum) =>
         @divide_counted(part.group, slots[at..at + size], lowest_sum, boundaries)
       :listed(size) if size > max_selected =>
@@ -127,7 +121,7 @@ simd fn Splits.divide_cells(
       :listed(_) => @divide_few(part.group, slots[at..], boundaries)
     }
 
-    at += kept.size()
+    at += part.kept.size()
   }
 }
 

@@ -59,8 +59,11 @@ test "a bucket counts the pixels whose sums are in its range" (
     var below = 0
     for bucket, count in counts {
       below += count
-      end = tally.buckets.lowest_sum(level, bucket + 1)
-      if count > 0 { expect same[below - 1].1 < end }
+      (lowest, end) = tally.buckets.sums_in(level, bucket)
+      if count > 0 {
+        expect lowest <= same[below - count].1 and same[below - 1].1 < end
+      }
+
       if below < same.size { expect same[below].1 >= end }
     }
 

@@ -50,11 +50,13 @@ inline fn is_flat(run: [u32]) -> Bool {
 }
 
 inline fn count_cell(cell: u32, count: u8, edit low_bytes: [u8], edit carries: List<u32>) {
-  total = low_bytes[cell] +% count
-  low_bytes[cell] = total
-  if total < count {
+  before = low_bytes[cell]
+  if before > 255 - count {
     hint.cold_path()
     carries.push(cell)
+    low_bytes[cell] = before +% count
+  } else {
+    low_bytes[cell] = before + count
   }
 }
 
@@ -65,12 +67,12 @@ pub fn Counter.finish(take self) -> Tally {
 }
 
 pub simd fn Tally.histogram(self) -> Histogram {
-  bits = @buckets.bits
+  stride = @buckets.stride()
   var counts = List.filled(1 << @buckets.depth, u32(0))
   for level, edit count in counts {
-    bytes = @low_bytes[level << bits..(level + 1) << bits]
+    bytes = @low_bytes[level * stride..(level + 1) * stride]
     var total = 0
-    if bits >= 4 {
+    if stride % 16 == 0 {
       for row in 0..bytes.size / 16 {
         var sum = u32(0)
         for k in 0..16 { sum += u32(bytes[16 * row + k]) }
@@ -83,14 +85,14 @@ pub simd fn Tally.histogram(self) -> Histogram {
     count = u32(total)
   }
 
-  for cell in @carries { counts[cell >> bits] += 256 }
+  for cell in @carries { counts[cell / u32(stride)] += 256 }
   Histogram.of_counts(counts)
 }
 
 // Sets the count of each of a level's buckets. Levels have to be asked for in rising order, with a
 // `next_carry` that starts at 0.
 pub inline fn Tally.count_buckets(self, level: Size, edit next_carry: Size, edit counts: [u32]) {
-  first = level * counts.size
+  first = level * @buckets.stride()
   bytes = @low_bytes[first..first + counts.size]
   for bucket in 0..counts.size { counts[bucket] = bytes[bucket] }
   while next_carry < @carries.size and @carries[next_carry] < first + counts.size {
