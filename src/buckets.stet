@@ -79,6 +79,7 @@ fn take_samples<E>(format: Format, fetch: fn(Size, edit [u8]) fails E) -> List<S
   height = min(spans.max_size.ceil_div(format.width), format.height)
   count = (format.pixel_count() / (sample_spacing * spans.max_size)).clamp(1, max_samples)
   var strip = Strip.new(format, height), span = Span.new(), samples = List<Sample>()
+  samples.reserve(count * min(spans.max_size, format.pixel_count()))
   for i in 0..count {
     top = (2 * i + 1) * (format.height - height) / (2 * count)
     strip.load(top, top + height, fetch)

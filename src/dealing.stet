@@ -48,15 +48,9 @@ pub fn deal(format: Format, edit frame: [u8], sizes: Sizes, target: Histogram) {
 }
 
 fn deal_from(format: Format, scan: [u8], sizes: Sizes, target: Histogram, edit out: [u8]) {
-  survey = surveys.survey(format, sizes, (at, edit into) => fetch_from(scan, at, edit into))
-  splits = splitting.find(
-    survey.reading,
-    survey.tally,
-    survey.tally.histogram(),
-    target,
-    sizes,
-    (at, edit into) => fetch_from(scan, at, edit into),
-  )
+  survey = surveys.survey(format, sizes, [], (at, edit into) => fetch_from(scan, at, edit into))
+  splits = splitting.begin(survey.tally, survey.tally.histogram(), target)
+    .finish(survey.reading, target, sizes, (at, edit into) => fetch_from(scan, at, edit into))
 
   Plan.new(survey.reading, splits, target).carry_out(
     (at, edit into) => fetch_from(scan, at, edit into),

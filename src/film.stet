@@ -16,6 +16,15 @@ import ./surveys { Survey }
 import ./tallies
 import ./window
 
+// The tables of tallies that have been used. One core fills a tally and another uses it, and if
+// they were just freed, each core would keep spares of its own.
+type Spares { tables: List<List<u8>> = [] }
+
+locked port Tables = Spares { borrow, give_back }
+
+fn Spares.borrow(edit self) -> List<u8> { @tables.pop() else [] }
+fn Spares.give_back(edit self, take table: List<u8>) { @tables.push(table) }
+
 pub type Film { file: io.File, format: Format, frame_count: Size }
 
 pub fn open(path: Path, format: Format) -> Film {
@@ -34,7 +43,7 @@ pub fn open(path: Path, format: Format) -> Film {
 pub fn Film.steady(self, settings: Settings, out: Path?) -> Report {
   worker_count = sizes.worker_count(cores.count(), @frame_count)
   chosen = sizes.for_format(@format, worker_count)
-  with Work = Schedule.new(settings, @frame_count, worker_count) {
+  with Work = Schedule.new(settings, @frame_count, worker_count), Tables = Spares {} {
     if out is some(path) and drafts.begin(path) is some(draft) {
       draft.save(() => @steady_to_draft(settings, worker_count, chosen, draft))
     } else {
@@ -141,6 +150,7 @@ fn Film.survey(self, number: Size, chosen: Sizes) -> Survey {
   surveys.survey(
     @format,
     chosen,
+    Tables.borrow(),
     (at, edit into) => @fetch(number, at, edit into),
   ) catch surveys.TooBright(e) {
     fail Problem.too_bright(number, e.level)
@@ -153,10 +163,10 @@ fn Film.plan(self, take turn: Turn, radius: window.Radius, chosen: Sizes) -> Pla
   tally = take kept else @count_again(number, reading, chosen)
   histogram = summaries[center].histogram.value
   target = window.target(summaries, center, radius)
-  splits = splitting.find(
+  splitter = splitting.begin(tally, histogram, target)
+  Tables.give_back(tally.into_table())
+  splits = splitter.finish(
     reading,
-    tally,
-    histogram,
     target,
     chosen,
     (at, edit into) => @fetch(number, at, edit into),

@@ -2,7 +2,7 @@ import sim
 import system { FakeDisk }
 
 test "a scan that changes after its survey is noticed, whether or not its tally was kept"
-    with Fs, Disk, FileInfo, FileControl = FakeDisk.new() {
+    with Fs, Disk, FileInfo, FileControl = FakeDisk.new(), Tables = Spares {} {
   io.save("in", [1, 2, 3, 4])
   scan = open("in", Format { width: 2, height: 1, depth: 8 })
   chosen = sizes.for_format(scan.format)
@@ -36,7 +36,7 @@ fn save_with_syncs(settings: Settings) {
 }
 
 test "with several workers and a sync after each frame, a save that succeeds lasts"
-    with Fs, Disk, FileInfo, FileControl = FakeDisk.new() {
+    with Fs, Disk, FileInfo, FileControl = FakeDisk.new(), Tables = Spares {} {
   io.save("in", [10, 50, 30, 70, 10, 50, 30, 70])
   io.save("out", "old")
   settings = Settings { radius: 1, marked_cuts: Set(), cut_threshold: 100, top: 0 }

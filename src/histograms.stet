@@ -4,14 +4,6 @@
 // darkest, those of a level have the ranks from `starts[level]` up to `starts[level + 1]`.
 pub type Histogram { pub readonly starts: List<u32> } where starts.size >= 2
 
-pub fn Histogram.of_counts(counts: [u32]) -> Histogram {
-  require counts.size > 0
-
-  var starts = List.filled(counts.size + 1, u32(0))
-  for level, count in counts { starts[level + 1] = starts[level] + count }
-  Histogram { starts }
-}
-
 pub fn Histogram.of_starts(take starts: List<u32>) -> Histogram {
   require starts.size >= 2
 

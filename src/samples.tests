@@ -23,9 +23,10 @@ pub fn decode(depth: Depth, bytes: [u8]) -> List<Int> {
 }
 
 pub fn histogram_of(depth: Depth, levels: [Int]) -> Histogram {
-  var counts = List.filled(1 << depth, u32(0))
-  for level in levels { counts[level] += 1 }
-  Histogram.of_counts(counts)
+  var starts = List.filled((1 << depth) + 1, u32(0))
+  for level in levels { starts[level + 1] += 1 }
+  for level in 1..starts.size { starts[level] += starts[level - 1] }
+  Histogram.of_starts(starts)
 }
 
 // Lists a histogram's pixels from the darkest.
@@ -93,20 +94,13 @@ pub fn random_sizes(edit rng: random.Rng, format: Format) -> Sizes {
 // Returns a frame's splits, and whether finding them read the frame again.
 pub fn split(format: Format, levels: [Int], target: Histogram, sizes: Sizes) -> (Splits, Bool) {
   frame = encode(format.depth, levels)
-  survey = surveys.survey(format, sizes, (at, edit into) => fetch(frame, at, edit into))
+  survey = surveys.survey(format, sizes, [], (at, edit into) => fetch(frame, at, edit into))
   var was_read = false
-  histogram = survey.tally.histogram()
-  splits = splitting.find(
-    survey.reading,
-    survey.tally,
-    histogram,
-    target,
-    sizes,
-    (at, edit into) => {
-      was_read = true
-      fetch(frame, at, edit into)
-    },
-  )
+  splitter = splitting.begin(survey.tally, survey.tally.histogram(), target)
+  splits = splitter.finish(survey.reading, target, sizes, (at, edit into) => {
+    was_read = true
+    fetch(frame, at, edit into)
+  })
 
   (splits, was_read)
 }

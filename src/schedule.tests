@@ -12,6 +12,7 @@ fn survey_of(number: Size) -> Outcome {
   survey = surveys.survey(
     format,
     sizes.for_format(format),
+    [],
     (at, edit into) => samples.fetch(frame, at, edit into),
   )
 

@@ -3,7 +3,7 @@ import ./buckets
 import ./frames { Format, Side }
 
 // A strip and a frame's tables fit in a core's cache together.
-const strip_bytes = 1 << 18
+const strip_bytes = 1 << 17
 
 // Two more rows are read with each strip, so a very wide frame gets larger ones.
 const min_strip_height = 8

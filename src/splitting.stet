@@ -27,14 +27,10 @@ data OpenCell { cell: u32, group: Group, kept: Catch }
 // - `ties`: the groups of pixels with one level and sum that still have to be divided.
 pub data Splits { lowest: List<u16>, highest: List<u16>, thresholds: List<u32>, ties: List<Group> }
 
-pub fn find<E>(
-  reading: Reading,
-  tally: Tally,
-  histogram: Histogram,
-  target: Histogram,
-  sizes: Sizes,
-  fetch: fn(Size, edit [u8]) fails E,
-) -> Splits {
+// The splits that the tally is enough for, and the cells that hold the other boundaries.
+pub type Splitter { splits: Splits, buckets: Buckets, open: List<OpenCell> }
+
+pub fn begin(tally: Tally, histogram: Histogram, target: Histogram) -> Splitter {
   level_count = histogram.level_count()
   var splits = Splits {
     lowest: List.filled(level_count, u16(0)),
@@ -44,11 +40,23 @@ pub fn find<E>(
   }
 
   open = splits.divide_levels(tally, histogram.starts, target.starts)
+  Splitter { splits, buckets: tally.buckets, open }
+}
+
+pub fn Splitter.finish<E>(
+  take self,
+  reading: Reading,
+  target: Histogram,
+  sizes: Sizes,
+  fetch: fn(Size, edit [u8]) fails E,
+) -> Splits {
+  var splits = take @splits
+  open = @open[..]
 
   // Only an unusual frame has so many pixels in open cells that it takes more than one pass.
   var first = 0
   while first < open.size {
-    var sieve = Sieve.new(reading, tally.buckets), end = first
+    var sieve = Sieve.new(reading, @buckets), end = first
     while end < open.size {
       OpenCell { cell, group, kept } = open[end]
       if end > first and sieve.slot_count + kept.size() > sizes.max_slots { break }

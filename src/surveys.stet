@@ -12,8 +12,14 @@ pub data Survey { reading: Reading, tally: Tally, layout: Layout }
 // The frame's highest level has more bits than the format's depth.
 pub data TooBright { level: Int }
 
-pub fn survey<E>(format: Format, sizes: Sizes, fetch: fn(Size, edit [u8]) fails E) -> Survey {
-  var counter = Counter.new(buckets.fit(format, sizes.bucket_bits, fetch))
+// The tally reuses the memory of `table`, which may be empty.
+pub fn survey<E>(
+  format: Format,
+  sizes: Sizes,
+  take table: List<u8>,
+  fetch: fn(Size, edit [u8]) fails E,
+) -> Survey {
+  var counter = Counter.new(buckets.fit(format, sizes.bucket_bits, fetch), table)
   var meter = Meter.new(format)
   var span = Span.new()
   var cells = Box.of([u32(0); spans.max_size])

@@ -14,8 +14,12 @@ pub type Counter { buckets: Buckets, low_bytes: List<u8>, carries: List<u32> = [
 // The finished counts, in which the carries are sorted.
 pub type Tally { pub readonly buckets: Buckets, low_bytes: List<u8>, carries: List<u32> }
 
-pub fn Counter.new(buckets: Buckets) -> Counter {
-  Counter { buckets, low_bytes: List.filled(buckets.cell_count(), u8(0)) }
+// `table` is only for its memory, which may be an earlier tally's.
+pub fn Counter.new(buckets: Buckets, take table: List<u8>) -> Counter {
+  var low_bytes = table
+  low_bytes.clear()
+  low_bytes.grow_to(buckets.cell_count(), 0)
+  Counter { buckets, low_bytes }
 }
 
 pub fn Counter.add(edit self, span: spans.Span, edit cells: Cells) {
@@ -66,12 +70,15 @@ pub fn Counter.finish(take self) -> Tally {
   Tally { buckets: @buckets, low_bytes: take @low_bytes, carries }
 }
 
+pub fn Tally.into_table(take self) -> List<u8> { take @low_bytes }
+
 pub simd fn Tally.histogram(self) -> Histogram {
   stride = @buckets.stride()
-  var counts = List.filled(1 << @buckets.depth, u32(0))
-  for level, edit count in counts {
-    bytes = @low_bytes[level * stride..(level + 1) * stride]
-    var total = 0
+  level_count = 1 << @buckets.depth
+  var starts = List.filled(level_count + 1, u32(0)), total = 0, next_carry = 0
+  for level in 0..level_count {
+    end = (level + 1) * stride
+    bytes = @low_bytes[level * stride..end]
     if stride % 16 == 0 {
       for row in 0..bytes.size / 16 {
         var sum = u32(0)
@@ -82,11 +89,11 @@ pub simd fn Tally.histogram(self) -> Histogram {
       for byte in bytes { total += byte }
     }
 
-    count = u32(total)
+    while next_carry < @carries.size and @carries[next_carry] < end { next_carry += 1 }
+    starts[level + 1] = u32(total + 256 * next_carry)
   }
 
-  for cell in @carries { counts[cell / u32(stride)] += 256 }
-  Histogram.of_counts(counts)
+  Histogram.of_starts(starts)
 }
 
 // Sets the count of each of a level's buckets. Levels have to be asked for in rising order, with a
