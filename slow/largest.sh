@@ -1,6 +1,6 @@
 #!/bin/sh
 # Runs two frames of the largest size through $PROGRAM, in an empty folder. Nearly all of a frame's
-# 4,294,836,225 pixels are in one tie. It takes about a minute and 5 GB of memory.
+# 4,294,836,225 pixels are in one tie. It takes about half a minute and 200 MB of memory.
 set -eu
 
 head -c 100000000 /dev/zero | tr '\0' '\3' > scan

@@ -3,7 +3,6 @@
 // The blend goes rank by rank: the target's k-th darkest pixel has the weighted mean of the levels
 // of each frame's k-th darkest, with halves rounded up. So a picture at two exposures blends into
 // the same picture at an exposure in between, where a mean of the counts would be a mix of both.
-import hint
 import ./histograms { Histogram }
 
 // How many ranks are worked out at once, and how many of those can be passed over in one step.
@@ -61,7 +60,6 @@ type Block {
 
 // Adds a rise at each of the starts that are before `end`, and returns how many those are.
 fn Block.add(edit self, starts: [u32], first_rank: u32, end: u32, weight: Weight) -> Size {
-  hint.no_inline()
   for passed, start in starts {
     if start >= end { return passed }
     offset = start - first_rank

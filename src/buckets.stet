@@ -37,7 +37,8 @@ pub type Cells = [u32; spans.max_size]
 
 data Sample { zone: Zone, contrast: u32 }
 
-// Dark levels have narrower zones, since a border or a night scene crowds into few of them.
+// Dark levels have narrower zones, since a border or a night scene crowds into few of them. A
+// sample may have a level that's too high for the depth, and any zone will do for that.
 inline fn zone_of(level: u32, depth: Depth) -> Zone {
   top = level >> (depth - 8)
   min(top, 16 + ((top >> 4) & 15))
@@ -136,10 +137,10 @@ pub simd fn Buckets.find_cells(self, span: Span, edit cells: Cells) {
   last = i32((1 << bits) - 1)
   for row in 0..size / 16 {
     at = 16 * row
-    var levels = [u32(0); 16], numbers = [u32(0); 16], zones = [u32(0); 16], found = [u32(0); 16]
+    var levels = [u32(0); 16], numbers = [Zone(0); 16], zones = [u32(0); 16], found = [u32(0); 16]
     for k in 0..16 { levels[k] = u32(span.levels[at + k]) }
     for k in 0..16 { numbers[k] = zone_of(levels[k], depth) }
-    for k in 0..16 { zones[k] = by_zone[Int(numbers[k] & 31)] }
+    for k in 0..16 { zones[k] = by_zone[Int(numbers[k])] }
     for k in 0..16 {
       contrast = i32(span.sums[at + k]) + neutral - 8 * i32(levels[k])
       bucket = (contrast - i32(zones[k] >> 5)) >> Int(zones[k] & 31)

@@ -164,7 +164,7 @@ simd fn deal_by_entries(
 ) {
   simd512.enable()
   simd.enable_gathers()
-  shift = max(depth - 12, 0)
+  shift = sum_shift(depth)
   for block in 0..span.block_count() {
     var mask = u64(0)
     for row in 0..4 {
@@ -173,11 +173,8 @@ simd fn deal_by_entries(
       for k in 0..16 { levels[k] = u32(span.levels[at + k]) }
       for k in 0..16 { own[k] = entries[Int(levels[k])] }
       for k in 0..16 { sums[k] = span.sums[at + k] >> shift }
-      for k in 0..16 {
-        chosen[k] = if sums[k] > own[k] >> 16 { own[k] +% 1 } else { own[k] }
-      }
-
-      for k in 0..16 { dealt[at + k] = u16.wrap(chosen[k]) }
+      for k in 0..16 { chosen[k] = (own[k] & 0xffff) + u32(sums[k] > own[k] >> 16) }
+      for k in 0..16 { dealt[at + k] = u16(chosen[k]) }
       unsure =
         masks.bitmask_x16(k => (sums[k] == own[k] >> 16) | (own[k] >> 16 == several_thresholds))
       mask |= u64(unsure) << (16 * row)

@@ -14,6 +14,7 @@ pub fn begin(path: Path) -> Draft? {
     else => return none
   }
 
+  if path.display().ends_with("/") { return none }
   name = try path.name()
   :ok(folder) = Disk.open_to_change(:path(path)) else return none
   :ok(file) = Disk.draft(folder, name.bytes, :writable, none) else return none

@@ -1,5 +1,5 @@
-// Corrects a whole film, on several cores. Each frame is read in strips, up to three times: for its
-// survey, to divide its tied groups, and to deal out its new levels.
+// Corrects a whole film, on several cores. Each frame is read in strips: for its survey, usually
+// again to divide its tied groups, and then to deal out its new levels.
 import cores
 import io
 import ./corrections

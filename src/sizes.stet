@@ -43,7 +43,7 @@ pub fn can_keep_tallies(radius: Size, tally_bytes: Size) -> Bool {
   radius * tally_bytes <= max_tally_bytes
 }
 
-// The sieves of all the workers together take no more room than one frame.
+// Beyond their minimum, the sieves of all the workers take no more room than one frame.
 pub fn for_format(format: Format, workers: Size = 1) -> Sizes {
   Sizes {
     strip_height: min(max(strip_bytes / format.row_bytes(), min_strip_height), format.height),

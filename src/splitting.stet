@@ -14,6 +14,7 @@ import ./tallies { Tally }
 
 // A longer list of sums is sorted.
 const max_selected = 64
+const above_all_sums = 8 * 65_536
 
 // Pixels with consecutive ranks. `boundary` is the first that falls among them, and not before all.
 pub data Group { first_rank: u32, count: u32, boundary: u16 }
@@ -193,7 +194,7 @@ inline fn select(sums: [u32], count: u32, position: u32) -> (u32, u32) {
     row = sums[at..at + 16]
     var own = [u32(0); 16], smaller = [u32(0); 16]
     for k in 0..16 {
-      own[k] = if u32(at + k) < count { row[k] } else { u32.max_value() }
+      own[k] = if u32(at + k) < count { row[k] } else { above_all_sums }
     }
 
     for other in sums[..count] {
@@ -201,7 +202,7 @@ inline fn select(sums: [u32], count: u32, position: u32) -> (u32, u32) {
     }
 
     for k in 0..16 {
-      best = max(best, if smaller[k] <= position { (own[k] <<% 8) | smaller[k] } else { 0 })
+      best = max(best, if smaller[k] <= position { (own[k] << 8) | smaller[k] } else { 0 })
     }
   }
 

@@ -1,5 +1,4 @@
 // Counts a frame's pixels by cell.
-import hint
 import ./buckets { Buckets, Cells }
 import ./histograms { Histogram }
 import ./spans
@@ -56,7 +55,6 @@ inline fn is_flat(run: [u32]) -> Bool {
 inline fn count_cell(cell: u32, count: u8, edit low_bytes: [u8], edit carries: List<u32>) {
   before = low_bytes[cell]
   if before > 255 - count {
-    hint.cold_path()
     carries.push(cell)
     low_bytes[cell] = before +% count
   } else {

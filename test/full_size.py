@@ -1,5 +1,5 @@
 #!/usr/bin/env python3
-# Checks the rules on frames that are large enough to be shared among cores, and to fill the tables
+# Checks the rules on frames that are large enough to be read in many strips, and to fill the tables
 # of counts. It works from README.md alone.
 import array
 import os
@@ -49,6 +49,23 @@ def check(depth):
     pixels = zip(frames[1], surroundings(frames[1]), dealt)
     ranked = sorted(level << 40 | around << 16 | new for level, around, new in pixels)
     assert [pixel & 0xFFFF for pixel in ranked] == target, f"wrong levels at depth {depth}"
+
+    # A stream, which is written in order, gets the same frames, and so does a run on one core.
+    command = [os.environ["PROGRAM"], "scan", "-", *options]
+    for cores in ("1", "4"):
+        env = {**os.environ, "STET_CORES": cores}
+        printed = subprocess.run(command, capture_output=True, check=True, env=env).stdout
+        assert printed == film.tobytes(), f"wrong stream at depth {depth}"
+
+    # Frame 1 has been surveyed once frame 0 begins to come, and isn't dealt until that has gone.
+    with subprocess.Popen(command, stdout=subprocess.PIPE, stderr=subprocess.PIPE) as run:
+        run.stdout.read(1)
+        with open("scan", "r+b") as scan:
+            scan.seek(film.itemsize * (WIDTH * HEIGHT + 5))
+            scan.write(b"\1")
+        run.stdout.read()
+        assert run.stderr.read() == b"steady: frame 1 changed while the scan was being read\n"
+    assert run.returncode == 1
 
 
 random.seed(1)

@@ -37,6 +37,7 @@ expect_exit 0 "$PROGRAM" scan to_steady --width 2 --height 1 -r 1
 cmp expected steady
 mkdir empty
 expect_exit 1 "$PROGRAM" scan empty/steady --width 1 --height 1 --depth 9
+expect_exit 3 "$PROGRAM" scan empty/steady/ --width 2 --height 1
 rmdir empty
 
 ln -s scan link
