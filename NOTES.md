@@ -8,6 +8,9 @@
 - **What counts as a cut, and as a large correction?** The spec doesn't say. A cut is a change in
   the coarse layout of light and dark, or a leap in brightness. A correction's size is the mean
   change of a frame's pixels.
+- **Is "one frame and a few histograms" a method or a limit?** It's taken as a limit. No frame is
+  held whole, so that cores can work on several at once. But at 16 bits, the counts of the nearby
+  frames and each core's tables take more room than a frame does.
 
 ## What must always hold
 1. A darker pixel never ends up brighter than one that was lighter in the same frame.
@@ -16,7 +19,8 @@
 4. Of two pixels with the same level, the one in darker surroundings never ends up brighter.
 5. Footage that doesn't flicker comes out as it went in, if its histogram holds still.
 6. The scan is never changed, and a run that fails leaves no partly written output file.
-7. Memory holds one frame and a few histograms, however long the film is.
+7. Memory holds no more than one frame's worth of pixels and a few tables of counts for each core
+   and each nearby frame, however long the film is.
 
 ## Other rules
 - Pixels that tie in both level and surroundings are dithered evenly, in a fixed order. The same
@@ -29,4 +33,6 @@
   and detected is reported as marked.
 - Of equal corrections, the earlier frame is listed first. Unchanged frames aren't listed.
 - An empty scan is refused, and so is one with a partial frame or a level too high for its depth.
+- A frame that changes in any way between its readings is refused. If the output is a stream, the
+  top of that frame may have been sent already.
 - An output that is the scan or the list of cuts is refused. Any other file is replaced.

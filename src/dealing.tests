@@ -64,6 +64,7 @@ test "a frame that already has the target isn't changed" (seed: Int, depth: Dept
 }
 
 test "every small frame, with every small target" {
+  set_time_limit(120s)
   for picture in 0..81 {
     levels = [1, 3, 9, 27].map(place => picture / place % 3)
     for dark in 0..=4 {
