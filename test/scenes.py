@@ -1,0 +1,112 @@
+#!/usr/bin/env python3
+# Compares every pixel and the report with a plain version, on large frames that have clipped
+# highlights and shadows, and cuts. It calls none of the program's code.
+import array
+import itertools
+import math
+import os
+import random
+import subprocess
+
+WIDTH, HEIGHT = 811, 547
+PIXELS = WIDTH * HEIGHT
+
+# The picture changes at frame 3, which has to be detected. Only its mark shows the cut at frame 5.
+SHOTS = [(1, 1.3), (1, 1.1), (1, 1.2), (2, 1.1), (2, 1.3), (2, 1.2)]
+SCENES = [range(0, 3), range(3, 5), range(5, 6)]
+CUTS = "6 frames in 3 scenes\ncut at frame 3 (detected)\ncut at frame 5 (marked)\n"
+
+# At the wider radius, no tally is kept until its frame's turn, so each frame is counted again.
+RADII = (1, 65535)
+
+
+def make_frame(depth, picture, gain):
+    """Grainy waves. The gain decides how much of them is clipped to white, and to black."""
+    top = (1 << depth) - 1
+    across = [math.sin(picture * (1 + 7 * x / WIDTH)) for x in range(WIDTH)]
+    down = [math.cos(picture * 5 * y / HEIGHT) for y in range(HEIGHT)]
+    light = (0.5 + 0.3 * gain * (a + d) + 0.04 * random.random() for d in down for a in across)
+    frame = [0 if value < 0 else top if value > 1 else int(top * value) for value in light]
+    assert min(frame.count(0), frame.count(top)) > PIXELS // 50
+    return frame
+
+
+def rank_pixels(frame):
+    """Returns each pixel's rank, by level and then surroundings, with ties dithered."""
+    across = []
+    for y in range(HEIGHT):
+        row = frame[y * WIDTH:(y + 1) * WIDTH]
+        across += map(sum, zip(row[:1] + row[:-1], row, row[1:] + row[-1:]))
+    above, below = across[:WIDTH] + across[:-WIDTH], across[WIDTH:] + across[-WIDTH:]
+    keys = [own << 20 | a + b + c - own for a, b, c, own in zip(above, across, below, frame)]
+
+    ranks, first = [0] * PIXELS, 0
+    order = sorted(range(PIXELS), key=keys.__getitem__)
+    for _, group in itertools.groupby(order, keys.__getitem__):
+        tie = list(group)
+        stride = len(tie) * 618_033_989 // 1_000_000_000
+        while math.gcd(stride, len(tie)) != 1:
+            stride += 1
+        for turn, at in enumerate(tie):
+            ranks[at] = first + turn * stride % len(tie)
+        first += len(tie)
+    return ranks
+
+
+def blend(in_order, number, radius):
+    scene = next(scene for scene in SCENES if number in scene)
+    sums, total = [0] * PIXELS, 0
+    for other in scene:
+        weight = max(radius + 1 - abs(other - number), 0)
+        sums = [so_far + weight * level for so_far, level in zip(sums, in_order[other])]
+        total += weight
+    return [(2 * weighted + total) // (2 * total) for weighted in sums]
+
+
+def list_corrections(before, after):
+    rows = []
+    for number, (old, new) in enumerate(zip(before, after)):
+        moves = [b - a for a, b in zip(old, new)]
+        rows.append((-sum(map(abs, moves)), number, sum(moves), max(map(abs, moves))))
+    return "".join(
+        f"{number:9} {-total / PIXELS:9.2f} {net / PIXELS:+9.2f} {peak:9}\n"
+        for total, number, net, peak in sorted(rows)
+        if total != 0
+    )
+
+
+def check(depth):
+    def encode(film):
+        return b"".join(array.array("B" if depth == 8 else "H", frame).tobytes() for frame in film)
+
+    frames = [make_frame(depth, picture, gain) for picture, gain in SHOTS]
+    with open("scan", "wb") as scan:
+        scan.write(encode(frames))
+
+    ranks, in_order = list(map(rank_pixels, frames)), list(map(sorted, frames))
+    for radius in RADII:
+        targets = [blend(in_order, number, radius) for number in range(len(frames))]
+        dealt = [[target[rank] for rank in own] for target, own in zip(targets, ranks)]
+        expected = encode(dealt)
+        heading = "largest corrections, in levels:\n    frame      mean     shift      peak\n"
+        report = CUTS + heading + list_corrections(frames, dealt)
+
+        options = f"--width {WIDTH} --height {HEIGHT} --depth {depth} -r {radius} --cut 5".split()
+        for out, cores in itertools.product(("out", "-"), ("1", "4")):
+            case = f"depth {depth}, radius {radius}, {cores} cores, to {out}"
+            command = [os.environ["PROGRAM"], "scan", out, *options]
+            env = {**os.environ, "STET_CORES": cores}
+            run = subprocess.run(command, capture_output=True, env=env)
+            assert run.returncode == 0, f"{case}: {run.stderr}"
+            if out == "-":
+                written, printed = run.stdout, run.stderr
+            else:
+                with open(out, "rb") as file:
+                    written, printed = file.read(), run.stdout
+            assert printed.decode() == report, f"{case}: expected {report!r}, got {printed}"
+            assert written == expected, f"{case}: wrong pixels"
+
+
+random.seed(1)
+for depth in (8, 10, 13, 16):
+    check(depth)
