@@ -18,7 +18,8 @@
 3. No frame is affected by a frame on the other side of a marked or detected cut.
 4. Of two pixels with the same level, the one in darker surroundings never ends up brighter.
 5. Footage that doesn't flicker comes out as it went in, if its histogram holds still.
-6. The scan is never changed, and a run that fails leaves no partly written output file.
+6. The scan is never changed, and a run that fails or is stopped by Ctrl-C, SIGTERM or SIGHUP leaves
+   no partly written output file, even a hidden one.
 7. Memory holds no more than one frame's worth of pixels and a few tables of counts for each core
    and each nearby frame, however long the film is.
 
@@ -36,3 +37,5 @@
 - A frame that changes in any way between its readings is refused. If the output is a stream, the
   top of that frame may have been sent already.
 - An output that is the scan or the list of cuts is refused. Any other file is replaced.
+- A run that a signal stops ends by that signal. If it was saving a file, it first says so, and has
+  30 seconds to clean up.

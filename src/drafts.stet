@@ -46,7 +46,7 @@ pub fn Draft.save<E>(self, fill: fn() fails E | io.Error) {
       else => fail io.error(@path, :other)
     }
   } catch failure {
-    _ = Disk.unlink(@file)
+    _ = as_cleanup(() => Disk.unlink(@file))
     fail failure
   }
 

@@ -132,7 +132,7 @@ fn Film.work<E>(self, radius: window.Radius, chosen: Sizes, deliver: fn(take Pla
   }
 }
 
-// Another core has failed, so the output has to be dropped.
+// Another core has failed, or a signal has come, so the output has to be dropped.
 pub data Stopped {}
 
 fn Film.survey_ahead(self, number: Size, radius: window.Radius, chosen: Sizes) -> Outcome {

@@ -3,12 +3,15 @@
 // Reads the command line, runs the film module, and words what goes wrong.
 import cli
 import io
+import sockets
 import system
+import tasks
 import ./film
 import ./frames
 import ./layouts
 import ./marks
 import ./problems { Problem }
+import ./report { Report }
 import ./schedule
 import ./window
 
@@ -66,7 +69,8 @@ fn run(options: Options) {
   }
 
   refuse_to_overwrite_inputs(options)
-  report = scan.steady(settings, options.out.path()).text()
+  out = options.out.path()
+  report = stopping_cleanly(out, () => scan.steady(settings, out)).text()
 
   // The report mustn't end up among the frames.
   if is_standard_output(options.out) {
@@ -74,6 +78,27 @@ fn run(options: Options) {
   } else {
     io.with_stdout(print => print(report))
   }
+}
+
+// How long a run has to remove its unfinished output, once a signal has told it to stop.
+const grace = 30s
+
+// A signal makes `work` fail, which removes its draft, and then ends the program. For a stream it
+// does that at once: there's nothing to remove, and a reader could hold the run up.
+fn stopping_cleanly<E>(out: Path?, work: fn() -> Report fails E) -> Report {
+  if out is not some(path) or (io.stat(path) is some(stat) and stat.kind is not :file) {
+    return work()
+  }
+
+  (report, received) = sockets.until_signal([:int, :term, :hup], grace, () => {
+    work() catch failure {
+      if tasks.is_canceled() { fail film.Stopped {} }
+      fail failure
+    }
+  })
+
+  if received is some(signal) { Signals.exit_with_signal(signal) }
+  report
 }
 
 fn is_standard_output(out: cli.FileOrDash) -> Bool {

@@ -2,7 +2,7 @@
 import random
 import server/scenarios {
   CommandResult, check_all_or_nothing, check_concurrent, read_file_bytes, run_command,
-  start_command, write_file,
+  set_disk_fault, start_command, wait, write_file,
 }
 import ./model
 import ./samples
@@ -171,6 +171,21 @@ test "wrong files and options are refused" with scenarios {
 
 test "whatever fails, the output is whole or absent" with scenarios {
   with_scan(pulse, () => check_all_or_nothing("in out {pair}"))
+}
+
+test "a signal during a slow sync leaves the old output, and nothing beside it" with scenarios {
+  with_scan(pulse, () => {
+    write_file("out", "old")
+    names = io.list_names(".")
+    set_disk_fault(:slow(1s))
+    process = start_command("in out {pair}")
+    wait(500ms)
+    expect io.list_names(".").size == names.size + 1
+    process.signal(:term)
+    expect process.wait_for_exit(1m) == 143
+    expect process.stderr() == "steady: the run was stopped\n"
+    expect io.list_names(".") == names and read_file_bytes("out") == "old".bytes
+  })
 }
 
 test "two runs with one output act as if one ran after the other" with scenarios {

@@ -1,0 +1,78 @@
+#!/usr/bin/env python3
+# Stops the built program while it writes, and looks at what's left beside OUT.
+import os
+import signal
+import subprocess
+import time
+
+# The scan is all black, so it takes no room. A whole run would take seconds.
+OPTIONS = "--width 2048 --height 1556".split()
+with open("scan", "wb") as scan:
+    scan.truncate(300 * 2048 * 1556)
+
+os.mkdir("folder")
+os.symlink("folder/out", "link")
+
+
+def start(out, **streams):
+    def restore_signals():  # A script that runs in the background may be ignoring these.
+        for number in (signal.SIGINT, signal.SIGHUP):
+            signal.signal(number, signal.SIG_DFL)
+
+    command = [os.environ["PROGRAM"], "scan", out, *OPTIONS]
+    env = {**os.environ, "STET_CORES": "2"}
+    return subprocess.Popen(
+        command, stderr=subprocess.PIPE, env=env, preexec_fn=restore_signals, **streams
+    )
+
+
+def interrupt(out, number, delay=0):
+    """Sends the signal once there's a hidden file, and expects the run to end by it."""
+    with start(out, stdout=subprocess.PIPE) as run:
+        while not any(name.startswith(".") for name in os.listdir("folder")):
+            assert run.poll() is None, "the run ended before it could be stopped"
+            time.sleep(0.001)
+        time.sleep(delay)
+        run.send_signal(number)
+        message = b"" if number == signal.SIGKILL else b"steady: the run was stopped\n"
+        printed = run.communicate()
+        assert printed == (b"", message) and run.returncode == -number, (out, number, printed)
+
+
+def save_old():
+    with open("folder/out", "w") as out:
+        out.write("old")
+
+
+def holds_old():
+    with open("folder/out") as out:
+        return out.read(4) == "old"
+
+
+for out in ("folder/out", "link"):
+    for number in (signal.SIGINT, signal.SIGTERM, signal.SIGHUP):
+        interrupt(out, number)
+        assert os.listdir("folder") == [], (out, number, os.listdir("folder"))
+
+        save_old()
+        interrupt(out, number, delay=0.05)
+        assert os.listdir("folder") == ["out"] and holds_old(), (out, number, os.listdir("folder"))
+        os.remove("folder/out")
+
+# Nothing can clean up after SIGKILL, so the next run to that OUT does.
+save_old()
+interrupt("folder/out", signal.SIGKILL)
+assert holds_old() and len(os.listdir("folder")) == 2
+with open("small", "wb") as small:
+    small.write(b"ab")
+subprocess.check_output([os.environ["PROGRAM"], "small", "folder/out", "--width=2", "--height=1"])
+assert os.listdir("folder") == ["out"]
+
+# A run that's held up by a reader stops too, well before its grace period would have run out.
+os.mkfifo("pipe")
+for out in ("-", "pipe"):
+    with start(out, stdout=subprocess.PIPE) as run:
+        with run.stdout if out == "-" else open(out, "rb") as reader:
+            reader.read(1)
+            run.send_signal(signal.SIGINT)
+            assert run.wait(timeout=10) == -signal.SIGINT, out
