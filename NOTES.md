@@ -36,6 +36,7 @@
 - An empty scan is refused, and so is one with a partial frame or a level too high for its depth.
 - A frame that changes in any way between its readings is refused. If the output is a stream, the
   top of that frame may have been sent already.
-- An output that is the scan or the list of cuts is refused. Any other file is replaced.
+- An output that is the scan or the list of cuts is refused, and so is a standard output that goes
+  to the scan. Any other file is replaced.
 - A run that a signal stops ends by that signal. If it was saving a file, it first says so, and has
   30 seconds to clean up.

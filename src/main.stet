@@ -38,7 +38,7 @@ Options is cli.Cli {
   cut_threshold as "--cut-threshold PERCENT"
 }
 
-type Refusal = overwrites_scan | overwrites_cuts | unreadable_cuts(io.Error)
+type Refusal = prints_to_scan | overwrites_scan | overwrites_cuts | unreadable_cuts(io.Error)
 
 fn read_marked_cuts(options: Options) -> Set<Size> {
   var cuts = Set.of(options.cut)
@@ -51,6 +51,9 @@ fn read_marked_cuts(options: Options) -> Set<Size> {
 }
 
 fn refuse_to_overwrite_inputs(options: Options) {
+  // The frames or the report would be printed into the scan, as after `>> SCAN`.
+  if io.is_same_file(options.scan.path(), "/dev/stdout") { fail Refusal.prints_to_scan }
+
   out = options.out.path() else return
   if io.is_same_file(options.scan.path(), out) { fail Refusal.overwrites_scan }
   if options.cuts is some(file) and io.is_same_file(file.path(), out) {
@@ -132,6 +135,7 @@ fn main() -> u8 {
   run(options) catch failure {
     return match failure {
       Problem(problem) => report_problem(problem)
+      Refusal(:prints_to_scan) => report_error(2, "standard output goes to the scan")
       Refusal(:overwrites_scan) => report_error(2, "OUT would overwrite the scan")
       Refusal(:overwrites_cuts) => report_error(2, "OUT would overwrite the list of cuts")
       Refusal(:unreadable_cuts(e)) => report_error(2, "{e}")

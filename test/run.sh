@@ -44,6 +44,14 @@ ln -s scan link
 expect_exit 2 "$PROGRAM" scan link --width 2 --height 1
 expect_text err 'would overwrite the scan'
 
+# Nor is anything printed into the scan.
+cp scan original
+for name in - /dev/stdout steady; do
+  expect_exit 2 sh -c '"$PROGRAM" scan "$1" --width 2 --height 1 >> scan' sh "$name"
+  expect_text err 'standard output goes to the scan'
+done
+cmp original scan
+
 mkfifo pipe
 expect_exit 2 "$PROGRAM" pipe steady --width 2 --height 1
 expect_text err 'regular file'
