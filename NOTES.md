@@ -20,8 +20,9 @@
 5. Footage that doesn't flicker comes out as it went in, if its histogram holds still.
 6. The scan is never changed, and a run that fails or is stopped by Ctrl-C, SIGTERM or SIGHUP leaves
    no partly written output file, even a hidden one.
-7. Memory holds no more than one frame's worth of pixels and a few tables of counts for each core
-   and each nearby frame, however long the film is.
+7. However long the film is, memory holds no more than one frame's size, two histograms for each
+   step of the radius, and tables of counts: 16 MB, and 12 MB for each core that works (4 MB at up
+   to 10 bits). Only the list of cuts and the report grow with the film, by about 40 bytes a cut.
 
 ## Other rules
 - Pixels that tie in both level and surroundings are dithered evenly, in a fixed order. The same

@@ -141,7 +141,7 @@ fn Film.survey_ahead(self, number: Size, radius: window.Radius, chosen: Sizes) -
   }
 
   histogram = Frozen.of(tally.histogram())
-  is_kept = sizes.can_keep_tallies(radius, tally.buckets.cell_count())
+  is_kept = sizes.can_keep_tally(@format, radius, tally.byte_count())
   notes = Notes { reading, tally: if is_kept { tally } else { none } }
   :surveyed(Surveyed { histogram, layout, notes })
 }

@@ -26,6 +26,19 @@ fn correct(scan: Film, take turn: Turn) {
   }
 }
 
+test "a tally is only kept if the radius leaves room for its carries as well as its table"
+    with Fs, Disk, FileInfo, FileControl = FakeDisk.new(), Tables = Spares {} {
+  io.save("in", List.filled(64 * 64, u8(0)))
+  scan = open("in", Format { width: 64, height: 64, depth: 8 })
+  chosen = Sizes { ..sizes.for_format(scan.format), bucket_bits: 0 }
+
+  // The table has a byte for each level, and the count of black pixels wraps around 16 times.
+  widest = (16 << 20) / (256 + 16 * 4)
+  radius = each(0, widest, widest + 1)
+  :surveyed(surveyed) = scan.survey_ahead(0, radius, chosen) else panic("the scan is sound")
+  expect (surveyed.notes.tally is not none) == (radius <= widest)
+}
+
 fn save_with_syncs(settings: Settings) {
   scan = open("in", Format { width: 2, height: 1, depth: 8 })
   chosen = Sizes { ..sizes.for_format(scan.format), frames_per_sync: 1 }

@@ -32,15 +32,16 @@ const sync_bytes = 16 << 20
 // More workers would only wait for the disk, and each has its own tables.
 const max_workers = 8
 
-// The most memory for the tallies of the frames that wait for their turn.
-const max_tally_bytes = 16 << 20
+// The tallies of the frames that wait for their turn may take this much memory, or an eighth of a
+// frame's size if that's more.
+const min_tally_room = 16 << 20
 
 pub fn worker_count(core_count: Size, frame_count: Size) -> Size {
   min(min(core_count, max_workers), frame_count)
 }
 
-pub fn can_keep_tallies(radius: Size, tally_bytes: Size) -> Bool {
-  radius * tally_bytes <= max_tally_bytes
+pub fn can_keep_tally(format: Format, radius: Size, tally_bytes: Size) -> Bool {
+  radius * tally_bytes <= max(min_tally_room, format.frame_bytes() / 8)
 }
 
 // Beyond their minimum, the sieves of all the workers take no more room than one frame.

@@ -1,0 +1,95 @@
+#!/usr/bin/env python3
+# Measures the peak memory of $PROGRAM as the film, the frame and the radius grow, and holds it to
+# rule 7 in NOTES.md. Run it by hand on Linux, in an empty folder with 10 GB free. It takes about two
+# minutes, and the numbers depend a little on the machine.
+import os
+import random
+import subprocess
+import time
+
+MB = 1 << 20
+
+# How much two runs of the same size may differ, as the cores drift apart.
+NOISE = {8: 4 * MB, 9: 4 * MB, 10: 4 * MB, 16: 16 * MB}
+
+
+def frame_bytes(width, height, depth):
+    return width * height * (1 if depth == 8 else 2)
+
+
+def write_film(width, height, depth, length):
+    """Grain over the whole range, in which no two nearby frames have the same histogram."""
+    size = frame_bytes(width, height, depth)
+    grain = bytearray(random.randbytes(size + 2 * length))
+    if depth > 8:
+        grain[1::2] = grain[1::2].translate(bytes(high % (1 << depth - 8) for high in range(256)))
+    with open("scan", "wb") as scan:
+        for number in range(length):
+            dark = size // 200 * (number % 3) * 2
+            scan.write(bytes(dark) + grain[2 * number + dark:2 * number + size])
+
+
+def for_radius(depth, radius):
+    """Two histograms for each step, and a few hundred bytes that go with each."""
+    return 2 * radius * ((4 << depth) + 512)
+
+
+def limit(width, height, depth, radius, cores):
+    tables = cores * (12 if depth > 10 else 4) * MB
+    return frame_bytes(width, height, depth) + tables + for_radius(depth, radius) + 16 * MB
+
+
+def peak(width, height, depth, length, radius=5, cores=4, out="out", is_black=False):
+    if is_black:
+        with open("scan", "wb") as scan:
+            scan.truncate(length * frame_bytes(width, height, depth))
+    else:
+        write_film(width, height, depth, length)
+
+    options = f"--width {width} --height {height} --depth {depth} -r {radius} --cut-threshold 100"
+    command = [os.environ["PROGRAM"], "scan", out, *options.split()]
+    env = {**os.environ, "STET_CORES": str(cores)}
+
+    # The reader of a stream starts late, so that any work which could pile up does.
+    reader = subprocess.Popen("sleep 2; cat > /dev/null", shell=True, stdin=subprocess.PIPE)
+    run = subprocess.Popen(command, stdout=reader.stdin, stderr=reader.stdin, env=env)
+    with reader, run:
+        most = 0
+        while run.poll() is None:
+            # The count that wait4 gives would include this script's own memory.
+            with open(f"/proc/{run.pid}/status") as status:
+                most = max([most] + [int(row.split()[1]) << 10 for row in status if "VmHWM" in row])
+            time.sleep(0.001)
+
+    allowed = limit(width, height, depth, radius, cores)
+    print(
+        f"{width}x{height}, {depth} bits, {length} frames, radius {radius}, {cores} cores,",
+        f"to {out}: {most / MB:.1f} MB of {allowed / MB:.0f}",
+    )
+    assert run.returncode == 0 and 0 < most <= allowed
+    return most
+
+
+random.seed(1)
+
+# A longer film takes no more.
+assert peak(4, 4, 8, 1_000_000) <= peak(4, 4, 8, 10_000) + NOISE[8]
+for depth in (8, 16):
+    for out in ("out", "-"):
+        short, long = (peak(640, 480, depth, length, out=out) for length in (100, 1500))
+        assert long <= short + NOISE[depth]
+
+# A larger frame takes no more than its own size, on any number of cores.
+for depth in (8, 10, 16):
+    for cores in (1, 8):
+        peak(2048, 1556, depth, 30, cores=cores)
+        peak(8192, 6224, depth, 8, cores=cores)
+    peak(65_535, 100, depth, 12)
+
+# A wider radius adds histograms, and no more than 16 MB of tallies. Those are largest for black
+# frames. They just fit at the first radius for each depth, and their tables alone at the second.
+for depth, radii in ((8, (28, 31)), (9, (200, 512)), (10, (145, 256)), (16, (15, 16, 100))):
+    narrow = peak(2048, 1556, depth, 600, is_black=True)
+    for radius in radii:
+        wide = peak(2048, 1556, depth, 600, radius, is_black=True)
+        assert wide <= narrow + for_radius(depth, radius) + 16 * MB + NOISE[depth]
