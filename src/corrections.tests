@@ -1,5 +1,4 @@
 import random
-import ./dealing
 import ./frames { Depth, Format }
 import ./samples
 import ./sizes
@@ -9,10 +8,8 @@ test "the measure agrees with comparing the pixels" (seed: Int, depth: Depth) {
   levels = samples.random_levels(edit rng, depth, 30)
   before = samples.histogram_of(depth, levels)
   after = samples.histogram_of(depth, samples.random_levels(edit rng, depth, 30))
-  var frame = samples.encode(depth, levels)
   format = Format { width: 6, height: 5, depth }
-  dealing.deal(format, edit frame, samples.random_sizes(edit rng, format), after)
-  dealt = samples.decode(depth, frame)
+  dealt = samples.deal(format, levels, after, samples.random_sizes(edit rng, format))
   moves = List.filled_by(30, at => dealt[at] - levels[at])
   distances = moves.map(move => move.abs())
   (splits, _) = samples.split(format, levels, after, sizes.for_format(format))

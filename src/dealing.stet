@@ -6,11 +6,9 @@ import ./frames { Format }
 import ./histograms { Histogram }
 import ./picks { Marks, Position }
 import ./plateaus { Plateau }
-import ./sizes { Sizes }
 import ./spans { Levels, Span, SpanSize }
 import ./splitting { Splits }
 import ./strips { Reading }
-import ./surveys
 import ./ties { Ties }
 
 // A level's entry has its lowest target level in its low half. Most levels hold one boundary, and
@@ -26,60 +24,6 @@ pub type Plan {
   thresholds: List<u32>,
   ties: Ties,
   plateaus: List<Plateau>,
-}
-
-// Gives a frame in memory the target's histogram, by the same steps that a film's frames take.
-pub fn deal(format: Format, edit frame: [u8], sizes: Sizes, target: Histogram) {
-  require frame.size == format.frame_bytes()
-  require target.pixel_count() == format.pixel_count(), target.level_count() == format.level_count()
-
-  // A darker pixel never ends up brighter than one that was lighter.
-  tested claim keeps_order(levels_in(format, old frame), levels_in(format, frame))
-
-  // The frame's histogram matches the target, count for count.
-  tested claim has_histogram(levels_in(format, frame), target)
-
-  deal_from(format, copy frame, sizes, target, edit frame) catch failure {
-    match failure {
-      surveys.TooBright(_) => panic("the levels have to fit the depth")
-      strips.Changed(_) => panic("a frame in memory can't change")
-    }
-  }
-}
-
-fn deal_from(format: Format, scan: [u8], sizes: Sizes, target: Histogram, edit out: [u8]) {
-  survey = surveys.survey(format, sizes, [], (at, edit into) => fetch_from(scan, at, edit into))
-  splits = splitting.begin(survey.tally, survey.tally.histogram(), target)
-    .finish(survey.reading, target, sizes, (at, edit into) => fetch_from(scan, at, edit into))
-
-  Plan.new(survey.reading, splits, target).carry_out(
-    (at, edit into) => fetch_from(scan, at, edit into),
-    (at, bytes) => out[at..at + bytes.size].copy_from(bytes),
-  )
-}
-
-fn fetch_from(scan: [u8], at: Size, edit into: [u8]) { into.copy_from(scan[at..at + into.size]) }
-
-spec fn levels_in(format: Format, frame: [u8]) -> [Int] {
-  range_list(0, format.pixel_count()).map(at => if format.depth == 8 {
-    Int(frame[at])
-  } else {
-    Int(frame[2 * at]) + 256 * Int(frame[2 * at + 1])
-  })
-}
-
-spec fn keeps_order(before: [Int], after: [Int]) -> Bool {
-  range_list(0, before.size)
-    .map(at => (before[at], after[at]))
-    .sorted()
-    .map(pair => pair.1)
-    .is_sorted()
-}
-
-spec fn has_histogram(levels: [Int], histogram: Histogram) -> Bool {
-  every rank, level in levels.sorted() {
-    histogram.starts[level] <= rank < histogram.starts[level + 1]
-  }
 }
 
 pub fn Plan.new(take reading: Reading, take splits: Splits, take target: Histogram) -> Plan {

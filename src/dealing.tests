@@ -2,6 +2,7 @@ import random
 import ./frames { Depth }
 import ./model
 import ./samples
+import ./sizes
 
 type Small = Int where 1 <= it <= 12
 
@@ -13,7 +14,7 @@ fn deal_levels(
   target: [Int],
   seed: Int? = none,
 ) -> List<Int> {
-  var frame = samples.encode(depth, levels), rng = random.new(seed else 0)
+  var rng = random.new(seed else 0)
   format = Format { width, height: levels.size / width, depth }
   chosen = if seed is none {
     sizes.for_format(format)
@@ -21,8 +22,7 @@ fn deal_levels(
     samples.random_sizes(edit rng, format)
   }
 
-  deal(format, edit frame, chosen, samples.histogram_of(depth, target))
-  samples.decode(depth, frame)
+  samples.deal(format, levels, samples.histogram_of(depth, target), chosen)
 }
 
 test "levels are dealt by rank" {

@@ -1,5 +1,62 @@
+import random
 import sim
 import system { FakeDisk }
+import ./frames { Depth }
+import ./model
+import ./samples
+
+type Few = Int where 1 <= it <= 4
+
+// Bands of rows, of which some are clipped to black or white.
+fn banded_picture(edit rng: random.Rng, format: Format) -> List<Int> {
+  var levels = List<Int>()
+  while levels.size < format.pixel_count() {
+    size = format.width * (1 + rng.below(8))
+    match rng.below(4) {
+      0 => levels.grow_by(size, 0)
+      1 => levels.grow_by(size, format.level_count() - 1)
+      else => levels.extend(samples.random_levels(edit rng, format.depth, size))
+    }
+  }
+
+  copy levels[..format.pixel_count()]
+}
+
+test "however the work is divided, each frame keeps its order and meets its target" (
+  seed: Int,
+  depth: Depth,
+  length: Few,
+  worker_count: Few,
+  is_drafted: Bool,
+) with Fs, Disk, FileInfo, FileControl = FakeDisk.new(), Tables = Spares {} {
+  set_time_limit(120s)
+  var rng = random.new(seed), pictures = List<List<Int>>()
+  format = Format { width: 1 + rng.below(70), height: 1 + rng.below(24), depth }
+  for _ in 0..length { pictures.push(banded_picture(edit rng, format)) }
+  io.save("in", samples.encode(depth, pictures.join([])))
+
+  (radius, cut) = ([1, 2, 65_535][rng.below(3)], rng.below(length))
+  settings = Settings { radius, marked_cuts: Set.of([Size(cut)]), cut_threshold: 100, top: 0 }
+  (scan, chosen) = (open("in", format), samples.random_sizes(edit rng, format))
+  with Work = Schedule.new(settings, length, worker_count) {
+    if is_drafted {
+      draft = drafts.begin("out") else panic("the name is free")
+      draft.save(() => scan.steady_to_draft(settings, worker_count, chosen, draft))
+    } else {
+      scan.steady_in_order(settings, worker_count, chosen, "out")
+    }
+  }
+
+  out = samples.decode(depth, io.read("out"))
+  expect out.size == length * format.pixel_count()
+  for number, before in pictures {
+    after = out[number * before.size..][..before.size]
+    target = model.target(pictures, number, radius, [cut])
+    expect model.keeps_order(before, after)
+    expect after.sorted() == target
+    expect after == model.deal(before, format.width, target)
+  }
+}
 
 test "a scan that changes after its survey is noticed, whether or not its tally was kept"
     with Fs, Disk, FileInfo, FileControl = FakeDisk.new(), Tables = Spares {} {

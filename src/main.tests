@@ -83,6 +83,26 @@ test "the command matches the model" (
   })
 }
 
+test "footage whose histogram holds still comes out as it went in" (
+  seed: Int,
+  depth: frames.Depth,
+  width: Few,
+  length: Few,
+) with scenarios {
+  var rng = random.new(seed), levels = List<Int>()
+  var picture = samples.random_levels(edit rng, depth, 5 * width)
+  for _ in 0..length {
+    rng.shuffle(edit picture)
+    levels.extend(picture)
+  }
+
+  scan = samples.encode(depth, levels)
+  with_scan(scan, () => {
+    result = run_command("in out --width {width} --height 5 --depth {depth} --cut-threshold 100")
+    expect result.stdout.ends_with("no frame was changed\n") and read_file_bytes("out") == scan
+  })
+}
+
 test "cuts are marked by options and by a file together" with scenarios {
   with_scan([10, 13, 20, 23, 30, 33], () => {
     write_file("cuts", "# reel 1\n4\n")

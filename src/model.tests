@@ -41,17 +41,28 @@ pub fn deal(frame: [Int], width: Int, target: [Int]) -> List<Int> {
   dealt
 }
 
-pub fn steady(film: [List<Int>], width: Int, radius: Int, cuts: [Int]) -> List<List<Int>> {
-  List.filled_by(film.size, number => {
-    var nearby = List<List<Int>>(), weights = List<Int>()
-    for other, frame in film {
-      distance = (other - number).abs()
-      if distance <= radius and cuts.all(cut => (other < cut) == (number < cut)) {
-        nearby.push(frame)
-        weights.push(radius + 1 - distance)
-      }
-    }
+// No pixel that was darker than another has ended up brighter.
+pub fn keeps_order(before: [Int], after: [Int]) -> Bool {
+  List
+    .filled_by(before.size, at => (before[at], after[at]))
+    .sorted()
+    .map(pair => pair.1)
+    .is_sorted()
+}
 
-    deal(film[number], width, blend(nearby, weights))
-  })
+pub fn target(film: [List<Int>], number: Int, radius: Int, cuts: [Int]) -> List<Int> {
+  var nearby = List<List<Int>>(), weights = List<Int>()
+  for other, frame in film {
+    distance = (other - number).abs()
+    if distance <= radius and cuts.all(cut => (other < cut) == (number < cut)) {
+      nearby.push(frame)
+      weights.push(radius + 1 - distance)
+    }
+  }
+
+  blend(nearby, weights)
+}
+
+pub fn steady(film: [List<Int>], width: Int, radius: Int, cuts: [Int]) -> List<List<Int>> {
+  List.filled_by(film.size, number => deal(film[number], width, target(film, number, radius, cuts)))
 }

@@ -1,8 +1,10 @@
 // Small frames for tests, and conversions that share nothing with the program's.
 import random
 import ./buckets
+import ./dealing { Plan }
 import ./frames { Depth, Format }
 import ./histograms { Histogram }
+import ./model
 import ./sizes { Sizes }
 import ./splitting { Splits }
 import ./surveys
@@ -103,4 +105,27 @@ pub fn split(format: Format, levels: [Int], target: Histogram, sizes: Sizes) -> 
   })
 
   (splits, was_read)
+}
+
+// Gives a frame in memory any target, which a film can't. Whatever else the test looks at, the
+// frame's order has to be kept, and its target met.
+pub fn deal(format: Format, levels: [Int], target: Histogram, sizes: Sizes) -> List<Int> {
+  frame = encode(format.depth, levels)
+  survey = surveys.survey(format, sizes, [], (at, edit into) => fetch(frame, at, edit into))
+  splits = splitting.begin(survey.tally, survey.tally.histogram(), target)
+    .finish(survey.reading, target, sizes, (at, edit into) => fetch(frame, at, edit into))
+
+  var out = List.filled(frame.size, u8(0))
+  Plan.new(survey.reading, splits, target).carry_out(
+    (at, edit into) => fetch(frame, at, edit into),
+    (at, bytes) => out[at..at + bytes.size].copy_from(bytes),
+  )
+
+  dealt = decode(format.depth, out)
+  expect model.keeps_order(levels, dealt)
+  expect every rank, level in dealt.sorted() {
+    target.starts[level] <= rank < target.starts[level + 1]
+  }
+
+  dealt
 }
