@@ -2,6 +2,7 @@
 import masks
 import cpu/simd
 import cpu/simd512
+import ./fingerprints { Fingerprint }
 import ./frames { Format }
 import ./histograms { Histogram }
 import ./picks { Marks, Position }
@@ -24,6 +25,7 @@ pub type Plan {
   thresholds: List<u32>,
   ties: Ties,
   plateaus: List<Plateau>,
+  target: Fingerprint,
 }
 
 pub fn Plan.new(take reading: Reading, take splits: Splits, take target: Histogram) -> Plan {
@@ -40,6 +42,7 @@ pub fn Plan.new(take reading: Reading, take splits: Splits, take target: Histogr
   })
 
   flat = find_plateaus(splits, reading.format)
+  fingerprint = Fingerprint.of(target)
   ties = Ties.new(splits.ties, target.into_starts())
   Plan {
     reading,
@@ -48,6 +51,7 @@ pub fn Plan.new(take reading: Reading, take splits: Splits, take target: Histogr
     thresholds: take splits.thresholds,
     ties,
     plateaus: flat,
+    target: fingerprint,
   }
 }
 
@@ -70,6 +74,7 @@ fn find_plateaus(splits: Splits, format: Format) -> List<Plateau> {
 fn sum_shift(depth: frames.Depth) -> Size { max(depth - 12, 0) }
 
 // Passes the corrected frame to `write`, in order, a strip at a time and with each one's offset.
+// It only returns if the levels that it dealt have the target's fingerprint.
 pub fn Plan.carry_out<E>(
   take self,
   fetch: fn(Size, edit [u8]) fails E,
@@ -78,6 +83,7 @@ pub fn Plan.carry_out<E>(
   var plan = take self, span = Span.new(), dealt = Box.of([u16(0); spans.max_size])
   var marks = [u64(0); spans.max_blocks], taken = [u64(0); spans.max_blocks]
   var positions = picks.no_positions(), searches = Box.of(Searches {})
+  var fingerprint = Fingerprint.empty()
   (reading, flat) = (copy plan.reading, copy plan.plateaus)
   gaps = flat.map(plateau => plan.ties.gaps(plateau.position))
   reading.repeat(fetch, (edit strip) => {
@@ -91,11 +97,14 @@ pub fn Plan.carry_out<E>(
 
       count = picks.list<4>(marks, span.size, edit positions)
       plan.deal_unsure(span, positions[..count], edit searches, edit dealt)
+      fingerprint.add(dealt[..span.size])
       strip.replace(at, dealt[..span.size])
     }
 
     write(strip.top * reading.format.row_bytes(), strip.replaced())
   })
+
+  if fingerprint != plan.target { panic("a corrected frame has missed its target") }
 }
 
 // Deals to each pixel by its level's entry, and marks those for which that isn't enough.

@@ -1,4 +1,6 @@
 import random
+import sim
+import tasks
 import ./frames { Depth }
 import ./model
 import ./samples
@@ -106,4 +108,29 @@ test "clipped areas that are spread over many levels match the model" (seed: Int
 
   target.sort()
   expect deal_levels(depth, width, levels, target, seed) == model.deal(levels, width, target)
+}
+
+// Plans to turn the frame 90, 50, 50, 10 into 4, 3, 2, 1, but with the boundary between the two
+// 50s at this sum.
+fn deal_with_threshold(sum: u32) -> List<u8> {
+  (format, frame) = (Format { width: 4, height: 1, depth: 8 }, [u8(90), 50, 50, 10])
+  target = samples.histogram_of(8, [1, 2, 3, 4])
+  var splits = samples.split(format, [90, 50, 50, 10], target, sizes.for_format(format)).0
+  splits.thresholds[3] = 2 * sum
+  var out = List<u8>()
+  reading =
+    strips.read_first(format, 1, (at, edit into) => samples.fetch(frame, at, edit into), _ => {})
+  Plan.new(reading, splits, target).carry_out(
+    (at, edit into) => samples.fetch(frame, at, edit into),
+    (_, bytes) => out.extend(bytes),
+  )
+
+  out
+}
+
+test "a frame that misses its target stops the run" {
+  sim.allow_panics(1)
+  expect deal_with_threshold(400) == [4, 3, 2, 1]
+  sum = each(u32(0), 2000)
+  expect tasks.isolated(() => deal_with_threshold(sum)) fails tasks.StopReport { .. }
 }
