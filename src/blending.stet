@@ -27,8 +27,7 @@ pub fn blend(shares: [Share]) -> Histogram {
       and share.histogram.pixel_count() == shares[0].histogram.pixel_count()
   }
 
-  claim result.level_count() == shares[0].histogram.level_count()
-  claim result.pixel_count() == shares[0].histogram.pixel_count()
+  claim every share in shares { result.has_size_of(share.histogram) }
 
   // Each rank gets the weighted mean of the levels that the frames have at that rank.
   claim every rank in 0..Int(result.pixel_count()) {

@@ -32,3 +32,7 @@ pub spec fn Histogram.level_at(self, rank: Int) -> Int {
 
   (@starts.find_where(start => start > rank) else @starts.size) - 1
 }
+
+pub spec fn Histogram.has_size_of(self, other: Histogram) -> Bool {
+  @level_count() == other.level_count() and @pixel_count() == other.pixel_count()
+}

@@ -1,6 +1,8 @@
 // Chooses the frames that a target is blended from, and their weights.
-import ./blending { Share }
+import ./blending { Share, is_rounded_mean }
 import ./histograms { Histogram }
+
+part proofs/window
 
 pub type Radius = Int where 0 <= it <= 65_535
 
@@ -9,9 +11,62 @@ pub data Summary { histogram: Frozen<Histogram>, follows_cut: Bool }
 
 pub fn target(summaries: [Summary], center: Size, radius: Radius) -> Histogram {
   require center < summaries.size
+  claim is_target(result, summaries, center, radius)
 
   (first, last) = reach(summaries, center, radius)
-  blend_scene(summaries[first..last + 1], center - first, radius)
+  blended = blend_scene(summaries[first..last + 1], center - first, radius)
+  proof others_weigh_nothing(summaries, center, radius, first, last, blended)
+  blended
+}
+
+// A frame that's d away weighs radius + 1 - d. One that's further, or across a cut, weighs nothing.
+spec fn weight_of(summaries: [Summary], center: Int, radius: Int, at: Int) -> Int {
+  is_in_scene = is_one_scene(summaries, min(at, center), max(at, center))
+  if is_in_scene { max(radius + 1 - (at - center).abs(), 0) } else { 0 }
+}
+
+// Each rank has the weighted mean of the frames' levels at that rank.
+pub spec fn is_target(target: Histogram, summaries: [Summary], center: Int, radius: Int) -> Bool {
+  positions = range_list(0, summaries.size)
+  0 <= center < summaries.size
+    and target.has_size_of(summaries[center].histogram.value)
+    and every rank in 0..Int(target.pixel_count()) {
+      is_rounded_mean(
+        target.level_at(rank),
+        positions.sum(
+          at => weight_of(summaries, center, radius, at) * level_of(summaries, at, rank)
+        ),
+        positions.sum(at => weight_of(summaries, center, radius, at)),
+      )
+    }
+}
+
+spec fn level_of(summaries: [Summary], at: Int, rank: Int) -> Int {
+  if summaries.get(at) is some(summary) { summary.histogram.level_at(rank) } else { 0 }
+}
+
+// At no rank is a target darker or brighter than all of the frames in its own scene. So nothing
+// leaks in across a cut, and a histogram that holds still is its own target.
+pub proof fn stays_within_its_scene(
+  summaries: [Summary],
+  center: Size,
+  radius: Radius,
+  rank: Size,
+  darkest: Int,
+  brightest: Int,
+) {
+  require center < summaries.size, rank < summaries[center].histogram.pixel_count()
+  require every at, summary in summaries {
+    if is_one_scene(summaries, min(at, center), max(at, center)) {
+      darkest <= summary.histogram.level_at(rank) <= brightest
+    }
+  }
+
+  claim if target(summaries, center, radius) returns blended {
+    darkest <= blended.level_at(rank) <= brightest
+  }
+
+  sum_is_between(summaries, center, radius, rank, darkest, brightest)
 }
 
 // Returns the positions of the first and last frames to blend.
@@ -47,14 +102,20 @@ spec fn is_one_scene(summaries: [Summary], first: Int, last: Int) -> Bool {
 fn blend_scene(scene: [Summary], center: Size, radius: Radius) -> Histogram {
   // Blending never reaches across a cut.
   proved require every at in 1..scene.size { not scene[at].follows_cut }
+  proved require center < scene.size, center <= radius, scene.size - 1 - center <= radius
+  claim is_blend_of(result, scene, center, radius)
 
   var shares = List<Share>()
   for at, summary in scene {
+    invariant are_shares_of(shares, scene[..at], center, radius)
+
     shares.push(Share {
       histogram: summary.histogram.value,
       weight: radius + 1 - (at - center).abs(),
     })
   }
 
-  blending.blend(shares)
+  blended = blending.blend(shares)
+  proof sums_of_shares(shares, scene, center, radius)
+  blended
 }

@@ -1,0 +1,152 @@
+// Ties the sums over a blend's shares to those over all the frames that `target` is given.
+part of window
+
+spec fn slope(center: Int, radius: Int, at: Int) -> Int { radius + 1 - (at - center).abs() }
+
+spec fn are_shares_of(shares: [Share], scene: [Summary], center: Int, radius: Int) -> Bool {
+  shares.size == scene.size and every at, share in shares {
+    share.weight == slope(center, radius, at) and share.histogram == scene[at].histogram.value
+  }
+}
+
+spec fn scene_weight(size: Int, center: Int, radius: Int) -> Int {
+  range_list(0, size).sum(at => slope(center, radius, at))
+}
+
+spec fn scene_sum(scene: [Summary], center: Int, radius: Int, rank: Int) -> Int {
+  range_list(0, scene.size).sum(at => slope(center, radius, at) * level_of(scene, at, rank))
+}
+
+spec fn is_blend_of(blended: Histogram, scene: [Summary], center: Int, radius: Int) -> Bool {
+  0 <= center < scene.size
+    and blended.has_size_of(scene[center].histogram.value)
+    and every rank in 0..Int(blended.pixel_count()) {
+      is_rounded_mean(
+        blended.level_at(rank),
+        scene_sum(scene, center, radius, rank),
+        scene_weight(scene.size, center, radius),
+      )
+    }
+}
+
+proof fn sums_of_shares(shares: [Share], scene: [Summary], center: Int, radius: Int) {
+  require are_shares_of(shares, scene, center, radius)
+  claim shares.sum(share => share.weight) == scene_weight(scene.size, center, radius)
+  claim every rank in 0..1 << 32 {
+    shares.sum(share => share.weight * share.histogram.level_at(rank))
+      == scene_sum(scene, center, radius, rank)
+  }
+}
+
+// A sum over a range is the sum over the part of it where the terms aren't 0.
+proof fn sum_of_part(size: Int, first: Int, end: Int, whole: fn(Int) -> Int, part: fn(Int) -> Int) {
+  require 0 <= first <= end <= size
+  require every at in 0..size {
+    whole(at) == if first <= at < end { part(at - first) } else { 0 }
+  }
+
+  claim range_list(0, size).sum(whole) == range_list(0, end - first).sum(part)
+  decreases size
+
+  if size > end {
+    sum_of_part(size - 1, first, end, whole, part)
+  } else if size > 0 {
+    sum_of_part(size - 1, min(first, size - 1), size - 1, whole, part)
+  }
+}
+
+proof fn others_weigh_nothing(
+  summaries: [Summary],
+  center: Int,
+  radius: Int,
+  first: Int,
+  last: Int,
+  blended: Histogram,
+) {
+  require 0 <= first <= center <= last < summaries.size
+  require every at in 0..summaries.size {
+    (first <= at <= last)
+      == ((at - center).abs() <= radius
+        and is_one_scene(summaries, min(at, center), max(at, center)))
+  }
+
+  require is_blend_of(blended, summaries[first..last + 1], center - first, radius)
+  claim is_target(blended, summaries, center, radius)
+
+  spec scene = summaries[first..last + 1]
+  prove every at in 0..summaries.size {
+    weight_of(summaries, center, radius, at)
+      == if first <= at <= last { slope(center - first, radius, at - first) } else { 0 }
+  }
+
+  sum_of_part(
+    summaries.size,
+    first,
+    last + 1,
+    at => weight_of(summaries, center, radius, at),
+    at => slope(center - first, radius, at),
+  )
+
+  prove every rank in 0..Int(blended.pixel_count()) {
+    range_list(0, summaries.size)
+        .sum(at => weight_of(summaries, center, radius, at) * level_of(summaries, at, rank))
+      == scene_sum(scene, center - first, radius, rank)
+  } by {
+    sum_of_part(
+      summaries.size,
+      first,
+      last + 1,
+      at => weight_of(summaries, center, radius, at) * level_of(summaries, at, rank),
+      at => slope(center - first, radius, at) * level_of(scene, at, rank),
+    )
+  }
+}
+
+proof fn sum_is_between(
+  summaries: [Summary],
+  center: Int,
+  radius: Int,
+  rank: Int,
+  darkest: Int,
+  brightest: Int,
+) {
+  require every at, summary in summaries {
+    if is_one_scene(summaries, min(at, center), max(at, center)) {
+      darkest <= summary.histogram.level_at(rank) <= brightest
+    }
+  }
+
+  spec positions = range_list(0, summaries.size)
+  spec total = positions.sum(at => weight_of(summaries, center, radius, at))
+  spec sum =
+    positions.sum(at => weight_of(summaries, center, radius, at) * level_of(summaries, at, rank))
+  claim darkest * total <= sum <= brightest * total
+
+  weighted_bounds(
+    positions,
+    at => weight_of(summaries, center, radius, at),
+    at => level_of(summaries, at, rank),
+    darkest,
+    brightest,
+  )
+}
+
+proof fn weighted_bounds(
+  positions: [Int],
+  weight: fn(Int) -> Int,
+  level: fn(Int) -> Int,
+  low: Int,
+  high: Int,
+) {
+  require every at in positions {
+    weight(at) == 0 or (weight(at) > 0 and low <= level(at) <= high)
+  }
+
+  claim low * positions.sum(weight) <= positions.sum(at => weight(at) * level(at))
+  claim positions.sum(at => weight(at) * level(at)) <= high * positions.sum(weight)
+
+  sum_scaled(positions, low, weight, at => low * weight(at))
+  sum_scaled(positions, high, weight, at => high * weight(at))
+  sum_le(positions, at => low * weight(at), at => weight(at) * level(at))
+  sum_le(positions, at => weight(at) * level(at), at => high * weight(at))
+}
