@@ -104,6 +104,9 @@ simd fn add_row<pixel_bytes>(bytes: [u8], edit sums: [u32]) {
 pub fn change(before: Layout, after: Layout) -> Percent {
   require before.columns == after.columns, before.cells.size == after.cells.size
 
+  // So a threshold of 100 detects no cuts.
+  claim result < 100
+
   // Each pair of cells is taken to have this much more contrast, so that the grain of a blank frame
   // isn't mistaken for a picture. Small cells keep more of their grain.
   base_contrast = full_range / 512 + full_range * 3 / 8 / before.cell_area
@@ -116,6 +119,12 @@ pub fn change(before: Layout, after: Layout) -> Percent {
 
   picture_change = if contrast == 0 { 0 } else { 100 * difference / contrast }
   max(picture_change, 100 * (before.mean() - after.mean()).abs() / full_range)
+}
+
+pub spec fn is_change(before: Layout, after: Layout, percent: Int) -> Bool {
+  before.columns == after.columns
+    and before.cells.size == after.cells.size
+    and change(before, after) == percent
 }
 
 // The step in brightness from each cell to the one on its right, and to the one below it.

@@ -49,6 +49,7 @@ data Progress {
 // - `surveys`, `plans` and `finished` hold results until those of the earlier frames have come.
 // - `summaries` are of consecutive frames, up to the last that's surveyed. So are `waiting`.
 // - `problem` is with the frame after those, and ends the film there.
+// - `film` has every frame that's been surveyed, for the claims alone.
 pub type Schedule {
   settings: Settings,
   frame_count: Size,
@@ -63,6 +64,56 @@ pub type Schedule {
   problem: Problem? = none,
   cuts: List<Cut> = [],
   largest: Largest,
+  film: ProofOnly<List<Seen>> = proof_only([]),
+}
+  claim @film.size == @progress.surveyed
+  claim @last_layout == if @film.is_empty() { none } else { @film[@film.size - 1].layout }
+
+  // A frame follows a cut exactly if it isn't the first, and is marked or has changed enough.
+  claim every frame, seen in @film {
+    seen.summary.follows_cut
+      == (frame > 0
+        and (@settings.marked_cuts.has(frame) or seen.change >= @settings.cut_threshold))
+  }
+
+  claim every frame in 1..@film.size {
+    layouts.is_change(@film[frame - 1].layout, @film[frame].layout, @film[frame].change)
+  }
+
+  // The report lists just those frames, in order.
+  claim @cuts.map(cut => Int(cut.frame)) == cuts_in(@film)
+
+  // The summaries are those of the film, from the first that the latest turn had.
+  claim @summaries.size == @film.size - @first_summary()
+  claim every at, summary in @summaries.items() { summary == @film[@first_summary() + at].summary }
+  claim @progress.turns_begun <= @turn_count()
+  claim @progress.surveyed <= @progress.surveys_begun <= @frame_count
+  claim every number, _ in @surveys { number < @progress.surveys_begun }
+
+  // However long the film is, only so many frames have anything in memory.
+  claim @progress.surveys_begun <= @progress.turns_begun + @settings.radius + @worker_count
+  claim @summaries.size <= 2 * @settings.radius + 1 + @worker_count
+  claim @waiting.size == @progress.surveyed - @progress.turns_begun
+  claim @progress.turns_begun <= @progress.written + 2 * @worker_count
+
+// `change` is from the frame before.
+spec data Seen { summary: Summary, layout: Layout, change: Int }
+
+spec fn cuts_in(film: [Seen]) -> [Int] {
+  last = film.last() else return []
+  cuts_in(film[..film.size - 1]) + if last.summary.follows_cut { [film.size - 1] } else { [] }
+}
+
+spec fn Schedule.first_summary(self) -> Int { max(@progress.turns_begun - 1 - @settings.radius, 0) }
+
+// The turn has all the frames within the radius of its own, each with its histogram and its cut.
+spec fn Schedule.has_neighbors(self, turn: Turn) -> Bool {
+  first = max(turn.number - @settings.radius, 0)
+  end = min(turn.number + @settings.radius + 1, @frame_count)
+  end <= @film.size
+    and turn.center == turn.number - first
+    and turn.summaries.size == end - first
+    and every at, summary in turn.summaries { summary == @film[first + at].summary }
 }
 
 pub type Outcome = surveyed(Surveyed) | failed(Problem)
@@ -93,6 +144,17 @@ pub fn Schedule.new(take settings: Settings, frame_count: Size, worker_count: Si
 // Returns none if the worker has to wait. Corrections come first, as they free memory, and no work
 // gets further ahead than it takes to keep the workers busy.
 pub fn Schedule.next_job(edit self) -> Job? {
+  claim @film == old @film
+
+  // Turns are handed out in order, and none is skipped.
+  claim if result is some(:correct(turn)) {
+    @has_neighbors(turn)
+      and turn.number == old @progress.turns_begun
+      and @progress.turns_begun == turn.number + 1
+  } else {
+    @progress.turns_begun == old @progress.turns_begun
+  }
+
   Progress { surveys_begun, turns_begun, written, .. } = @progress
   if turns_begun == @turn_count() and (turns_begun == @frame_count or @problem is not none) {
     return :stop
@@ -118,6 +180,8 @@ fn Schedule.turn_count(self) -> Size {
 }
 
 fn Schedule.begin_turn(edit self) -> Turn {
+  proved require @progress.turns_begun < min(@turn_count(), @progress.written + 2 * @worker_count)
+
   (number, radius) = (@progress.turns_begun, @settings.radius)
   if number > radius { @summaries.pop_front() }
   center = min(number, radius)
@@ -129,8 +193,20 @@ fn Schedule.begin_turn(edit self) -> Turn {
 }
 
 pub fn Schedule.add_survey(edit self, number: Size, take outcome: Outcome) {
+  require number < @progress.surveys_begun
+
+  // In whatever order surveys come, each frame joins the film with its own.
+  claim (old @film).is_prefix_of(@film)
+  spec arrived = SpecMap.of(old @surveys).with_entry(number, old outcome)
+  claim every frame in old @film.size..@film.size { @has_seen(frame, arrived) }
+  claim every frame, waiting in @surveys { identical(arrived.get(frame), waiting) }
+
   @surveys[number] = outcome
   while take @surveys.swap_remove(@progress.surveyed) is some(next) {
+    invariant (old @film).is_prefix_of(@film)
+    invariant every frame in old @film.size..@film.size { @has_seen(frame, arrived) }
+    invariant every frame, waiting in @surveys { identical(arrived.get(frame), waiting) }
+
     match take next {
       :surveyed(surveyed) => @add_in_order(surveyed)
       :failed(problem) => @problem = problem
@@ -140,17 +216,24 @@ pub fn Schedule.add_survey(edit self, number: Size, take outcome: Outcome) {
   changed.wake_all()
 }
 
+spec fn Schedule.has_seen(self, frame: Size, arrived: SpecMap<Size, Outcome>) -> Bool {
+  @film.get(frame) is some(seen)
+    and arrived.get(frame) is some(:surveyed(surveyed))
+    and seen.summary.histogram == surveyed.histogram
+    and seen.layout == surveyed.layout
+}
+
 fn Schedule.add_in_order(edit self, take surveyed: Surveyed) {
+  proved require @progress.surveyed < @progress.surveys_begun
+
   Surveyed { histogram, layout, notes } = take surveyed
   frame = @progress.surveyed
-  cut = if @last_layout is some(last) {
-    @settings.cut_at(frame, layouts.change(last, layout))
-  } else {
-    none
-  }
-
+  change = @last_layout.map(last => layouts.change(last, layout))
+  cut = if change is some(percent) { @settings.cut_at(frame, percent) } else { none }
+  summary = Summary { histogram, follows_cut: cut is not none }
+  @film = proof_only(@film + [Seen { summary, layout, change: change else 0 }])
   if cut is some(kind) { @cuts.push(Cut { frame, kind }) }
-  @summaries.push_back(Summary { histogram, follows_cut: cut is not none })
+  @summaries.push_back(summary)
   @waiting.push_back(notes)
   @last_layout = layout
   @progress.surveyed += 1
