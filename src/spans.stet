@@ -39,6 +39,9 @@ pub fn Span.block_count(self) -> BlockCount { (@size + block_size - 1) / block_s
 
 // Takes as many of the strip's pixels as fit, from number `at` on.
 pub fn Span.load(edit self, strip: Strip, at: Size) {
+  claim @size == min(strip.pixel_count() - at, max_size)
+  claim every x in 0..@size { @levels[x] == strip.level(at + x) }
+
   @size = min(strip.pixel_count() - at, max_size)
   (above, middle, below) = (strip.around(at, 0), strip.around(at, 1), strip.around(at, 2))
   match strip.format.depth {
@@ -56,6 +59,13 @@ pub fn Span.load(edit self, strip: Strip, at: Size) {
   for x in @size..@block_count() * block_size { (@levels[x], @sums[x]) = (0, 0) }
 }
 
+// `middle` begins with the pixel before the span's first.
+spec fn Span.has_levels(self, middle: [u8], pixel_bytes: Int, count: Int) -> Bool {
+  count <= max_size and every x in 0..count {
+    @levels[x] == frames.stored_level(middle, pixel_bytes, x + 1)
+  }
+}
+
 pub simd fn Span.brightest(self) -> u16 {
   simd512.enable()
   var level = u16(0)
@@ -66,10 +76,14 @@ pub simd fn Span.brightest(self) -> u16 {
 // Eight levels of up to 13 bits add up in 16. A sum only wraps if a level is too high for the
 // depth, and then the frame is refused.
 simd fn Span.add_up_narrow<pixel_bytes>(edit self, above: [u8], middle: [u8], below: [u8]) {
+  claim @size == old @size and @has_levels(middle, pixel_bytes, @size)
+
   simd512.enable()
   byte_count = (@block_count() * block_size + 2) * pixel_bytes
   (top, own, bottom) = (above[..byte_count], middle[..byte_count], below[..byte_count])
   for row in 0..2 * @block_count() {
+    invariant @size == old @size and @has_levels(middle, pixel_bytes, 32 * row)
+
     at = 32 * row
     var sums = [u16(0); 32]
     for column in 0..3 {
@@ -86,12 +100,16 @@ simd fn Span.add_up_narrow<pixel_bytes>(edit self, above: [u8], middle: [u8], be
 
 // Each column is added up once, and shifted into place for the pixels on both sides of it.
 simd fn Span.add_up_wide(edit self, above: [u8], middle: [u8], below: [u8]) {
+  claim @size == old @size and @has_levels(middle, 2, @size)
+
   simd512.enable()
   byte_count = (@block_count() * block_size + 16) * 2
   (top, own, bottom) = (above[..byte_count], middle[..byte_count], below[..byte_count])
   var pairs = [Pair(0); 16], columns = [Column(0); 16]
   add_columns(top, own, bottom, 0, edit pairs, edit columns)
   for row in 0..4 * @block_count() {
+    invariant @size == old @size and @has_levels(middle, 2, 16 * row)
+
     at = 16 * row
     var next_pairs = [Pair(0); 16], next_columns = [Column(0); 16]
     var centers = [Pair(0); 16], rights = [Column(0); 16]

@@ -46,9 +46,31 @@ pub fn Strip.around(self, at: Size, line: Size) -> [u8] {
   @bytes[(at + line * @format.width) * @format.pixel_bytes()..]
 }
 
+// The level that's stored at a place in `bytes`, counting in pixels.
+pub spec fn Strip.stored(self, place: Int) -> Int {
+  frames.stored_level(@bytes, @format.pixel_bytes(), place)
+}
+
+// The level of pixel number `at`, as it was read.
+pub spec fn Strip.level(self, at: Int) -> Int { @stored(1 + @format.width + at) }
+
+pub spec fn Strip.has_rows_of(self, other: Strip) -> Bool {
+  @format == other.format and @top == other.top and @bottom == other.bottom
+}
+
 // Stores new levels for the pixels from number `at` on. They overwrite only what the pixels after
 // them don't need, so a strip can be corrected in place, from its start.
 pub fn Strip.replace(edit self, at: Size, levels: [u16]) {
+  claim @has_rows_of(old self)
+  claim every place: Int {
+    @stored(place)
+      == if at <= place < at + levels.size {
+        Int(levels[place - at])
+      } else {
+        (old self).stored(place)
+      }
+  }
+
   size = @format.pixel_bytes()
   frames.store(@format.depth, levels, edit @bytes[at * size..(at + levels.size) * size])
 }
