@@ -1,4 +1,6 @@
 // Deals out a target's levels to a frame's pixels, in the order of their keys.
+part proofs/dealing
+
 import masks
 import cpu/simd
 import cpu/simd512
@@ -9,8 +11,8 @@ import ./picks { Marks, Position }
 import ./plateaus { Plateau }
 import ./spans { Levels, Span, SpanSize }
 import ./splitting { Splits }
-import ./strips { Reading }
-import ./ties { Ties }
+import ./strips { Reading, Strip }
+import ./ties { Gaps, Ties }
 
 // A level's entry has its lowest target level in its low half. Most levels hold one boundary, and
 // then the high half has the top 15 bits of that threshold's sum. Otherwise it has one of these.
@@ -27,8 +29,14 @@ pub type Plan {
   plateaus: List<Plateau>,
   target: Fingerprint,
 }
+  // Each level has a range that its entry stays in, and no range goes above a lighter level's.
+  claim @highest.size == @entries.size
+  claim every level, entry in @entries { highest_by(entry) <= @highest[level] }
+  claim every light, entry in @entries, dark in 0..light { @highest[dark] <= entry & 0xffff }
 
 pub fn Plan.new(take reading: Reading, take splits: Splits, take target: Histogram) -> Plan {
+  proved require splits.is_in_order(splits.lowest.size)
+
   shift = sum_shift(reading.format.depth)
   entries = List.filled_by(splits.lowest.size, level => {
     lowest = u32(splits.lowest[level])
@@ -80,34 +88,126 @@ pub fn Plan.carry_out<E>(
   fetch: fn(Size, edit [u8]) fails E,
   write: fn(Size, [u8]) fails E,
 ) {
-  var plan = take self, span = Span.new(), dealt = Box.of([u16(0); spans.max_size])
-  var marks = [u64(0); spans.max_blocks], taken = [u64(0); spans.max_blocks]
-  var positions = picks.no_positions(), searches = Box.of(Searches {})
-  var fingerprint = Fingerprint.empty()
-  (reading, flat) = (copy plan.reading, copy plan.plateaus)
-  gaps = flat.map(plateau => plan.ties.gaps(plateau.position))
+  var plan = take self, dealer = Dealer.new(plan)
+  reading = copy plan.reading
   reading.repeat(fetch, (edit strip) => {
-    for at in 0..strip.pixel_count() by spans.max_size {
-      span.load(strip, at)
-      deal_by_entries(plan.entries, reading.format.depth, span, edit dealt, edit marks)
-      for i, plateau in flat {
-        if plateau.take_marks(span, edit marks, edit taken) == 0 { continue }
-        plan.ties.deal_marked(plateau.position, gaps[i], taken[..span.block_count()], edit dealt)
-      }
+    invariant plan.allows_all(dealer.scanned, dealer.written)
 
-      count = picks.list<4>(marks, span.size, edit positions)
-      plan.deal_unsure(span, positions[..count], edit searches, edit dealt)
-      fingerprint.add(dealt[..span.size])
-      strip.replace(at, dealt[..span.size])
-    }
-
-    write(strip.top * reading.format.row_bytes(), strip.replaced())
+    plan.deal_strip(edit strip, edit dealer)
+    dealer.send(strip.top * reading.format.row_bytes(), strip.replaced(), strip.format, write)
   })
 
-  if fingerprint != plan.target { panic("a corrected frame has missed its target") }
+  if dealer.fingerprint != plan.target { panic("a corrected frame has missed its target") }
 }
 
-// Deals to each pixel by its level's entry, and marks those for which that isn't enough.
+// Every corrected pixel leaves through here.
+fn Dealer.send<E>(self, at: Size, bytes: [u8], format: Format, write: fn(Size, [u8]) fails E) {
+  spec sent = frames.levels_in(bytes, format.pixel_bytes())
+  proved require sent.size <= @written.size, @written[@written.size - sent.size..] == sent
+
+  // A darker pixel never ends up brighter than one that was lighter in the same frame.
+  proved require @written.size == @scanned.size
+  proved require every a, dark in @scanned, b, light in @scanned {
+    if dark < light { @written[a] <= @written[b] }
+  }
+
+  write(at, bytes)
+}
+
+// The scratch space for dealing a frame, and the fingerprint of what's been dealt. `gaps` are for
+// each of the plan's plateaus. For the claims, `scanned` has the levels of the strips so far, and
+// `written` has those that replaced them.
+type Dealer {
+  span: Box<Span> = Span.new(),
+  dealt: Box<Levels> = Box.of([0; spans.max_size]),
+  marks: Marks = [0; spans.max_blocks],
+  taken: Marks = [0; spans.max_blocks],
+  positions: picks.Positions = picks.no_positions(),
+  searches: Box<Searches> = Box.of(Searches {}),
+  gaps: List<Gaps>,
+  fingerprint: Fingerprint = Fingerprint.empty(),
+  scanned: ProofOnly<List<Int>> = proof_only([]),
+  written: ProofOnly<List<Int>> = proof_only([]),
+}
+
+fn Dealer.new(plan: Plan) -> Dealer {
+  Dealer { gaps: plan.plateaus.map(plateau => plan.ties.gaps(plateau.position)) }
+}
+
+fn Plan.deal_strip(edit self, edit strip: Strip, edit dealer: Dealer) {
+  proved require @allows_all(dealer.scanned, dealer.written)
+  claim @allows_all(dealer.scanned, dealer.written)
+  claim dealer.scanned == old dealer.scanned + (old strip).levels()
+  claim dealer.written == old dealer.written + strip.new_levels()
+
+  dealer.scanned = proof_only(dealer.scanned + strip.levels())
+  @deal_spans(edit strip, edit dealer)
+  dealer.written = proof_only(dealer.written + strip.new_levels())
+}
+
+fn Plan.deal_spans(edit self, edit strip: Strip, edit dealer: Dealer) {
+  claim @has_ranges_of(old self), strip.has_rows_of(old strip)
+  claim every at in 0..strip.pixel_count() { @allows((old strip).level(at), strip.stored(at)) }
+
+  var at = 0
+  while at < strip.pixel_count() {
+    invariant @has_ranges_of(old self) and strip.has_rows_of(old strip) and at >= 0
+    invariant every done in 0..at { @allows((old strip).level(done), strip.stored(done)) }
+    invariant every left in at..strip.pixel_count() { strip.level(left) == (old strip).level(left) }
+
+    dealer.span.load(strip, at)
+    @deal_span(edit dealer)
+    size = dealer.span.size
+    dealer.fingerprint.add(dealer.dealt[..size])
+    strip.replace(at, dealer.dealt[..size])
+    at += size
+  }
+}
+
+fn Plan.deal_span(edit self, edit dealer: Dealer) {
+  claim @allows_span(dealer.span, dealer.dealt), @has_ranges_of(old self)
+  claim dealer.span == old dealer.span
+
+  span = dealer.span
+  deal_by_entries(@entries, @reading.format.depth, span, edit dealer.dealt, edit dealer.marks)
+  for i, plateau in @plateaus {
+    invariant @allows_span(span, dealer.dealt) and @has_ranges_of(old self)
+
+    if plateau.take_marks(span, edit dealer.marks, edit dealer.taken) == 0 { continue }
+    taken = dealer.taken[..span.block_count()]
+    @ties.deal_marked(plateau.position, dealer.gaps[i], taken, edit dealer.dealt)
+    lowest = u16(@entries[plateau.level] & 0xffff)
+    if not are_between(dealer.dealt, taken, lowest, @highest[plateau.level]) { out_of_range() }
+  }
+
+  count = picks.list<4>(dealer.marks, span.size, edit dealer.positions)
+  @deal_unsure(span, dealer.positions[..count], edit dealer.searches, edit dealer.dealt)
+}
+
+simd fn are_between(dealt: Levels, marks: [u64], lowest: u16, highest: u16) -> Bool {
+  require marks.size <= spans.max_blocks
+  claim if result {
+    every x, level in dealt {
+      if picks.is_marked(marks, x) { lowest <= level <= highest }
+    }
+  }
+
+  simd512.enable()
+  for block, mask in marks {
+    invariant every x in 0..block * spans.block_size {
+      if picks.is_marked(marks, x) { lowest <= dealt[x] <= highest }
+    }
+
+    at = block * spans.block_size
+    outside = masks.bitmask_x64(k => (dealt[at + k] < lowest) | (dealt[at + k] > highest))
+    if mask & outside != 0 { return false }
+  }
+
+  true
+}
+
+// Deals to each pixel by its level's entry, and marks those for which that isn't enough. A sum is
+// only cut down to 15 bits if a level is too high for the depth, which the survey has refused.
 simd fn deal_by_entries(
   entries: [u32],
   depth: frames.Depth,
@@ -115,17 +215,23 @@ simd fn deal_by_entries(
   edit dealt: Levels,
   edit marks: Marks,
 ) {
+  claim follows_entries(entries, span, dealt, span.size)
+
   simd512.enable()
   simd.enable_gathers()
   shift = sum_shift(depth)
   for block in 0..span.block_count() {
+    invariant follows_entries(entries, span, dealt, block * spans.block_size)
+
     var mask = u64(0)
     for row in 0..4 {
+      invariant follows_entries(entries, span, dealt, block * spans.block_size + 16 * row)
+
       at = block * spans.block_size + 16 * row
       var levels = [u32(0); 16], own = [u32(0); 16], sums = [u32(0); 16], chosen = [u32(0); 16]
       for k in 0..16 { levels[k] = u32(span.levels[at + k]) }
       for k in 0..16 { own[k] = entries[Int(levels[k])] }
-      for k in 0..16 { sums[k] = span.sums[at + k] >> shift }
+      for k in 0..16 { sums[k] = min(span.sums[at + k] >> shift, no_threshold - 1) }
       for k in 0..16 { chosen[k] = (own[k] & 0xffff) + u32(sums[k] > own[k] >> 16) }
       for k in 0..16 { dealt[at + k] = u16(chosen[k]) }
       unsure =
@@ -154,12 +260,16 @@ simd fn Plan.deal_unsure(
   edit dealt: Levels,
 ) {
   require positions.size <= spans.max_size
+  proved require @allows_span(span, dealt)
+  claim @allows_span(span, dealt), @has_ranges_of(old self)
 
   simd512.enable()
   entries = @entries[..]
   highest = @highest[..entries.size]
   var spreads = u32(0)
   for i, x in positions {
+    invariant every j in 0..i { @is_searching(searches, j, span.levels[positions[j]]) }
+
     (lowest, last) = (entries[span.levels[x]] & 0xffff, u32(highest[span.levels[x]]))
     (searches.wanted[i], searches.chosen[i], searches.last[i]) =
       (2 * span.sums[x] + 1, lowest, last)
@@ -169,19 +279,35 @@ simd fn Plan.deal_unsure(
   thresholds = @thresholds[..]
   searches.run(positions.size, u64(spreads).bit_width(), thresholds)
   for i, x in positions {
-    chosen = searches.chosen[i]
-    is_tied = (chosen < searches.last[i]) & (thresholds[chosen + 1] == searches.wanted[i])
-    dealt[x] = if is_tied { @ties.next_level(chosen + 1) } else { u16(chosen) }
+    invariant @allows_span(span, dealt) and @has_ranges_of(old self)
+
+    (chosen, last) = (searches.chosen[i], searches.last[i])
+    is_tied = (chosen < last) & (thresholds[chosen + 1] == searches.wanted[i])
+    if is_tied {
+      dealt[x] = @ties.next_level(chosen + 1)
+      if dealt[x] < chosen or dealt[x] > last { out_of_range() }
+    } else {
+      dealt[x] = u16(chosen)
+    }
   }
 }
+
+// That a tie stays within its level's range isn't proved, so it's checked as each pixel is dealt.
+fn out_of_range() -> never { panic("a tie has dealt a level that would break the order") }
 
 // Takes the first `count` searches side by side, by halving steps. Lanes past those repeat an old
 // one.
 inline fn Searches.run(edit self, count: SpanSize, step_count: Size, thresholds: [u32]) {
+  claim @is_further_than(old self)
+
   simd.enable_gathers()
   for power in reverse 0..step_count {
+    invariant @is_further_than(old self)
+
     step = u32(1) << power
     for row in 0..count.ceil_div(16) {
+      invariant @is_further_than(old self)
+
       at = 16 * row
       var chosen = [u32(0); 16], probes = [u32(0); 16], found = [u32(0); 16]
       for k in 0..16 { chosen[k] = @chosen[at + k] }

@@ -110,14 +110,12 @@ test "clipped areas that are spread over many levels match the model" (seed: Int
   expect deal_levels(depth, width, levels, target, seed) == model.deal(levels, width, target)
 }
 
-// Plans to turn the frame 90, 50, 50, 10 into 4, 3, 2, 1, but with the boundary between the two
-// 50s at this sum.
-fn deal_with_threshold(sum: u32) -> List<u8> {
-  (format, frame) = (Format { width: 4, height: 1, depth: 8 }, [u8(90), 50, 50, 10])
-  target = samples.histogram_of(8, [1, 2, 3, 4])
-  var splits = samples.split(format, [90, 50, 50, 10], target, sizes.for_format(format)).0
-  splits.thresholds[3] = 2 * sum
-  var out = List<u8>()
+// Deals to a frame of 8 bits by splits that `spoil` has changed.
+fn deal_by(width: Int, levels: [Int], target_levels: [Int], spoil: fn(edit Splits)) -> List<u8> {
+  format = Format { width, height: levels.size / width, depth: 8 }
+  (frame, target) = (samples.encode(8, levels), samples.histogram_of(8, target_levels))
+  var splits = samples.split(format, levels, target, sizes.for_format(format)).0, out = List<u8>()
+  spoil(edit splits)
   reading =
     strips.read_first(format, 1, (at, edit into) => samples.fetch(frame, at, edit into), _ => {})
   Plan.new(reading, splits, target).carry_out(
@@ -128,9 +126,28 @@ fn deal_with_threshold(sum: u32) -> List<u8> {
   out
 }
 
+// The boundary between the two 50s is at this sum.
+fn deal_with_threshold(sum: u32) -> List<u8> {
+  deal_by(4, [90, 50, 50, 10], [1, 2, 3, 4], (edit splits) => splits.thresholds[3] = 2 * sum)
+}
+
 test "a frame that misses its target stops the run" {
   sim.allow_panics(1)
   expect deal_with_threshold(400) == [4, 3, 2, 1]
   sum = each(u32(0), 2000)
   expect tasks.isolated(() => deal_with_threshold(sum)) fails tasks.StopReport { .. }
+}
+
+// All the 50s are one tie, which is a plateau's if there's nothing else. It would meet the target
+// whatever its range, so the fingerprint can't be what stops it.
+fn deal_tie_up_to(highest: u16, neighbor: Int) -> List<u8> {
+  levels = [50, neighbor, 50, neighbor, 50, neighbor]
+  deal_by(2, levels, [1, 2, 3, 3, 3, 3], (edit splits) => splits.highest[50] = highest)
+}
+
+test "a tie that leaves its level's range stops the run" {
+  sim.allow_panics(1)
+  neighbor = each(50, 60)
+  expect deal_tie_up_to(3, neighbor).sorted() == [1, 2, 3, 3, 3, 3]
+  expect tasks.isolated(() => deal_tie_up_to(2, neighbor)) fails tasks.StopReport { .. }
 }

@@ -25,6 +25,11 @@ pub spec fn stored_level(bytes: [u8], pixel_bytes: Int, x: Int) -> Int {
   Int(bytes.get(2 * x) else 0) + 256 * Int(bytes.get(2 * x + 1) else 0)
 }
 
+pub spec fn levels_in(bytes: [u8], pixel_bytes: Int) -> [Int] {
+  count = if pixel_bytes == 1 { bytes.size } else { bytes.size / 2 }
+  range_list(0, count).map(x => stored_level(bytes, pixel_bytes, x))
+}
+
 pub inline fn level_at<pixel_bytes>(bytes: [u8], x: Size) -> u16 {
   claim result == stored_level(bytes, pixel_bytes, x)
 

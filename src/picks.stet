@@ -4,6 +4,10 @@ import ./spans { BlockCount, SpanSize, block_size }
 // Each block of the span has a mask, with a bit for each pixel.
 pub type Marks = [u64; spans.max_blocks]
 
+pub spec fn is_marked(marks: [u64], x: Int) -> Bool {
+  x >= 0 and marks.get(x / block_size) is some(mask) and (mask >> (x % block_size)) & 1 == 1
+}
+
 const max_burst = 8
 
 pub type Position = u16 where it < spans.max_size

@@ -24,10 +24,18 @@ pub inline fn offer(edit found: List<Plateau>, plateau: Plateau, frame_pixels: S
 // Moves the marks of the plateau's pixels to `taken`, and returns how many there are. Each of those
 // pixels has to have been marked.
 pub simd fn Plateau.take_marks(self, span: Span, edit marks: Marks, edit taken: Marks) -> Size {
+  claim every x in 0..span.block_count() * spans.block_size {
+    if picks.is_marked(taken, x) { x < span.size and span.levels[x] == @level }
+  }
+
   simd512.enable()
   (level, sum) = (@level, 8 * u32(@level))
   var count = 0
   for block in 0..span.block_count() {
+    invariant every x in 0..block * spans.block_size {
+      if picks.is_marked(taken, x) { x < span.size and span.levels[x] == level }
+    }
+
     var mask = marks[block] & span.mask_of(block)
     if mask != 0 {
       at = block * spans.block_size

@@ -23,13 +23,27 @@ pub data Group { first_rank: u32, count: u32, boundary: u16 }
 data OpenCell { cell: u32, group: Group, kept: Catch }
 
 // - `lowest` and `highest`: for each level of the frame, the range of target levels that it gets.
+//   A level that has no pixels gets the end of the range before it.
 // - `thresholds`: for each boundary inside such a range, twice the sum at which it falls. That's
 //   increased by 1 if it divides the pixels that have this sum, and doesn't come before them all.
 // - `ties`: the groups of pixels with one level and sum that still have to be divided.
 pub data Splits { lowest: List<u16>, highest: List<u16>, thresholds: List<u32>, ties: List<Group> }
 
+// No level's range goes above the start of a lighter one's.
+pub spec fn Splits.is_in_order(self, level_count: Int) -> Bool {
+  level_count <= @lowest.size
+    and @highest.size == @lowest.size
+    and (every level in 0..level_count { @lowest[level] <= @highest[level] })
+    and every light in 0..level_count, dark in 0..light { @highest[dark] <= @lowest[light] }
+}
+
+spec fn Splits.has_ranges_of(self, other: Splits) -> Bool {
+  @lowest == other.lowest and @highest == other.highest
+}
+
 // The splits that the tally is enough for, and the cells that hold the other boundaries.
 pub type Splitter { splits: Splits, buckets: Buckets, open: List<OpenCell> }
+  claim @splits.is_in_order(@splits.lowest.size)
 
 pub fn begin(tally: Tally, histogram: Histogram, target: Histogram) -> Splitter {
   level_count = histogram.level_count()
@@ -51,6 +65,8 @@ pub fn Splitter.finish<E>(
   sizes: Sizes,
   fetch: fn(Size, edit [u8]) fails E,
 ) -> Splits {
+  claim if succeeds { result.is_in_order(result.lowest.size) }
+
   var splits = take @splits
   open = @open[..]
 
@@ -80,12 +96,21 @@ simd fn Splits.divide_levels(
   starts: [u32],
   boundaries: [u32],
 ) -> List<OpenCell> {
+  proved require @lowest.size == starts.size - 1, @highest.size == @lowest.size
+  claim @is_in_order(@lowest.size)
+
   var open = List<OpenCell>(), counts = List.filled(1 << tally.buckets.bits, u32(0))
   var boundary = 1, next_carry: Size = 0
   for level in 0..starts.size - 1 {
+    invariant @is_in_order(level) and @lowest.size == starts.size - 1
+    invariant every dark in 0..level { @highest[dark] < boundary }
+
     end = starts[level + 1]
     var rank = starts[level], bucket = 0
-    if rank == end { continue }
+    if rank == end {
+      (@lowest[level], @highest[level]) = (u16(boundary - 1), u16(boundary - 1))
+      continue
+    }
 
     while boundaries[boundary] <= rank { boundary += 1 }
     @lowest[level] = u16(boundary - 1)
@@ -230,6 +255,8 @@ fn Splits.divide_sum(
 
 // Returns the first boundary after the tie's.
 fn Splits.add_tie(edit self, tie: Group, sum: Size, boundaries: [u32]) -> Size {
+  claim result >= tie.boundary, @has_ranges_of(old self)
+
   @ties.push(tie)
   var boundary = Int(tie.boundary)
   while boundaries[boundary] < tie.first_rank + tie.count {

@@ -54,6 +54,15 @@ pub spec fn Strip.stored(self, place: Int) -> Int {
 // The level of pixel number `at`, as it was read.
 pub spec fn Strip.level(self, at: Int) -> Int { @stored(1 + @format.width + at) }
 
+pub spec fn Strip.levels(self) -> [Int] {
+  range_list(0, (@bottom - @top) * @format.width).map(at => @level(at))
+}
+
+// The levels that have replaced those.
+pub spec fn Strip.new_levels(self) -> [Int] {
+  range_list(0, (@bottom - @top) * @format.width).map(at => @stored(at))
+}
+
 pub spec fn Strip.has_rows_of(self, other: Strip) -> Bool {
   @format == other.format and @top == other.top and @bottom == other.bottom
 }
@@ -76,7 +85,11 @@ pub fn Strip.replace(edit self, at: Size, levels: [u16]) {
 }
 
 // The strip's rows, once every pixel has been replaced.
-pub fn Strip.replaced(self) -> [u8] { @bytes[..@pixel_count() * @format.pixel_bytes()] }
+pub fn Strip.replaced(self) -> [u8] {
+  claim frames.levels_in(result, @format.pixel_bytes()) == @new_levels()
+
+  @bytes[..@pixel_count() * @format.pixel_bytes()]
+}
 
 fn Strip.checksum(self) -> u64 {
   crc.crc64(0, @bytes[@offset_of(@top - 1)..@offset_of(@bottom + 1)])
