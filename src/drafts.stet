@@ -35,8 +35,15 @@ pub fn Draft.sync(self) {
 
 // Calls `fill`, and then gives the draft its name for good. If that fails, the draft is removed.
 pub fn Draft.save<E>(self, fill: fn() fails E | io.Error) {
+  // A draft only gets its name after it's been filled without a failure, and synced.
+  claim before Disk.publish(_, _, _) { call_fill returned _ and Draft.sync returned _ }
+  claim if succeeds { Disk.publish returned :done and io.sync_parent returned _ }
+
+  // Whatever goes wrong, it tries to leave no draft behind.
+  claim Disk.publish returned :done or Disk.unlink called
+
   {
-    fill()
+    call_fill(fill)
     @sync()
     match Disk.publish(@file, false, false) {
       :done => {}
@@ -52,3 +59,6 @@ pub fn Draft.save<E>(self, fill: fn() fails E | io.Error) {
 
   io.sync_parent(@path)
 }
+
+// A claim can't name a parameter's calls, but it can name this function's.
+fn call_fill<E>(fill: fn() fails E | io.Error) { fill() }

@@ -62,6 +62,10 @@ fn refuse_to_overwrite_inputs(options: Options) {
 }
 
 fn run(options: Options) {
+  // Nothing is written until OUT is known not to be an input.
+  claim before film.Film.steady(_, _, _) { refuse_to_overwrite_inputs returned _ }
+  claim never uses files except [files.read, film.Film.steady]
+
   format = frames.Format { width: options.width, height: options.height, depth: options.depth }
   scan = film.open(options.scan.path(), format)
   settings = schedule.Settings {
