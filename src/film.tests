@@ -75,6 +75,31 @@ test "a scan that changes after its survey is noticed, whether or not its tally 
   expect correct(scan, Turn { number: 1, notes, summaries, center: 0 }) fails Problem.changed(1)
 }
 
+test "a frame that's cut short, or has changed when it's counted again, is refused at once"
+    with Fs, Disk, FileInfo, FileControl = FakeDisk.new(), Tables = Spares {} {
+  io.save("in", [1, 2, 3, 4])
+  scan = open("in", Format { width: 2, height: 1, depth: 8 })
+  chosen = sizes.for_format(scan.format)
+  reading = copy scan.survey(0, chosen).reading
+  writer = io.open_to_write("in")
+  writer.write_at(0, [9])
+  writer.resize(3)
+  expect scan.count_again(0, reading, chosen) fails Problem.changed(0)
+  expect scan.survey(1, chosen) fails Problem.changed(1)
+}
+
+test "a film isn't whole until its last frame is written" {
+  settings = Settings { radius: 1, marked_cuts: Set(), cut_threshold: 100, top: 0 }
+  with Work = Schedule.new(settings, 2, 1) {
+    for frame in [1, 0] {
+      expect fail_unless_whole() fails Stopped {}
+      Work.add_written(corrections.Correction { frame, total: 0, net: 0, peak: 0 })
+    }
+
+    expect fail_unless_whole() succeeds
+  }
+}
+
 fn correct(scan: Film, take turn: Turn) {
   planned = scan.plan(turn, 1, sizes.for_format(scan.format))
   settings = Settings { radius: 1, marked_cuts: Set(), cut_threshold: 100, top: 0 }

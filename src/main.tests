@@ -50,6 +50,20 @@ test "the report lists the cuts and the largest corrections" with scenarios {
   })
 }
 
+test "a correction is listed even if the frame's brightness stays the same" with scenarios {
+  with_scan([10, 50, 28, 32], () => {
+    expect run_command("in out {pair} -r 1").stdout.contains("0      6.00     +0.00         6\n")
+  })
+}
+
+test "by default, five frames on each side are blended, and ten corrections listed" with scenarios {
+  with_scan(List.filled_by(13, frame => u8(36 * Int(frame == 6))), () => {
+    report = run_command("in out --width 1 --height 1").stdout
+    expect read_file_bytes("out") == [0, 1, 2, 3, 4, 5, 6, 5, 4, 3, 2, 1, 0]
+    expect report.lines().size == 3 + 10
+  })
+}
+
 test "the report stays out of frames that are printed" with scenarios {
   with_scan("ab", () => {
     expect run_command("in - {pair}")

@@ -65,4 +65,5 @@ fn bucket_bits(format: Format) -> buckets.Bits {
 expect [8, 10, 16].map(depth => bucket_bits(Format { width: 2048, height: 1556, depth }))
   == [11, 6, 4]
 
+expect for_format(Format { width: 4096, height: 4096, depth: 16 }, 8).max_slots * 4 * 8 == 32 << 20
 expect for_format(Format { width: 65_535, height: 100, depth: 16 }).strip_height == 8

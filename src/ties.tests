@@ -1,0 +1,39 @@
+import random
+
+type Bits = Int where 1 <= it <= 32
+type BoundaryCount = Int where 1 <= it <= 40
+
+// A tie this large can't be dealt whole in a test, so this follows its first turns.
+test "a tie of any size deals each turn its rank's level, one by one or by marks" (
+  seed: Int,
+  bits: Bits,
+  boundary_count: BoundaryCount,
+) {
+  var rng = random.new(seed), boundaries: List<u32> = [0]
+  count = max((1 << bits) - 1 - rng.below(1 << (bits - 1)), 2)
+  first_rank = rng.below((1 << 32) - count)
+  for _ in 0..boundary_count { boundaries.push(u32(first_rank + 1 + rng.below(count - 1))) }
+  boundaries.sort()
+  boundaries.push(u32(first_rank + count))
+
+  group = Group { first_rank: u32(first_rank), count: u32(count), boundary: 1 }
+  var single = Ties.new([group], boundaries), marked = Ties.new([group], boundaries), turn = 0
+  stride = Int(stride_for(group.count))
+  expect stride.gcd(count) == 1
+
+  for _ in 0..2 {
+    marks = [u64.max_value(), u64(rng.below(1 << 62)), 0, u64(1) << 63]
+    var dealt = [u16(999); spans.max_size]
+    marked.deal_marked(1, marked.gaps(1), marks, edit dealt)
+    for x in 0..4 * 64 {
+      if (marks[x / 64] >> (x % 64)) & 1 == 0 {
+        expect dealt[x] == 999
+        continue
+      }
+
+      level = boundaries.count(start => start <= first_rank + turn * stride % count) - 1
+      expect dealt[x] == level and single.next_level(1) == level
+      turn += 1
+    }
+  }
+}
