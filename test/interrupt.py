@@ -5,10 +5,10 @@ import signal
 import subprocess
 import time
 
-# The scan is all black, so it takes no room. A whole run would take seconds.
-OPTIONS = "--width 2048 --height 1556".split()
+# Small frames of 16 bits are slow for their size, so a whole run would take seconds.
+OPTIONS = "--width 32 --height 32 --depth 16".split()
 with open("scan", "wb") as scan:
-    scan.truncate(300 * 2048 * 1556)
+    scan.truncate(30_000 * 32 * 32 * 2)
 
 os.mkdir("folder")
 os.symlink("folder/out", "link")
@@ -74,5 +74,6 @@ for out in ("-", "pipe"):
     with start(out, stdout=subprocess.PIPE) as run:
         with run.stdout if out == "-" else open(out, "rb") as reader:
             reader.read(1)
+            time.sleep(0.5)
             run.send_signal(signal.SIGINT)
             assert run.wait(timeout=10) == -signal.SIGINT, out
