@@ -51,7 +51,6 @@ pub fn blend(shares: [Share]) -> Histogram {
   for i, share in shares {
     invariant missing == total_weight - total_weight / 2 - weighted_sum(shares[..i], 0)
 
-    proof one_more_share(shares, i, 0)
     missing -= (next_levels[i] - 1) * share.weight
   }
 
@@ -62,9 +61,8 @@ pub fn blend(shares: [Share]) -> Histogram {
 
   var block = Block {}, block_start = u32(0)
   while block_start < pixel_count {
-    invariant block.is_empty() and block_start <= pixel_count
+    // Every level that the mean reaches before this block has its start.
     invariant has_reached(shares, block_start - 1, starts, level, missing)
-    invariant are_next(shares, next_levels, block_start - 1)
 
     // The weighted sum only rises where one of the frames moves on to its next level, so the next
     // block can begin at the first such rank.
@@ -77,7 +75,6 @@ pub fn blend(shares: [Share]) -> Histogram {
       edit level,
       edit starts,
     )
-    proof skips(shares, block_start + block_size - 1, next_rise - 1, starts, level, missing)
     block_start = next_rise
   }
 
@@ -121,13 +118,6 @@ inline fn Block.gather(
   end = u32(min(Int(first_rank) + block_size, pixel_count))
   var next_rise = pixel_count
   for i, share in shares {
-    invariant @holds(shares[..i], first_rank) and end <= next_rise <= pixel_count
-    invariant every j in i..shares.size { next_levels[j] == (old next_levels)[j] }
-    invariant every j in 0..i {
-      next_levels[j] == level_near(shares[j].histogram, first_rank + block_size - 1) + 1
-        and next_rise <= shares[j].histogram.starts[next_levels[j]]
-    }
-
     spec before = self
     next_levels[i] = @add(share, next_levels[i], first_rank, end)
     proof holds_one_more(shares, i, first_rank, before, self)
@@ -149,9 +139,6 @@ fn Block.add(edit self, share: Share, next_level: Int, first_rank: u32, end: u32
 
   weight = share.weight
   for passed, start in share.histogram.starts[next_level..] {
-    invariant @has_added(old self, share, first_rank, next_level + passed - 1)
-    invariant next_level + passed - 1 <= level_near(share.histogram, first_rank + block_size - 1)
-
     if start >= end { return next_level + passed }
     spec before = self
     offset = start - first_rank
@@ -180,8 +167,6 @@ simd fn Block.drain(
 
   var left = missing, busy_count = 0
   for chunk, total in @totals {
-    invariant has_reached(shares, first_rank + chunk * chunk_size - 1, starts, level, left)
-
     spec from = first_rank + chunk * chunk_size - 1
     busy_count += Int(total > 0)
     if total < left {
@@ -234,9 +219,6 @@ inline fn pass_levels(
   claim missing - level * total_weight == old missing - (old level) * total_weight
 
   while missing <= 0 {
-    invariant has_passed(rank, old starts, old level, starts, level) and missing <= total_weight
-    invariant missing - level * total_weight == old missing - (old level) * total_weight
-
     level += 1
     starts[level] = u32(rank)
     missing += total_weight

@@ -151,7 +151,7 @@ fn Plan.deal_spans(edit self, edit strip: Strip, edit dealer: Dealer) {
 
   var at = 0
   while at < strip.pixel_count() {
-    invariant @has_ranges_of(old self) and strip.has_rows_of(old strip) and at >= 0
+    // The pixels before `at` are replaced, and that has overwritten none of the rest.
     invariant every done in 0..at { @allows((old strip).level(done), strip.stored(done)) }
     invariant every left in at..strip.pixel_count() { strip.level(left) == (old strip).level(left) }
 
@@ -171,8 +171,6 @@ fn Plan.deal_span(edit self, edit dealer: Dealer) {
   span = dealer.span
   deal_by_entries(@entries, @reading.format.depth, span, edit dealer.dealt, edit dealer.marks)
   for i, plateau in @plateaus {
-    invariant @allows_span(span, dealer.dealt) and @has_ranges_of(old self)
-
     if plateau.take_marks(span, edit dealer.marks, edit dealer.taken) == 0 { continue }
     taken = dealer.taken[..span.block_count()]
     @ties.deal_marked(plateau.position, dealer.gaps[i], taken, edit dealer.dealt)
@@ -194,10 +192,6 @@ simd fn are_between(dealt: Levels, marks: [u64], lowest: u16, highest: u16) -> B
 
   simd512.enable()
   for block, mask in marks {
-    invariant every x in 0..block * spans.block_size {
-      if picks.is_marked(marks, x) { lowest <= dealt[x] <= highest }
-    }
-
     at = block * spans.block_size
     outside = masks.bitmask_x64(k => (dealt[at + k] < lowest) | (dealt[at + k] > highest))
     if mask & outside != 0 { return false }
@@ -221,12 +215,8 @@ simd fn deal_by_entries(
   simd.enable_gathers()
   shift = sum_shift(depth)
   for block in 0..span.block_count() {
-    invariant follows_entries(entries, span, dealt, block * spans.block_size)
-
     var mask = u64(0)
     for row in 0..4 {
-      invariant follows_entries(entries, span, dealt, block * spans.block_size + 16 * row)
-
       at = block * spans.block_size + 16 * row
       var levels = [u32(0); 16], own = [u32(0); 16], sums = [u32(0); 16], chosen = [u32(0); 16]
       for k in 0..16 { levels[k] = u32(span.levels[at + k]) }
@@ -268,8 +258,6 @@ simd fn Plan.deal_unsure(
   highest = @highest[..entries.size]
   var spreads = u32(0)
   for i, x in positions {
-    invariant every j in 0..i { @is_searching(searches, j, span.levels[positions[j]]) }
-
     (lowest, last) = (entries[span.levels[x]] & 0xffff, u32(highest[span.levels[x]]))
     (searches.wanted[i], searches.chosen[i], searches.last[i]) =
       (2 * span.sums[x] + 1, lowest, last)
@@ -279,8 +267,6 @@ simd fn Plan.deal_unsure(
   thresholds = @thresholds[..]
   searches.run(positions.size, u64(spreads).bit_width(), thresholds)
   for i, x in positions {
-    invariant @allows_span(span, dealt) and @has_ranges_of(old self)
-
     (chosen, last) = (searches.chosen[i], searches.last[i])
     is_tied = (chosen < last) & (thresholds[chosen + 1] == searches.wanted[i])
     if is_tied {
@@ -302,12 +288,8 @@ inline fn Searches.run(edit self, count: SpanSize, step_count: Size, thresholds:
 
   simd.enable_gathers()
   for power in reverse 0..step_count {
-    invariant @is_further_than(old self)
-
     step = u32(1) << power
     for row in 0..count.ceil_div(16) {
-      invariant @is_further_than(old self)
-
       at = 16 * row
       var chosen = [u32(0); 16], probes = [u32(0); 16], found = [u32(0); 16]
       for k in 0..16 { chosen[k] = @chosen[at + k] }

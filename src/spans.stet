@@ -82,8 +82,6 @@ simd fn Span.add_up_narrow<pixel_bytes>(edit self, above: [u8], middle: [u8], be
   byte_count = (@block_count() * block_size + 2) * pixel_bytes
   (top, own, bottom) = (above[..byte_count], middle[..byte_count], below[..byte_count])
   for row in 0..2 * @block_count() {
-    invariant @size == old @size and @has_levels(middle, pixel_bytes, 32 * row)
-
     at = 32 * row
     var sums = [u16(0); 32]
     for column in 0..3 {
@@ -108,8 +106,6 @@ simd fn Span.add_up_wide(edit self, above: [u8], middle: [u8], below: [u8]) {
   var pairs = [Pair(0); 16], columns = [Column(0); 16]
   add_columns(top, own, bottom, 0, edit pairs, edit columns)
   for row in 0..4 * @block_count() {
-    invariant @size == old @size and @has_levels(middle, 2, 16 * row)
-
     at = 16 * row
     var next_pairs = [Pair(0); 16], next_columns = [Column(0); 16]
     var centers = [Pair(0); 16], rights = [Column(0); 16]

@@ -102,7 +102,7 @@ simd fn Splits.divide_levels(
   var open = List<OpenCell>(), counts = List.filled(1 << tally.buckets.bits, u32(0))
   var boundary = 1, next_carry: Size = 0
   for level in 0..starts.size - 1 {
-    invariant @is_in_order(level) and @lowest.size == starts.size - 1
+    // `boundary` never goes back, so each range begins where the earlier ones have ended, or later.
     invariant every dark in 0..level { @highest[dark] < boundary }
 
     end = starts[level + 1]

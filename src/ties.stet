@@ -127,12 +127,7 @@ pub simd fn Ties.deal_marked(
   (guide, shift) = (@guides[tie.guide..], Int(tie.shift))
   in_run = (u32(1) << shift) - 1
   for row in 0..4 * marks.size {
-    invariant every x, level in dealt { level == (old dealt)[x] or picks.is_marked(marks, x) }
-
     mask = u32((marks[row / 4] >> (row % 4 * 16)) & 0xffff)
-    prove every k in 0..16 {
-      ((mask >> k) & 1 == 1) == picks.is_marked(marks, 16 * row + k)
-    }
 
     if mask == 0 { continue }
 
@@ -156,11 +151,9 @@ pub simd fn Ties.deal_marked(
 
     var crowded = u64(masks.bitmask_x16(k => entries[k] >> 16 == several_boundaries)) & u64(mask)
     while crowded != 0 {
-      invariant every x, level in dealt { level == (old dealt)[x] or picks.is_marked(marks, x) }
       invariant crowded & u64(mask) == crowded
 
       k = masks.first_set_bit(crowded)
-      prove k < 16 and (mask >> k) & 1 == 1
       turn = tie.turn_after(gaps[(mask & ((u32(1) << k) - 1)).count_ones()])
       dealt[16 * row + k] = search(@boundaries, dealt[16 * row + k], Int(tie.first_rank) + turn)
       crowded = masks.clear_first_set_bit(crowded)

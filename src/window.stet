@@ -107,8 +107,6 @@ fn blend_scene(scene: [Summary], center: Size, radius: Radius) -> Histogram {
 
   var shares = List<Share>()
   for at, summary in scene {
-    invariant are_shares_of(shares, scene[..at], center, radius)
-
     shares.push(Share {
       histogram: summary.histogram.value,
       weight: radius + 1 - (at - center).abs(),

@@ -101,22 +101,9 @@ spec fn Block.has_added(self, before: Block, share: Share, first_rank: Int, top:
     }
 }
 
-proof fn level_rises(histogram: Histogram, a: Int, b: Int) {
-  require a <= b
-  claim 0 <= level_near(histogram, a) <= level_near(histogram, b)
-}
-
 proof fn sum_rises(shares: [Share], a: Int, b: Int) {
   require a <= b
   claim 0 <= weighted_sum(shares, a) <= weighted_sum(shares, b)
-
-  prove every share in shares {
-    0
-      <= share.weight * level_near(share.histogram, a)
-      <= share.weight * level_near(share.histogram, b)
-  } by {
-    level_rises(share.histogram, a, b)
-  }
 }
 
 proof fn sum_is_level(shares: [Share], a: Int, b: Int) {
@@ -125,20 +112,6 @@ proof fn sum_is_level(shares: [Share], a: Int, b: Int) {
   }
 
   claim weighted_sum(shares, a) == weighted_sum(shares, b)
-}
-
-proof fn one_more_share(shares: [Share], i: Int, rank: Int) {
-  require 0 <= i < shares.size
-  claim weighted_sum(shares[..i + 1], rank)
-    == weighted_sum(shares[..i], rank) + shares[i].weight * level_near(shares[i].histogram, rank)
-}
-
-proof fn own_rise_grows(share: Share, first: Int, count: Int, level: Int) {
-  require count > 0, 0 < level < share.histogram.starts.size
-  require 0 < share.histogram.starts[level] < share.histogram.pixel_count()
-  claim own_rise(share, first, count, level)
-    == own_rise(share, first, count, level - 1)
-      + if first <= share.histogram.starts[level] < first + count { Int(share.weight) } else { 0 }
 }
 
 proof fn adds_one_more(
@@ -165,19 +138,6 @@ proof fn adds_one_more(
   }
 
   claim after.has_added(first, share, first_rank, level)
-
-  prove every offset, rise in after.rises {
-    rise == first.rises[offset] + own_rise(share, first_rank + offset, 1, level)
-  } by {
-    own_rise_grows(share, first_rank + offset, 1, level)
-  }
-
-  prove every chunk, total in after.totals {
-    total
-      == first.totals[chunk] + own_rise(share, first_rank + chunk * chunk_size, chunk_size, level)
-  } by {
-    own_rise_grows(share, first_rank + chunk * chunk_size, chunk_size, level)
-  }
 }
 
 proof fn rise_of_one_more(shares: [Share], i: Int, first: Int, count: Int, last: Int) {
@@ -185,11 +145,6 @@ proof fn rise_of_one_more(shares: [Share], i: Int, first: Int, count: Int, last:
   claim rise_over(shares[..i + 1], first, count)
     == rise_over(shares[..i], first, count)
       + own_rise(shares[i], first, count, level_near(shares[i].histogram, last))
-
-  one_more_share(shares, i, first - 1)
-  one_more_share(shares, i, first + count - 1)
-  level_rises(shares[i].histogram, first - 1, last)
-  level_rises(shares[i].histogram, first + count - 1, last)
 }
 
 proof fn holds_one_more(shares: [Share], i: Int, first_rank: Int, before: Block, after: Block) {
@@ -205,12 +160,6 @@ proof fn holds_one_more(shares: [Share], i: Int, first_rank: Int, before: Block,
   } by {
     rise_of_one_more(shares, i, first_rank + offset, 1, last)
   }
-
-  prove every chunk, total in after.totals {
-    total == rise_over(shares[..i + 1], first_rank + chunk * chunk_size, chunk_size)
-  } by {
-    rise_of_one_more(shares, i, first_rank + chunk * chunk_size, chunk_size, last)
-  }
 }
 
 proof fn no_rise_between(shares: [Share], next_levels: [Int], from: Int, to: Int) {
@@ -222,8 +171,6 @@ proof fn no_rise_between(shares: [Share], next_levels: [Int], from: Int, to: Int
   prove every share in shares {
     level_near(share.histogram, to) == level_near(share.histogram, from)
   }
-
-  sum_is_level(shares, from, to)
 }
 
 proof fn idle_chunks_are_empty(shares: [Share], first_rank: Int, block: Block) {
@@ -238,11 +185,6 @@ proof fn idle_chunks_are_empty(shares: [Share], first_rank: Int, block: Block) {
   }
 }
 
-proof fn thresholds_rise(shares: [Share], a: Int, b: Int) {
-  require a <= b
-  claim threshold(shares, a) <= threshold(shares, b)
-}
-
 proof fn begins(shares: [Share], before: [u32], starts: [u32], level: Int, missing: Int) {
   require are_alike(shares), before.size == shares[0].histogram.starts.size, before[0] == 0
   require every other in 1..before.size { before[other] == shares[0].histogram.pixel_count() }
@@ -251,9 +193,6 @@ proof fn begins(shares: [Share], before: [u32], starts: [u32], level: Int, missi
   claim has_reached(shares, -1, starts, level, missing)
 
   sum_is_level(shares, -1, 0)
-  prove every other in 0..level + 1 { is_start(shares, other, 0) } by {
-    thresholds_rise(shares, other, level)
-  }
 }
 
 // Ranks over which the sum rises by less than is missing can be passed over.
@@ -285,13 +224,6 @@ proof fn steps(
   claim has_reached(shares, rank, after, to, missing)
 
   if rank >= shares[0].histogram.pixel_count() { sum_is_level(shares, rank - 1, rank) }
-  prove missing == threshold(shares, to + 1) - weighted_sum(shares, rank)
-  prove every other in from + 1..to + 1 {
-    rank < shares[0].histogram.pixel_count() and is_start(shares, other, rank)
-  } by {
-    thresholds_rise(shares, other, to)
-    thresholds_rise(shares, from + 1, other)
-  }
 }
 
 // No mean is above the highest level, so the last start stays the count of pixels.
@@ -306,7 +238,6 @@ proof fn stays_in_range(shares: [Share], rank: Int) {
     share => share.weight * level_near(share.histogram, rank),
     share => top * share.weight,
   )
-  sum_scaled(shares, top, share => share.weight, share => top * share.weight)
 }
 
 proof fn ends_in_order(shares: [Share], starts: [u32], level: Int, missing: Int) {
@@ -321,7 +252,6 @@ proof fn ends_in_order(shares: [Share], starts: [u32], level: Int, missing: Int)
 
   stays_in_range(shares, starts[starts.size - 1])
   prove every a in 0..level + 1, b in a..level + 1 { starts[a] <= starts[b] } by {
-    thresholds_rise(shares, a, b)
     if starts[b] < starts[a] { sum_rises(shares, starts[b], starts[a] - 1) }
   }
 }
@@ -341,7 +271,6 @@ proof fn ends_at_the_mean(shares: [Share], target: Histogram, level: Int, missin
   )
 
   spec mean = target.level_at(rank)
-  prove 0 <= mean <= level and mean + 1 < target.starts.size
   sum_rises(shares, target.starts[mean], rank)
   sum_rises(shares, rank, target.starts[mean + 1] - 1)
   prove threshold(shares, mean) <= weighted_sum(shares, rank) < threshold(shares, mean + 1)

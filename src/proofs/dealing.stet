@@ -28,12 +28,6 @@ spec fn follows_entries(entries: [u32], span: Span, dealt: Levels, count: Int) -
   }
 }
 
-spec fn Plan.is_searching(self, searches: Searches, i: Int, level: Int) -> Bool {
-  0 <= i < spans.max_size
-    and @allows(level, searches.chosen[i])
-    and searches.last[i] == @highest[level]
-}
-
 spec fn Searches.is_further_than(self, before: Searches) -> Bool {
   @last == before.last and every i, chosen in before.chosen {
     if chosen <= @last[i] { chosen <= @chosen[i] <= @last[i] }

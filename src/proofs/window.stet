@@ -74,10 +74,6 @@ proof fn others_weigh_nothing(
   claim is_target(blended, summaries, center, radius)
 
   spec scene = summaries[first..last + 1]
-  prove every at in 0..summaries.size {
-    weight_of(summaries, center, radius, at)
-      == if first <= at <= last { slope(center - first, radius, at - first) } else { 0 }
-  }
 
   sum_of_part(
     summaries.size,
@@ -145,8 +141,6 @@ proof fn weighted_bounds(
   claim low * positions.sum(weight) <= positions.sum(at => weight(at) * level(at))
   claim positions.sum(at => weight(at) * level(at)) <= high * positions.sum(weight)
 
-  sum_scaled(positions, low, weight, at => low * weight(at))
-  sum_scaled(positions, high, weight, at => high * weight(at))
   sum_le(positions, at => low * weight(at), at => weight(at) * level(at))
   sum_le(positions, at => weight(at) * level(at), at => high * weight(at))
 }
