@@ -1,7 +1,7 @@
 #!/usr/bin/env python3
 # Measures the peak memory of $PROGRAM as the film, the frame and the radius grow, and holds it to
-# rule 7 in NOTES.md. Run it by hand on Linux, in an empty folder with 10 GB free. It takes about two
-# minutes, and the numbers depend a little on the machine.
+# rule 7 in NOTES.md. Run it by hand on Linux, in an empty folder with 10 GB free. It takes about
+# two minutes, and the numbers depend a little on the machine.
 import os
 import random
 import subprocess
@@ -87,8 +87,13 @@ for depth in (8, 10, 16):
     peak(65_535, 100, depth, 12)
 
 # A wider radius adds histograms, and no more than 16 MB of tallies. Those are largest for black
-# frames. They just fit at the first radius for each depth, and their tables alone at the second.
-for depth, radii in ((8, (28, 31)), (9, (200, 512)), (10, (145, 256)), (16, (15, 16, 100))):
+# frames. They just fit at each depth's first radius, and only their tables would at the next ones.
+for depth, radii in (
+    (8, (27, 28, 31)),
+    (9, (170, 200, 512)),
+    (10, (128, 145, 256)),
+    (16, (15, 16, 100)),
+):
     narrow = peak(2048, 1556, depth, 600, is_black=True)
     for radius in radii:
         wide = peak(2048, 1556, depth, 600, radius, is_black=True)

@@ -110,11 +110,12 @@ fn correct(scan: Film, take turn: Turn) {
 
 test "a tally is only kept if the radius leaves room for its carries as well as its table"
     with Fs, Disk, FileInfo, FileControl = FakeDisk.new(), Tables = Spares {} {
-  io.save("in", List.filled(64 * 64, u8(0)))
-  scan = open("in", Format { width: 64, height: 64, depth: 8 })
+  io.save("in", List.filled(64 * 48, u8(0)))
+  scan = open("in", Format { width: 64, height: 48, depth: 8 })
   chosen = Sizes { ..sizes.for_format(scan.format), bucket_bits: 0 }
 
-  // The table has a byte for each level, and the count of black pixels wraps around 16 times.
+  // The table has a byte for each level. The count of black pixels wraps around 12 times, and the
+  // list of those carries has room for 16.
   widest = (16 << 20) / (256 + 16 * 4)
   radius = each(0, widest, widest + 1)
   :surveyed(surveyed) = scan.survey_ahead(0, radius, chosen) else panic("the scan is sound")

@@ -65,12 +65,14 @@ inline fn count_cell(cell: u32, count: u8, edit low_bytes: [u8], edit carries: L
 pub fn Counter.finish(take self) -> Tally {
   var carries = take @carries
   carries.sort_by_int(cell => Int(cell))
-  carries.shrink_to_fit()
   Tally { buckets: @buckets, low_bytes: take @low_bytes, carries }
 }
 
-// The carries grow with the frame, by up to a byte for every 64 pixels.
-pub fn Tally.byte_count(self) -> Size { @low_bytes.size + 4 * @carries.size }
+// The carries grow with the frame, by up to a byte for every 64 pixels. Their list doubles as it
+// grows, so it's counted as having room for the next power of two.
+pub fn Tally.byte_count(self) -> Size {
+  @low_bytes.size + (4 << u64(max(@carries.size - 1, 0)).bit_width())
+}
 
 pub fn Tally.into_table(take self) -> List<u8> { take @low_bytes }
 
