@@ -37,6 +37,9 @@
 - An empty scan is refused, and so is one with a partial frame or a level too high for its depth.
 - A frame that changes in any way between its readings is refused. If the output is a stream, the
   top of that frame may have been sent already.
+- A scan whose size or time of modification has changed, even by `touch`, is refused once its last
+  frame is corrected. A stream may have had every frame by then. If another file is renamed over the
+  scan, the run goes on with the one that it opened.
 - An output that is the scan or the list of cuts is refused, and so is a standard output that goes
   to the scan. Any other file is replaced.
 - A run that a signal stops ends by that signal. If it was saving a file, it first says so, and has

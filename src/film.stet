@@ -25,7 +25,8 @@ locked port Tables = Spares { borrow, give_back }
 fn Spares.borrow(edit self) -> List<u8> { @tables.pop() else [] }
 fn Spares.give_back(edit self, take table: List<u8>) { @tables.push(table) }
 
-pub type Film { file: io.File, format: Format, frame_count: Size }
+// `opened` is how the file was when its frames were counted.
+pub type Film { file: io.File, opened: io.Stat, format: Format, frame_count: Size }
 
 pub fn open(path: Path, format: Format) -> Film {
   file = io.open(path) catch e { fail Problem.unreadable(e) }
@@ -36,7 +37,7 @@ pub fn open(path: Path, format: Format) -> Film {
     fail Problem.partial_frame(stat.size, format.frame_bytes())
   }
 
-  Film { file, format, frame_count: stat.size / format.frame_bytes() }
+  Film { file, opened: stat, format, frame_count: stat.size / format.frame_bytes() }
 }
 
 // Saves the corrected frames to `out`, or prints them if it's none.
@@ -75,6 +76,7 @@ fn Film.steady_to_draft(self, settings: Settings, worker_count: Size, chosen: Si
   })
 
   fail_unless_whole()
+  @fail_if_changed()
 }
 
 // A stream takes frames in order, so the workers only plan them, and one more core does the rest.
@@ -93,6 +95,7 @@ fn Film.steady_in_order(self, settings: Settings, worker_count: Size, chosen: Si
       }
 
       fail_unless_whole()
+      @fail_if_changed()
     })
   })
 }
@@ -106,6 +109,12 @@ fn Film.check_marks(self, settings: Settings) {
 fn fail_unless_whole() {
   if Work.results().problem is some(problem) { fail problem }
   if not Work.is_over() { fail Stopped {} }
+}
+
+// A frame's checksums only cover the time between its own readings, and miss frames that are added.
+fn Film.fail_if_changed(self) {
+  stat = @file.stat() catch e { fail Problem.unreadable(e) }
+  if stat.size != @opened.size or stat.modified != @opened.modified { fail Problem.scan_changed }
 }
 
 fn sync_as_written(draft: Draft, frames_apart: Size) {

@@ -131,6 +131,7 @@ fn report_problem(problem: Problem) -> u8 {
     :cut_past_end(frame, frame_count) =>
       report_error(2, "a cut is marked at frame {frame}, but the last frame is {frame_count - 1}")
     :changed(frame) => report_error(1, "frame {frame} changed while the scan was being read")
+    :scan_changed => report_error(1, "the scan changed while it was being read")
   }
 }
 

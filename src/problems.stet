@@ -8,4 +8,5 @@ pub type Problem =
   | too_bright(frame: Size, level: Int)
   | cut_past_end(frame: Size, frame_count: Size)
   | changed(frame: Size)
+  | scan_changed
   | unreadable(io.Error)
