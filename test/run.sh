@@ -50,6 +50,7 @@ for name in - /dev/stdout steady; do
   expect_exit 2 sh -c '"$PROGRAM" scan "$1" --width 2 --height 1 >> scan' sh "$name"
   expect_text err 'standard output goes to the scan'
 done
+expect_exit 2 sh -c '"$PROGRAM" scan - --width 2 --height 1 2>> scan'
 cmp original scan
 
 mkfifo pipe
