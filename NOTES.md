@@ -40,7 +40,8 @@
 - A scan whose size or time of modification has changed, even by `touch`, is refused once its last
   frame is corrected. A stream may have had every frame by then. If another file is renamed over the
   scan, the run goes on with the one that it opened.
-- An output that is the scan or the list of cuts is refused, and so is a standard output that goes
-  to the scan. Any other file is replaced.
+- A run is refused if OUT, standard output or standard error leads to the scan, or to a list of cuts
+  that's a regular file. For standard error it exits with 2 and prints nothing, unless the command
+  line itself is wrong, which is reported before the scan is known. Any other OUT is replaced.
 - A run that a signal stops ends by that signal. If it was saving a file, it first says so, and has
   30 seconds to clean up.

@@ -38,7 +38,19 @@ Options is cli.Cli {
   cut_threshold as "--cut-threshold PERCENT"
 }
 
-type Refusal = prints_to_scan | overwrites_scan | overwrites_cuts | unreadable_cuts(io.Error)
+table Input | title: Str {
+  scan      | "the scan"
+  cuts      | "the list of cuts"
+}
+
+fn Options.file_of(self, input: Input) -> cli.File? {
+  match input {
+    :scan => @scan
+    :cuts => @cuts
+  }
+}
+
+type Refusal = reports_to_input | prints_to(Input) | overwrites(Input) | unreadable_cuts(io.Error)
 
 fn read_marked_cuts(options: Options) -> Set<Size> {
   var cuts = Set.of(options.cut)
@@ -50,15 +62,26 @@ fn read_marked_cuts(options: Options) -> Set<Size> {
   cuts
 }
 
+// Returns the input that writing to `path` would change. A device, such as a terminal, isn't
+// changed.
+fn input_at(options: Options, path: Path) -> Input? {
+  Input.all.first_where(input => {
+    file = options.file_of(input) else return false
+
+    // An input that can't be looked at is refused when it's read.
+    stat = (io.stat(file.path()) catch _ { none }) else return false
+    stat.kind is :file and io.is_same_file(file.path(), path)
+  })
+}
+
+// A stream leads to an input after `>> SCAN` or `2>> SCAN`.
 fn refuse_to_overwrite_inputs(options: Options) {
-  // The frames or the report would be printed into the scan, as after `>> SCAN`.
-  if io.is_same_file(options.scan.path(), "/dev/stdout") { fail Refusal.prints_to_scan }
+  // This comes first, since any other refusal would be printed there.
+  if input_at(options, "/dev/stderr") is not none { fail Refusal.reports_to_input }
+  if input_at(options, "/dev/stdout") is some(input) { fail Refusal.prints_to(input) }
 
   out = options.out.path() else return
-  if io.is_same_file(options.scan.path(), out) { fail Refusal.overwrites_scan }
-  if options.cuts is some(file) and io.is_same_file(file.path(), out) {
-    fail Refusal.overwrites_cuts
-  }
+  if input_at(options, out) is some(input) { fail Refusal.overwrites(input) }
 }
 
 fn run(options: Options) {
@@ -66,6 +89,7 @@ fn run(options: Options) {
   claim before film.Film.steady(_, _, _) { refuse_to_overwrite_inputs returned _ }
   claim never uses files except [files.read, film.Film.steady]
 
+  refuse_to_overwrite_inputs(options)
   format = frames.Format { width: options.width, height: options.height, depth: options.depth }
   scan = film.open(options.scan.path(), format)
   settings = schedule.Settings {
@@ -75,7 +99,6 @@ fn run(options: Options) {
     top: options.top,
   }
 
-  refuse_to_overwrite_inputs(options)
   out = options.out.path()
   report = stopping_cleanly(out, () => scan.steady(settings, out)).text()
 
@@ -140,9 +163,9 @@ fn main() -> u8 {
   run(options) catch failure {
     return match failure {
       Problem(problem) => report_problem(problem)
-      Refusal(:prints_to_scan) => report_error(2, "standard output goes to the scan")
-      Refusal(:overwrites_scan) => report_error(2, "OUT would overwrite the scan")
-      Refusal(:overwrites_cuts) => report_error(2, "OUT would overwrite the list of cuts")
+      Refusal(:reports_to_input) => 2  // A message would go there too.
+      Refusal(:prints_to(input)) => report_error(2, "standard output goes to {input.title}")
+      Refusal(:overwrites(input)) => report_error(2, "OUT would overwrite {input.title}")
       Refusal(:unreadable_cuts(e)) => report_error(2, "{e}")
       marks.BadLine(bad) =>
         report_error(2, "line {bad.line_number} of the list of cuts isn't a frame number")
