@@ -26,6 +26,18 @@ expect_text out "3 frames in 1 scene"
 "$PROGRAM" scan - --width 2 --height 1 -r 1 2> err | cmp expected -
 "$PROGRAM" scan /dev/stdout --width 2 --height 1 -r 1 2> err | cmp expected -
 
+# The report stays out of the frames, whatever name OUT has for standard output.
+ln -s /dev/stdout to_stdout
+for name in to_stdout /dev/./stdout /dev/fd/1 /dev/fd/3; do
+  "$PROGRAM" scan "$name" --width 2 --height 1 -r 1 3>&1 2> err | cmp expected -
+  expect_text err "3 frames in 1 scene"
+done
+for name in to_stdout out; do
+  expect_exit 0 "$PROGRAM" scan "$name" --width 2 --height 1 -r 1
+  cmp expected out
+  expect_text err "3 frames in 1 scene"
+done
+
 # A file keeps its mode, a link stays a link, and a run that fails leaves nothing behind.
 chmod 640 steady
 expect_exit 0 "$PROGRAM" scan steady --width 2 --height 1 -r 0
