@@ -100,10 +100,11 @@ fn run(options: Options) {
   }
 
   out = options.out.path()
-  report = stopping_cleanly(out, () => scan.steady(settings, out)).text()
 
-  // The report mustn't end up among the frames.
-  if is_standard_output(options.out) {
+  // The report mustn't end up among the frames. This is asked before OUT is replaced.
+  prints_frames = is_standard_output(out)
+  report = stopping_cleanly(out, () => scan.steady(settings, out)).text()
+  if prints_frames {
     io.print_error(report.trim_end())
   } else {
     io.with_stdout(print => print(report))
@@ -131,8 +132,8 @@ fn stopping_cleanly<E>(out: Path?, work: fn() -> Report fails E) -> Report {
   report
 }
 
-fn is_standard_output(out: cli.FileOrDash) -> Bool {
-  out.text() is "-" | "/dev/stdout" | "/dev/fd/1"
+fn is_standard_output(out: Path?) -> Bool {
+  out is not some(path) or io.is_same_file(path, "/dev/stdout")
 }
 
 // Prints the message on standard error, with any control characters escaped, and returns the code.
