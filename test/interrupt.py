@@ -63,6 +63,12 @@ for out in ("folder/out", "link"):
 save_old()
 interrupt("folder/out", signal.SIGKILL)
 assert holds_old() and len(os.listdir("folder")) == 2
+
+# But not if it's that run's scan.
+[draft] = [f"folder/{name}" for name in os.listdir("folder") if name != "out"]
+run = subprocess.run([os.environ["PROGRAM"], draft, "folder/out", *OPTIONS], capture_output=True)
+assert os.path.exists(draft) and holds_old() and run.returncode == 2
+
 with open("small", "wb") as small:
     small.write(b"ab")
 subprocess.check_output([os.environ["PROGRAM"], "small", "folder/out", "--width=2", "--height=1"])
