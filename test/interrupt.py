@@ -1,5 +1,6 @@
 #!/usr/bin/env python3
 # Stops the built program while it writes, and looks at what's left beside OUT.
+import itertools
 import os
 import signal
 import subprocess
@@ -63,14 +64,25 @@ for out in ("folder/out", "link"):
 save_old()
 interrupt("folder/out", signal.SIGKILL)
 assert holds_old() and len(os.listdir("folder")) == 2
-
-# But not if it's that run's scan.
-[draft] = [f"folder/{name}" for name in os.listdir("folder") if name != "out"]
-run = subprocess.run([os.environ["PROGRAM"], draft, "folder/out", *OPTIONS], capture_output=True)
-assert os.path.exists(draft) and holds_old() and run.returncode == 2
-
 with open("small", "wb") as small:
     small.write(b"ab")
+
+# But not if it's one of that run's inputs, by any name.
+[draft] = [f"folder/{name}" for name in os.listdir("folder") if name != "out"]
+os.symlink(draft, "to_draft")
+wrong = []
+for out, name in itertools.product(("folder/out", "link"), (draft, "to_draft", "/dev/stdin")):
+    for inputs in ([name], ["small", "--cuts", name]):
+        with open(draft, "w") as file:
+            file.write("0\n")  # This is a sound scan, and a sound list of cuts.
+        with open(draft) as file:
+            command = [os.environ["PROGRAM"], *inputs, out, "--width=2", "--height=1"]
+            run = subprocess.run(command, stdin=file, capture_output=True)
+        is_kept = os.path.exists(draft)
+        if not (is_kept and holds_old() and run.returncode == 2):
+            wrong.append(f"{inputs} to {out}: exit code {run.returncode}, kept: {is_kept}")
+assert not wrong, "\n".join(wrong)
+
 subprocess.check_output([os.environ["PROGRAM"], "small", "folder/out", "--width=2", "--height=1"])
 assert os.listdir("folder") == ["out"]
 
