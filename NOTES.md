@@ -43,6 +43,7 @@
 - A run is refused if OUT, standard output or standard error leads to the scan, or to a list of cuts
   that's a regular file. For standard error it exits with 2 and prints nothing, unless the command
   line itself is wrong, which is reported before the scan is known. Any other OUT is replaced.
+- An input whose real name ends in `.saving~` is refused, unless OUT is `-`.
 - The report goes to standard error whenever OUT is where standard output goes, by any name.
 - A run that a signal stops ends by that signal. If it was saving a file, it first says so, and has
   30 seconds to clean up.

@@ -21,6 +21,12 @@ pub fn begin(path: Path) -> Draft? {
   Draft { path, folder, file }
 }
 
+// Says whether the file that `path` leads to has a draft's name. An open file may have none.
+pub fn is_draft(path: Path) -> Bool {
+  real = io.real_path(path) catch io.Error { reason: :missing, .. } { return false }
+  real.ends_with(".saving~")
+}
+
 // Writes to space that's already allocated are quicker. Where none can be, they go ahead anyway,
 // and fail if the disk is full.
 pub fn Draft.reserve(self, size: Size) { _ = Disk.reserve(@file, 0, size) }

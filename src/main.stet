@@ -6,6 +6,7 @@ import io
 import sockets
 import system
 import tasks
+import ./drafts
 import ./film
 import ./frames
 import ./layouts
@@ -50,7 +51,12 @@ fn Options.file_of(self, input: Input) -> cli.File? {
   }
 }
 
-type Refusal = reports_to_input | prints_to(Input) | overwrites(Input) | unreadable_cuts(io.Error)
+type Refusal =
+  | reports_to_input
+  | prints_to(Input)
+  | overwrites(Input)
+  | removes(Input)
+  | unreadable_cuts(io.Error)
 
 fn read_marked_cuts(options: Options) -> Set<Size> {
   var cuts = Set.of(options.cut)
@@ -62,16 +68,19 @@ fn read_marked_cuts(options: Options) -> Set<Size> {
   cuts
 }
 
-// Returns the input that writing to `path` would change. A device, such as a terminal, isn't
-// changed.
-fn input_at(options: Options, path: Path) -> Input? {
+// Only a regular file can be harmed, so a device or a pipe is passed over.
+fn find_input<E>(options: Options, matches: fn(Path) -> Bool fails E) -> Input? {
   Input.all.first_where(input => {
     file = options.file_of(input) else return false
 
     // An input that can't be looked at is refused when it's read.
     stat = (io.stat(file.path()) catch _ { none }) else return false
-    stat.kind is :file and io.is_same_file(file.path(), path)
+    stat.kind is :file and matches(file.path())
   })
+}
+
+fn input_at(options: Options, path: Path) -> Input? {
+  find_input(options, input => io.is_same_file(input, path))
 }
 
 // A stream leads to an input after `>> SCAN` or `2>> SCAN`.
@@ -82,6 +91,9 @@ fn refuse_to_overwrite_inputs(options: Options) {
 
   out = options.out.path() else return
   if input_at(options, out) is some(input) { fail Refusal.overwrites(input) }
+
+  // Saving clears away the drafts that earlier runs have left.
+  if find_input(options, drafts.is_draft) is some(input) { fail Refusal.removes(input) }
 }
 
 fn run(options: Options) {
@@ -167,6 +179,8 @@ fn main() -> u8 {
       Refusal(:reports_to_input) => 2  // A message would go there too.
       Refusal(:prints_to(input)) => report_error(2, "standard output goes to {input.title}")
       Refusal(:overwrites(input)) => report_error(2, "OUT would overwrite {input.title}")
+      Refusal(:removes(input)) =>
+        report_error(2, "{input.title} is an unfinished output, which saving may remove: rename it")
       Refusal(:unreadable_cuts(e)) => report_error(2, "{e}")
       marks.BadLine(bad) =>
         report_error(2, "line {bad.line_number} of the list of cuts isn't a frame number")
