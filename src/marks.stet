@@ -20,3 +20,4 @@ expect parse("# reel 1\r\n120\r\n\r\n 48 # the train\n48") == [120, 48, 48]
 expect parse("1\n-2") fails BadLine { line_number: 2 }
 expect parse("1 2") fails BadLine { line_number: 1 }
 expect parse("999999999999999999") fails BadLine { line_number: 1 }
+expect parse("# reel 1\r120\r48\r") == [120, 48]
