@@ -33,6 +33,7 @@
   weights. So a fade is flattened a little at its ends. A scene of one frame isn't changed.
 - A mark at frame 0 does nothing, and one past the last frame is refused. A cut that's both marked
   and detected is reported as marked.
+- Lines in a list of cuts end in LF, CR LF or CR, and a UTF-8 byte order mark is ignored.
 - Of equal corrections, the earlier frame is listed first. Unchanged frames aren't listed.
 - An empty scan is refused, and so is one with a partial frame or a level too high for its depth.
 - A frame that changes in any way between its readings is refused. If the output is a stream, the

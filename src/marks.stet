@@ -1,11 +1,14 @@
 // Reads a list of cuts. Each line has the number of a scene's first frame, or is blank. A # begins
 // a comment.
 
+const byte_order_mark = "\u{feff}"
+
 pub data BadLine { line_number: Int }
 
 pub fn parse(text: [u8]) -> List<Size> {
   var frames = List<Size>()
-  for index, line in text.lines() {
+  body = text.strip_prefix(byte_order_mark) else text
+  for index, line in body.replace("\r\n", "\n").replace("\r", "\n").lines() {
     word = line.cut('#').0.trim()
     if word.is_empty() { continue }
     number = word.parse_digits(10) else fail BadLine { line_number: index + 1 }
