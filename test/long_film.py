@@ -1,25 +1,51 @@
 #!/usr/bin/env python3
 # Runs a film of a feature's length through the built program. Its frames are tiny, so that any work
 # which grows faster than the film stands out. Times are the processor's, and only compared.
+import math
 import os
 import random
+import resource
+import signal
 import subprocess
 
 LENGTH = 200_000
+SCENE_LENGTH = 10
+
+# None of these adds more than a little to what a frame needs, so none may take much longer.
+EXTREMES = (f"--top {LENGTH}", "--radius 65535", "--cut-threshold 0")
+SLACK = 3
 
 
-def seconds_for(options):
-    before = os.times()
-    command = [os.environ["PROGRAM"], *f"scan out --width 4 --height 4 {options}".split()]
-    env = {**os.environ, "STET_CORES": "1"}
-    subprocess.run(command, stdout=subprocess.DEVNULL, check=True, env=env)
-    return os.times().children_user - before.children_user
+def used_seconds():
+    return os.times().children_user + os.times().children_system
+
+
+def seconds_for(extreme="", limit=resource.RLIM_INFINITY):
+    """Returns none if the run is stopped for passing the limit."""
+    options = f"--width 4 --height 4 --cuts cuts {extreme}"
+    if "--cut-threshold" not in extreme:
+        options += " --cut-threshold 100"
+
+    before = used_seconds()
+    run = subprocess.run(
+        [os.environ["PROGRAM"], "scan", "out", *options.split()],
+        stdout=subprocess.DEVNULL,
+        env={**os.environ, "STET_CORES": "1"},
+        preexec_fn=lambda: resource.setrlimit(resource.RLIMIT_CPU, (limit, limit)),
+    )
+    if run.returncode == -signal.SIGKILL:
+        return None
+
+    assert run.returncode == 0, options
+    return used_seconds() - before
 
 
 random.seed(1)
 with open("scan", "wb") as scan:
     scan.write(random.randbytes(16 * LENGTH))
+with open("cuts", "w") as cuts:
+    cuts.writelines(f"{frame}\n" for frame in range(0, LENGTH, SCENE_LENGTH))
 
-usual = seconds_for("--cut-threshold 100")
-listing_all = seconds_for(f"--cut-threshold 100 --top {LENGTH}")
-assert listing_all < 3 * usual, f"{listing_all:.1f} s, against {usual:.1f} s"
+usual = seconds_for()
+slow = [extreme for extreme in EXTREMES if seconds_for(extreme, math.ceil(SLACK * usual)) is None]
+assert not slow, f"over {SLACK} times the usual {usual:.1f} s: {slow}"
