@@ -35,21 +35,38 @@ pub simd fn measure(
   Correction { frame, total, net, peak }
 }
 
-// The largest corrections so far, from the largest down. Of equal ones, the earlier comes first.
-pub type Largest { pub readonly limit: Size, pub readonly kept: List<Correction> }
-  claim @kept.size <= @limit
-  claim every i in 0..@kept.size, j in i..@kept.size { @kept[i].total >= @kept[j].total }
+// Of equal corrections, the earlier is listed first.
+fn is_listed_after(a: Correction, b: Correction) -> Bool {
+  a.total < b.total or (a.total == b.total and a.frame > b.frame)
+}
 
-pub fn Largest.new(limit: Size) -> Largest { Largest { limit, kept: [] } }
+// The largest corrections so far. The one that would be listed last is the first to be dropped.
+pub type Largest { pub readonly limit: Size, kept: Heap<Correction> }
+  claim @kept.size <= @limit
+  claim is_heap(@kept.items(), is_listed_after)
+
+pub fn Largest.new(limit: Size) -> Largest { Largest { limit, kept: Heap() } }
 
 pub fn Largest.offer(edit self, correction: Correction) {
+  spec offered = (old @kept).items() + [correction]
+  claim every listed in @kept.items() { offered.has(listed) }
+
   // A correction is only left out if the list is full of ones that are at least as large.
-  claim every other in old @kept + [correction] {
-    @kept.has(other) or (@kept.size == @limit and @kept.all(listed => listed.total >= other.total))
+  claim every other in offered {
+    @kept.items().has(other)
+      or (@kept.size == @limit and @kept.items().all(listed => listed.total >= other.total))
   }
 
-  var at = @kept.size
-  while at > 0 and @kept[at - 1].total < correction.total { at -= 1 }
-  @kept.insert(at, correction)
-  @kept.truncate(@limit)
+  @kept.push(correction, is_listed_after)
+  if @kept.size > @limit { @kept.pop(is_listed_after) }
+}
+
+// From the largest down.
+pub fn Largest.list(self) -> List<Correction> {
+  claim is_permutation(result, @kept.items()), result.size <= @limit
+  claim every i in 0..result.size, j in i..result.size { result[i].total >= result[j].total }
+
+  var listed = copy @kept.unordered()
+  listed.sort_with((a, b) => is_listed_after(b, a))
+  listed
 }

@@ -28,5 +28,5 @@ test "the largest are the start of a stable sort" (totals: List<u8>, limit: u8) 
 
   var largest = Largest.new(limit)
   for correction in all { largest.offer(correction) }
-  expect largest.kept == all.sorted_by(correction => -correction.total).first_items(limit)
+  expect largest.list() == all.sorted_by(correction => -correction.total).first_items(limit)
 }

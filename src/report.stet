@@ -14,11 +14,12 @@ pub fn Report.text(self) -> Text {
     "{@frame_count.with_noun("frame", "frames")} in {scene_count.with_noun("scene", "scenes")}\n"
   for cut in @cuts { text.add("cut at frame {cut.frame} ({cut.kind.name})\n") }
   if @largest.limit == 0 { return text }
-  if @largest.kept.is_empty() { return text + "no frame was changed\n" }
+  listed = @largest.list()
+  if listed.is_empty() { return text + "no frame was changed\n" }
 
   text.add("largest corrections, in levels:\n")
   text.add(row(["frame", "mean", "shift", "peak"]))
-  for correction in @largest.kept {
+  for correction in listed {
     sign = if correction.net < 0 { "-" } else { "+" }
     shift = "{sign}{@per_pixel(correction.net.abs())}"
     text.add(row(["{correction.frame}", @per_pixel(correction.total), shift, "{correction.peak}"]))

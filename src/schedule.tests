@@ -87,7 +87,7 @@ test "in whatever order jobs end, a turn gets its own neighbors and cuts, and th
     List.filled_by(if is_sound { frame_count } else { max(first_bad - radius, 0) }, at => at)
   expect turns.sorted() == expected and schedule.is_over()
   expect schedule.results().cuts == cuts
-  expect schedule.largest.kept.map(correction => correction.frame) == expected
+  expect schedule.largest.list().map(correction => correction.frame) == expected
   expect if is_sound {
     schedule.problem is none
   } else {
