@@ -83,7 +83,7 @@ pub type Schedule {
   // The report lists just those frames, in order.
   claim @cuts.map(cut => Int(cut.frame)) == cuts_in(@film)
 
-  // The summaries are those of the film, from the first that the latest turn had.
+  // The summaries are those of the film, from the first within the latest turn's radius.
   claim @summaries.size == @film.size - @first_summary()
   claim every at, summary in @summaries.items() { summary == @film[@first_summary() + at].summary }
   claim @progress.turns_begun <= @turn_count()
@@ -106,13 +106,17 @@ spec fn cuts_in(film: [Seen]) -> [Int] {
 
 spec fn Schedule.first_summary(self) -> Int { max(@progress.turns_begun - 1 - @settings.radius, 0) }
 
-// The turn has all the frames within the radius of its own, each with its histogram and its cut.
+// The turn has just the frames of its scene that are within the radius of its own, each with its
+// histogram and its cut.
 spec fn Schedule.has_neighbors(self, turn: Turn) -> Bool {
-  first = max(turn.number - @settings.radius, 0)
-  end = min(turn.number + @settings.radius + 1, @frame_count)
-  end <= @film.size
-    and turn.center == turn.number - first
-    and turn.summaries.size == end - first
+  first = turn.number - turn.center
+  end = first + turn.summaries.size
+  earliest = max(turn.number - @settings.radius, 0)
+  limit = min(turn.number + @settings.radius + 1, @frame_count)
+  earliest <= first <= turn.number < end <= limit <= @film.size
+    and (first == earliest or @film[first].summary.follows_cut)
+    and (end == limit or @film[end].summary.follows_cut)
+    and (every at in 1..turn.summaries.size { not turn.summaries[at].follows_cut })
     and every at, summary in turn.summaries { summary == @film[first + at].summary }
 }
 
@@ -184,12 +188,19 @@ fn Schedule.begin_turn(edit self) -> Turn {
 
   (number, radius) = (@progress.turns_begun, @settings.radius)
   if number > radius { @summaries.pop_front() }
-  center = min(number, radius)
-  summaries = List.filled_by(min(center + radius + 1, @summaries.size), at => copy @summaries[at])
+
+  // Only its scene is copied, so a radius that's wider than the scenes adds no work.
+  own = min(number, radius)
+  limit = min(own + radius + 1, @summaries.size)
+  var first = own, end = own + 1
+  while first > 0 and not @summaries[first].follows_cut { first -= 1 }
+  while end < limit and not @summaries[end].follows_cut { end += 1 }
+  summaries = List.filled_by(end - first, at => copy @summaries[first + at])
+
   notes = @waiting.pop_front() else panic("a frame is surveyed before its turn")
   @progress.turns_begun += 1
   changed.wake_all()
-  Turn { number, notes, summaries, center }
+  Turn { number, notes, summaries, center: own - first }
 }
 
 pub fn Schedule.add_survey(edit self, number: Size, take outcome: Outcome) {

@@ -69,7 +69,10 @@ test "in whatever order jobs end, a turn gets its own neighbors and cuts, and th
         },
       )
       :correct(turn) => {
-        (first, end) = (max(turn.number - radius, 0), min(turn.number + radius + 1, frame_count))
+        scene_start = cuts.last_where(cut => cut.frame <= turn.number)?.frame else 0
+        scene_end = cuts.first_where(cut => cut.frame > turn.number)?.frame else frame_count
+        first = max(turn.number - radius, scene_start)
+        end = min(turn.number + radius + 1, scene_end)
         expect turn.summaries.map(summary => samples.levels_of(summary.histogram.value)[0])
           == List.filled_by(end - first, at => level_of(first + at, leaps))
         expect turn.summaries.map(summary => summary.follows_cut)
