@@ -11,6 +11,20 @@
 - **Is "one frame and a few histograms" a method or a limit?** It's taken as a limit. No frame is
   held whole, so that cores can work on several at once. But at 16 bits, the counts of the nearby
   frames and each core's tables take more room than a frame does.
+- **Should a very wide radius be refused?** It's allowed. Histograms are held for the whole radius,
+  even across cuts, so `-r 65535` on 130,000 frames takes 190 MB at 8 bits, and would take 33 GB at
+  16. Within one scene, time grows with length times radius. A lower limit would bound both.
+- **Should a leap in brightness alone be a cut?** It is, from a quarter of the range. So a mid-gray
+  scene that pulses by 30% each way becomes scenes of one frame, and isn't corrected unless the
+  threshold is raised. Comparing only the pictures would blend across a cut between blank frames.
+- **Should a fade keep its ends?** It doesn't. A fade of 10 levels a frame that ends in black ends
+  at level 17. The radius could shrink near a cut, but a scene's end frames would then keep their
+  flicker.
+- **Should the dither depend on the width?** It doesn't. In a flat area that's 720 pixels wide, it
+  makes upright streaks about 45 pixels long, where at 2,048 it's fine grain. Another order would
+  change the output for existing scans.
+- **Should `steady scan - > out 2>&1` be refused?** It isn't, so the report ends up after the last
+  frame. `nohup` joins the two streams like that by itself. The report could be left out instead.
 
 ## What must always hold
 1. A darker pixel never ends up brighter than one that was lighter in the same frame.
@@ -22,7 +36,8 @@
    no partly written output file, even a hidden one.
 7. However long the film is, memory holds no more than one frame's size, two histograms for each
    step of the radius, and tables of counts: 16 MB, and 12 MB for each core that works (4 MB at up
-   to 10 bits). Only the list of cuts and the report grow with the film, by about 40 bytes a cut.
+   to 10 bits). A histogram takes 4 bytes a level, and 512 more. Only the list of cuts and the
+   report grow with the film, by about 40 bytes a cut.
 
 ## Other rules
 - Pixels that tie in both level and surroundings are dithered evenly, in a fixed order. The same
@@ -46,5 +61,7 @@
   line itself is wrong, which is reported before the scan is known. Any other OUT is replaced.
 - An input whose real name ends in `.saving~` is refused, unless OUT is `-`.
 - The report goes to standard error whenever OUT is where standard output goes, by any name.
+- If the report can't be printed on standard output, the run exits with 3, though OUT is whole and
+  in place. On standard error, such a failure is ignored.
 - A run that a signal stops ends by that signal. If it was saving a file, it first says so, and has
   30 seconds to clean up.
