@@ -24,6 +24,35 @@ pub fn around(frame: [Int], width: Int, at: Int) -> Int {
   sum
 }
 
+fn mix(number: u32) -> u32 {
+  first = (number ^ (number >> 16)) *% 0x7feb_352d
+  second = (first ^ (first >> 15)) *% 0x846c_a68b
+  second ^ (second >> 16)
+}
+
+// The first `wanted` numbers of the shuffle that dithers a tie. This pins its order, which
+// README.md leaves open, and test/dither.py judges how that looks.
+pub fn shuffled(count: Int, key: Int, wanted: Int) -> List<Int> {
+  (seed, hand_count) = (mix(mix(u32(count)) ^ u32(key)), count.ceil_div(16))
+  bits = u64(hand_count - 1).bit_width()
+  var numbers = List<Int>()
+  for step in 0..1 << bits {
+    if numbers.size >= wanted { break }
+    var hand = step
+    for shift in [0, 8, 16] {
+      hand = (hand + (seed >> shift)) % (1 << bits) * 0x9e37_79b5 % (1 << bits)
+      hand ^= hand >> (bits / 2 + 1)
+    }
+
+    if hand >= hand_count { continue }
+    hash = Int(mix(u32(step + 1) ^ seed))
+    cards = List.filled_by(16, card => (mix(u32(hash % 256 * 16 + card)), card ^ (hash >> 28)))
+    numbers.extend(cards.sorted().map(card => hand + card.1 * hand_count).filter(n => n < count))
+  }
+
+  copy numbers[..wanted]
+}
+
 // Gives the target's levels to the pixels in order of level, and then of surroundings.
 pub fn deal(frame: [Int], width: Int, target: [Int]) -> List<Int> {
   order = List.filled_by(frame.size, at => (frame[at], around(frame, width, at), at)).sorted()
