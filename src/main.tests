@@ -72,6 +72,56 @@ test "the report stays out of frames that are printed" with scenarios {
   })
 }
 
+test "a flat frame is shared between two levels, and is then steady" with scenarios {
+  with_scan("A".repeat(3 * 720) + "D".repeat(720), () => {
+    report = """
+      2 frames in 1 scene
+      largest corrections, in levels:
+          frame      mean     shift      peak
+              0      0.50     +0.50         1
+              1      0.50     -0.50         1
+
+      """
+    options = "--width 720 --height 2 -r 1 --cut-threshold 100"
+    expect run_command("in out {options}") == CommandResult { stdout: report }
+    expect run_command("out again {options}")
+      == CommandResult { stdout: "2 frames in 1 scene\nno frame was changed\n" }
+  })
+}
+
+test "films with no tie to share come out as the rules say" with scenarios {
+  (scan, options, expected) = each(
+    ("0AAAZ0>DJZ", "--width 5 -r 1 --cut-threshold 100", "0@BDZ0?CGZ"),
+    ("AKU_AK", "--width 2 -r 1", "HRKUHR"),
+    ("xndZPF<2", "--width 1 -r 5", "gb]XSMHC"),  // A fade is flattened at its ends.
+    ("ADJadj", "--width 1 -r 65535 --cut 3", "EEEeee"),
+  )
+
+  with_scan(scan, () => {
+    result = run_command("in - --height 1 {options}")
+    expect result.exit_code == 0 and result.stdout == expected and result.stderr.contains("scene")
+  })
+}
+
+test "a flash is a scene of its own, and isn't corrected" with scenarios {
+  with_scan("06z06", () => {
+    report = """
+      5 frames in 3 scenes
+      cut at frame 2 (detected)
+      cut at frame 3 (detected)
+      largest corrections, in levels:
+          frame      mean     shift      peak
+              0      2.00     +2.00         2
+              1      2.00     -2.00         2
+              3      2.00     +2.00         2
+              4      2.00     -2.00         2
+
+      """
+    expect run_command("in out --width 1 --height 1 -r 1") == CommandResult { stdout: report }
+    expect read_file_bytes("out") == "24z24".bytes
+  })
+}
+
 type Few = Int where 1 <= it <= 6
 
 test "the command matches the model" (
