@@ -20,9 +20,6 @@
 - **Should a fade keep its ends?** It doesn't. A fade of 10 levels a frame that ends in black ends
   at level 17. The radius could shrink near a cut, but a scene's end frames would then keep their
   flicker.
-- **Should the dither depend on the width?** It doesn't. In a flat area that's 720 pixels wide, it
-  makes upright streaks about 45 pixels long, where at 2,048 it's fine grain. Another order would
-  change the output for existing scans.
 - **Should `steady scan - > out 2>&1` be refused?** It isn't, so the report ends up after the last
   frame. `nohup` joins the two streams like that by itself. The report could be left out instead.
 
@@ -38,10 +35,15 @@
    step of the radius, and tables of counts: 16 MB, and 12 MB for each core that works (4 MB at up
    to 10 bits). A histogram takes 4 bytes a level, and 512 more. Only the list of cuts and the
    report grow with the film, by about 40 bytes a cut.
+8. Dithering draws no pattern: pixels that tie in both level and surroundings share their levels
+   with no streaks, bands or hatching. Take the darker and lighter halves of a rectangle of them, at
+   least 128×128. At each offset of up to 8 pixels each way, at most 60% of the pairs are in the
+   same half, and each 32×32 block has from 40% to 60% of either.
+9. The same scan and options always give the same frames, on any number of cores.
 
 ## Other rules
-- Pixels that tie in both level and surroundings are dithered evenly, in a fixed order. The same
-  scan and options always give the same output.
+- A tie's grain depends on its size and its rank in the frame, and not on the frame's number. So it
+  moves from frame to frame, unless those stay exactly the same.
 - At a frame's edge, the surroundings repeat the nearest pixel.
 - A blended level is rounded to the nearest, with halves going up.
 - Near a cut or an end of the film, the blend uses the frames that are left, with their usual

@@ -12,7 +12,7 @@ import ./plateaus { Plateau }
 import ./spans { Levels, Span, SpanSize }
 import ./splitting { Splits }
 import ./strips { Reading, Strip }
-import ./ties { Gaps, Ties }
+import ./ties { Ties }
 
 // A level's entry has its lowest target level in its low half. Most levels hold one boundary, and
 // then the high half has the top 15 bits of that threshold's sum. Otherwise it has one of these.
@@ -88,7 +88,7 @@ pub fn Plan.carry_out<E>(
   fetch: fn(Size, edit [u8]) fails E,
   write: fn(Size, [u8]) fails E,
 ) {
-  var plan = take self, dealer = Dealer.new(plan)
+  var plan = take self, dealer = Dealer {}
   reading = copy plan.reading
   reading.repeat(fetch, (edit strip) => {
     invariant plan.allows_all(dealer.scanned, dealer.written)
@@ -114,9 +114,8 @@ fn Dealer.send<E>(self, at: Size, bytes: [u8], format: Format, write: fn(Size, [
   write(at, bytes)
 }
 
-// The scratch space for dealing a frame, and the fingerprint of what's been dealt. `gaps` are for
-// each of the plan's plateaus. For the claims, `scanned` has the levels of the strips so far, and
-// `written` has those that replaced them.
+// The scratch space for dealing a frame, and the fingerprint of what's been dealt. For the claims,
+// `scanned` has the levels of the strips so far, and `written` has those that replaced them.
 type Dealer {
   span: Box<Span> = Span.new(),
   dealt: Box<Levels> = Box.of([0; spans.max_size]),
@@ -124,14 +123,9 @@ type Dealer {
   taken: Marks = [0; spans.max_blocks],
   positions: picks.Positions = picks.no_positions(),
   searches: Box<Searches> = Box.of(Searches {}),
-  gaps: List<Gaps>,
   fingerprint: Fingerprint = Fingerprint.empty(),
   scanned: ProofOnly<List<Int>> = proof_only([]),
   written: ProofOnly<List<Int>> = proof_only([]),
-}
-
-fn Dealer.new(plan: Plan) -> Dealer {
-  Dealer { gaps: plan.plateaus.map(plateau => plan.ties.gaps(plateau.position)) }
 }
 
 fn Plan.deal_strip(edit self, edit strip: Strip, edit dealer: Dealer) {
@@ -170,10 +164,10 @@ fn Plan.deal_span(edit self, edit dealer: Dealer) {
 
   span = dealer.span
   deal_by_entries(@entries, @reading.format.depth, span, edit dealer.dealt, edit dealer.marks)
-  for i, plateau in @plateaus {
+  for plateau in @plateaus {
     if plateau.take_marks(span, edit dealer.marks, edit dealer.taken) == 0 { continue }
     taken = dealer.taken[..span.block_count()]
-    @ties.deal_marked(plateau.position, dealer.gaps[i], taken, edit dealer.dealt)
+    @ties.deal_marked(plateau.position, taken, edit dealer.dealt)
     lowest = u16(@entries[plateau.level] & 0xffff)
     if not are_between(dealer.dealt, taken, lowest, @highest[plateau.level]) { out_of_range() }
   }

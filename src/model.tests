@@ -33,6 +33,8 @@ fn mix(number: u32) -> u32 {
 // The first `wanted` numbers of the shuffle that dithers a tie. This pins its order, which
 // README.md leaves open, and test/dither.py judges how that looks.
 pub fn shuffled(count: Int, key: Int, wanted: Int) -> List<Int> {
+  if count == 1 { return [0] }
+
   (seed, hand_count) = (mix(mix(u32(count)) ^ u32(key)), count.ceil_div(16))
   bits = u64(hand_count - 1).bit_width()
   var numbers = List<Int>()
@@ -58,10 +60,8 @@ pub fn deal(frame: [Int], width: Int, target: [Int]) -> List<Int> {
   order = List.filled_by(frame.size, at => (frame[at], around(frame, width, at), at)).sorted()
   var dealt = List.filled(frame.size, -1), first_rank = 0
   for tie in order.chunks_by(pixel => (pixel.0, pixel.1)) {
-    var stride = tie.size * 618_033_989 / 1_000_000_000
-    while stride.gcd(tie.size) != 1 { stride += 1 }
-    for turn, pixel in tie {
-      dealt[pixel.2] = target[first_rank + turn * stride % tie.size]
+    for i, turn in shuffled(tie.size, first_rank, tie.size) {
+      dealt[tie[i].2] = target[first_rank + turn]
     }
 
     first_rank += tie.size

@@ -1,12 +1,13 @@
 // Shares out levels among pixels that tie in both level and surroundings.
 //
 // If they were ranked from the top of the frame, a flat area would break into bands. So each takes
-// a rank that's `stride` after the last one's, wrapping around, which visits every rank once and
-// spreads the levels evenly.
+// the next rank of a shuffle, which looks like grain. Each tie has its own, or those that lie side
+// by side, as on a smooth ramp, would line up in streaks.
 import masks
 import cpu/simd
 import cpu/simd512
 import ./picks
+import ./shuffles { Shuffle }
 import ./spans { Levels }
 import ./splitting { Group }
 
@@ -21,13 +22,14 @@ type Shift = u8 where it <= 15
 const guide_density = 4
 
 // A turn is a rank, counted from `first_rank`. `guide` is the position of the tie's first entry.
-type Tie { first_rank: u32, count: u32, stride: u32, turn: u32, guide: u32, shift: Shift }
+type Tie { first_rank: u32, turns: Shuffle, guide: u32, shift: Shift }
 
 // `numbers` has each tie's position, at the first boundary that divides it.
 pub type Ties { boundaries: List<u32>, numbers: List<u16>, ties: List<Tie>, guides: List<u32> }
 
 pub fn Ties.new(groups: [Group], take boundaries: List<u32>) -> Ties {
   var numbers = List.filled(boundaries.size, u16(0)), ties = List<Tie>(), guides = List<u32>()
+  ties.reserve(groups.size)
   for number, group in groups {
     var end = Int(group.boundary)
     while boundaries[end] < group.first_rank + group.count { end += 1 }
@@ -36,9 +38,7 @@ pub fn Ties.new(groups: [Group], take boundaries: List<u32>) -> Ties {
     numbers[group.boundary] = u16(number)
     ties.push(Tie {
       first_rank: group.first_rank,
-      count: group.count,
-      stride: stride_for(group.count),
-      turn: 0,
+      turns: Shuffle.new(group.count, group.first_rank),
       guide: u32(guides.size),
       shift,
     })
@@ -67,20 +67,10 @@ fn add_guide(group: Group, shift: Shift, boundaries: [u32], edit guides: List<u3
   }
 }
 
-// Steps of the golden ratio stay the most evenly spread, however many have been taken.
-fn stride_for(count: u32) -> u32 {
-  require count >= 2
-
-  var stride = u32(Int(count) * 618_033_989 / 1_000_000_000)
-  while stride.gcd(count) != 1 { stride += 1 }
-  stride
-}
-
 // Ranks the next pixel of the tie whose first boundary this is, and returns its level.
 pub inline fn Ties.next_level(edit self, boundary: Size) -> u16 {
   edit tie = @ties[@numbers[boundary]]
-  turn = Int(tie.turn)
-  tie.turn = tie.turn_after(tie.count - tie.stride)
+  turn = Int(tie.turns.next())
   entry = Int(@guides[tie.guide + (turn >> tie.shift)])
   if entry >> 16 == several_boundaries {
     return search(@boundaries, entry & 0xffff, tie.first_rank + turn)
@@ -89,41 +79,22 @@ pub inline fn Ties.next_level(edit self, boundary: Size) -> u16 {
   u16((entry & 0xffff) + Int(turn & ((1 << tie.shift) - 1) >= entry >> 16))
 }
 
-// Goes back by `gap`, around the tie's turns. Unlike a step forward, that can't overflow.
-inline fn Tie.turn_after(self, gap: u32) -> u32 {
-  (@turn -% gap) +% (if @turn < gap { @count } else { 0 })
-}
-
 fn search(boundaries: [u32], lowest: Size, rank: Size) -> u16 {
   var level = lowest
   while boundaries[level + 1] <= rank { level += 1 }
   u16(level)
 }
 
-// For each count of pixels that a row can have, the gap that takes a tie's turn past that many.
-pub type Gaps = [u32; 17]
-
-pub fn Ties.gaps(self, boundary: Size) -> Gaps {
-  tie = @ties[@numbers[boundary]]
-  var gaps = [u32(0); 17]
-  for count, edit gap in gaps { gap = u32(tie.count - count * tie.stride % tie.count) }
-  gaps
-}
-
 // Does as `next_level` would for each marked pixel in turn, 16 at a time.
-pub simd fn Ties.deal_marked(
-  edit self,
-  boundary: Size,
-  gaps: Gaps,
-  marks: [u64],
-  edit dealt: Levels,
-) {
+pub simd fn Ties.deal_marked(edit self, boundary: Size, marks: [u64], edit dealt: Levels) {
   require marks.size <= spans.max_blocks
   claim every x, level in dealt { level == (old dealt)[x] or picks.is_marked(marks, x) }
 
   simd512.enable()
   simd.enable_gathers()
-  var tie = copy @ties[@numbers[boundary]]
+  edit tie = @ties[@numbers[boundary]]
+  var drawn = [u32(0); spans.max_size], at = 0
+  tie.turns.fill(edit drawn[..marks.sum(mask => mask.count_ones())])
   (guide, shift) = (@guides[tie.guide..], Int(tie.shift))
   in_run = (u32(1) << shift) - 1
   for row in 0..4 * marks.size {
@@ -133,9 +104,14 @@ pub simd fn Ties.deal_marked(
 
     var earlier = [u32(0); 16], turns = [u32(0); 16], runs = [u32(0); 16]
     var entries = [u32(0); 16], levels = [u32(0); 16], kept = [u32(0); 16]
-    for k in 0..16 { earlier[k] = u32((mask & ((u32(1) << k) - 1)).count_ones()) }
-    for k in 0..16 { turns[k] = gaps[Int(earlier[k])] }
-    for k in 0..16 { turns[k] = tie.turn_after(turns[k]) }
+    next = drawn[at..at + 16]
+    if mask == 0xffff {
+      for k in 0..16 { turns[k] = next[k] }
+    } else {
+      for k in 0..16 { earlier[k] = u32((mask & ((u32(1) << k) - 1)).count_ones()) }
+      for k in 0..16 { turns[k] = next[Int(earlier[k])] }
+    }
+
     for k in 0..16 { runs[k] = turns[k] >> shift }
     for k in 0..16 { entries[k] = guide[Int(runs[k])] }
     for k in 0..16 {
@@ -154,13 +130,11 @@ pub simd fn Ties.deal_marked(
       invariant crowded & u64(mask) == crowded
 
       k = masks.first_set_bit(crowded)
-      turn = tie.turn_after(gaps[(mask & ((u32(1) << k) - 1)).count_ones()])
+      turn = next[(mask & ((u32(1) << k) - 1)).count_ones()]
       dealt[16 * row + k] = search(@boundaries, dealt[16 * row + k], Int(tie.first_rank) + turn)
       crowded = masks.clear_first_set_bit(crowded)
     }
 
-    tie.turn = tie.turn_after(gaps[mask.count_ones()])
+    at += mask.count_ones()
   }
-
-  @ties[@numbers[boundary]].turn = tie.turn
 }

@@ -1,4 +1,5 @@
 import random
+import ./model
 
 type Bits = Int where 1 <= it <= 32
 type BoundaryCount = Int where 1 <= it <= 40
@@ -17,23 +18,29 @@ test "a tie of any size deals each turn its rank's level, one by one or by marks
   boundaries.push(u32(first_rank + count))
 
   group = Group { first_rank: u32(first_rank), count: u32(count), boundary: 1 }
-  var single = Ties.new([group], boundaries), marked = Ties.new([group], boundaries), turn = 0
-  stride = Int(stride_for(group.count))
-  expect stride.gcd(count) == 1
+  var single = Ties.new([group], boundaries), marked = Ties.new([group], boundaries), done = 0
+  turns = model.shuffled(count, first_rank, min(count, 256))
 
   for _ in 0..2 {
-    marks = [u64.max_value(), u64(rng.below(1 << 62)), 0, u64(1) << 63]
+    var marks = [u64.max_value(), u64(rng.below(1 << 62)), 0, u64(1) << 63], left = count - done
+
+    // A small tie runs out of pixels.
+    for edit mask in marks {
+      while mask.count_ones() > left { mask = masks.clear_first_set_bit(mask) }
+      left -= mask.count_ones()
+    }
+
     var dealt = [u16(999); spans.max_size]
-    marked.deal_marked(1, marked.gaps(1), marks, edit dealt)
+    marked.deal_marked(1, marks, edit dealt)
     for x in 0..4 * 64 {
       if (marks[x / 64] >> (x % 64)) & 1 == 0 {
         expect dealt[x] == 999
         continue
       }
 
-      level = boundaries.count(start => start <= first_rank + turn * stride % count) - 1
+      level = boundaries.count(start => start <= first_rank + turns[done]) - 1
       expect dealt[x] == level and single.next_level(1) == level
-      turn += 1
+      done += 1
     }
   }
 }

@@ -31,7 +31,30 @@ def make_frame(depth, picture, gain):
     return frame
 
 
-def rank_pixels(frame):
+def mix(x):
+    x = (x ^ x >> 16) * 0x7FEB352D % 2**32
+    x = (x ^ x >> 15) * 0x846CA68B % 2**32
+    return x ^ x >> 16
+
+
+ORDERS = [sorted(range(16), key=lambda card: mix(16 * pick + card)) for pick in range(256)]
+
+
+def shuffled(count, key):
+    seed, hand_count, numbers = mix(mix(count) ^ key), (count + 15) // 16, []
+    bits = (hand_count - 1).bit_length()
+    for step in range(1 << bits):
+        hand = step
+        for shift in (0, 8, 16):
+            hand = (hand + (seed >> shift)) * 0x9E3779B5 % (1 << bits)
+            hand ^= hand >> bits // 2 + 1
+        if hand < hand_count:
+            mixed = mix(step + 1 ^ seed)
+            numbers += [hand + (card ^ mixed >> 28) * hand_count for card in ORDERS[mixed % 256]]
+    return [number for number in numbers if number < count]
+
+
+def rank_pixels(frame, targets):
     """Returns each pixel's rank, by level and then surroundings, with ties dithered."""
     across = []
     for y in range(HEIGHT):
@@ -44,11 +67,13 @@ def rank_pixels(frame):
     order = sorted(range(PIXELS), key=keys.__getitem__)
     for _, group in itertools.groupby(order, keys.__getitem__):
         tie = list(group)
-        stride = len(tie) * 618_033_989 // 1_000_000_000
-        while math.gcd(stride, len(tie)) != 1:
-            stride += 1
-        for turn, at in enumerate(tie):
-            ranks[at] = first + turn * stride % len(tie)
+        turns, last = range(len(tie)), first + len(tie) - 1
+
+        # Shuffling is slow, and makes no difference to a tie that gets a single level.
+        if last > first and any(target[first] < target[last] for target in targets):
+            turns = shuffled(len(tie), first)
+        for at, turn in zip(tie, turns):
+            ranks[at] = first + turn
         first += len(tie)
     return ranks
 
@@ -83,9 +108,10 @@ def check(depth):
     with open("scan", "wb") as scan:
         scan.write(encode(frames))
 
-    ranks, in_order = list(map(rank_pixels, frames)), list(map(sorted, frames))
-    for radius in RADII:
-        targets = [blend(in_order, number, radius) for number in range(len(frames))]
+    in_order, numbers = list(map(sorted, frames)), range(len(frames))
+    blends = [[blend(in_order, number, radius) for number in numbers] for radius in RADII]
+    ranks = list(map(rank_pixels, frames, zip(*blends)))
+    for radius, targets in zip(RADII, blends):
         dealt = [[target[rank] for rank in own] for target, own in zip(targets, ranks)]
         expected = encode(dealt)
         heading = "largest corrections, in levels:\n    frame      mean     shift      peak\n"
