@@ -20,14 +20,22 @@ pub simd fn Fingerprint.of(histogram: Histogram) -> Fingerprint {
 
 pub simd fn Fingerprint.add(edit self, levels: [u16]) {
   simd512.enable()
-  var sum = @sum
-  for level in levels { sum +%= hash(level) }
-  @sum = sum
+  var numbers = u32(0), squares = u32(0)
+  for level in levels {
+    number = u32(level) + 1
+    numbers +%= number
+    squares +%= number *% number
+  }
+
+  @sum +%= combine(numbers, squares)
 }
 
 // No two levels have the same hash, so one wrong pixel always shows. It's quadratic, so a pixel
 // that's one level too bright doesn't make up for another that's one too dark.
 inline fn hash(level: u16) -> u32 {
   number = u32(level) + 1
-  number *% (number *% 0x9e37_79b2 +% 1)
+  combine(number, number *% number)
 }
+
+// This is linear, so it can be left until many numbers and their squares have been added up.
+inline fn combine(numbers: u32, squares: u32) -> u32 { numbers +% squares *% 0x9e37_79b2 }
