@@ -20,8 +20,6 @@
 - **Should a fade keep its ends?** It doesn't. A fade of 10 levels a frame that ends in black ends
   at level 17. The radius could shrink near a cut, but a scene's end frames would then keep their
   flicker.
-- **Should `steady scan - > out 2>&1` be refused?** It isn't, so the report ends up after the last
-  frame. `nohup` joins the two streams like that by itself. The report could be left out instead.
 
 ## What must always hold
 1. A darker pixel never ends up brighter than one that was lighter in the same frame.
@@ -40,6 +38,7 @@
    least 128×128. At each offset of up to 8 pixels each way, at most 60% of the pairs are in the
    same half, and each 32×32 block has from 40% to 60% of either.
 9. The same scan and options always give the same frames, on any number of cores.
+10. A run that exits with 0 puts nothing but corrected frames in the film.
 
 ## Other rules
 - A tie's grain depends on its size and its rank in the frame, and not on the frame's number. So it
@@ -62,7 +61,9 @@
   that's a regular file. For standard error it exits with 2 and prints nothing, unless the command
   line itself is wrong, which is reported before the scan is known. Any other OUT is replaced.
 - An input whose real name ends in `.saving~` is refused, unless OUT is `-`.
-- The report goes to standard error whenever OUT is where standard output goes, by any name.
+- The report goes to standard error whenever OUT is where standard output goes, by any name. If
+  standard error goes there too, it's left out, unless that's a terminal. A socket or another device
+  counts as a file or a pipe. A run that fails prints its message wherever standard error goes.
 - If the report can't be printed on standard output, the run exits with 3, though OUT is whole and
   in place. On standard error, such a failure is ignored.
 - A run that a signal stops ends by that signal. If it was saving a file, it first says so, and has

@@ -113,13 +113,13 @@ fn run(options: Options) {
 
   out = options.out.path()
 
-  // The report mustn't end up among the frames. This is asked before OUT is replaced.
-  prints_frames = is_standard_output(out)
+  // This is asked before OUT is replaced.
+  place = place_for_report(out)
   report = stopping_cleanly(out, () => scan.steady(settings, out)).text()
-  if prints_frames {
-    io.print_error(report.trim_end())
-  } else {
-    io.with_stdout(print => print(report))
+  match place {
+    :stdout => io.with_stdout(print => print(report))
+    :stderr => io.print_error(report.trim_end())
+    :nowhere => {}
   }
 }
 
@@ -144,8 +144,13 @@ fn stopping_cleanly<E>(out: Path?, work: fn() -> Report fails E) -> Report {
   report
 }
 
-fn is_standard_output(out: Path?) -> Bool {
-  out is not some(path) or io.is_same_file(path, "/dev/stdout")
+type ReportPlace = stdout | stderr | nowhere
+
+// The report mustn't end up among the frames, except on a terminal, which keeps no film.
+fn place_for_report(out: Path?) -> ReportPlace {
+  if out is some(path) and not io.is_same_file(path, "/dev/stdout") { return :stdout }
+  are_joined = io.is_same_file("/dev/stdout", "/dev/stderr")
+  if are_joined and not Terminal.is_terminal(:error) { :nowhere } else { :stderr }
 }
 
 // Prints the message on standard error, with any control characters escaped, and returns the code.
