@@ -1,25 +1,7 @@
 # Notes
 
 ## Open questions
-- **What is a raw scan?** The spec gives no format. A film is taken to be one file of frames with no
-  headers, of 8 to 16 bits a pixel. A folder of frames has to be joined first.
-- **How are distributions blended?** Rank by rank: the k-th darkest pixel gets the mean level of the
-  k-th darkest pixels nearby. Averaging the counts would turn a pulsing gray card into speckle.
-- **What counts as a cut, and as a large correction?** The spec doesn't say. A cut is a change in
-  the coarse layout of light and dark, or a leap in brightness. A correction's size is the mean
-  change of a frame's pixels.
-- **Is "one frame and a few histograms" a method or a limit?** It's taken as a limit. No frame is
-  held whole, so that cores can work on several at once. But at 16 bits, the counts of the nearby
-  frames and each core's tables take more room than a frame does.
-- **Should a very wide radius be refused?** It's allowed. Histograms are held for the whole radius,
-  even across cuts, so `-r 65535` on 130,000 frames takes 190 MB at 8 bits, and would take 33 GB at
-  16. Within one scene, time grows with length times radius. A lower limit would bound both.
-- **Should a leap in brightness alone be a cut?** It is, from a quarter of the range. So a mid-gray
-  scene that pulses by 30% each way becomes scenes of one frame, and isn't corrected unless the
-  threshold is raised. Comparing only the pictures would blend across a cut between blank frames.
-- **Should a fade keep its ends?** It doesn't. A fade of 10 levels a frame that ends in black ends
-  at level 17. The radius could shrink near a cut, but a scene's end frames would then keep their
-  flicker.
+None.
 
 ## What must always hold
 1. A darker pixel never ends up brighter than one that was lighter in the same frame.
@@ -41,12 +23,21 @@
 10. A run that exits with 0 puts nothing but corrected frames in the film.
 
 ## Other rules
+- A film is one file of frames with no headers, of 8 to 16 bits a pixel. A folder of frames has to
+  be joined first.
+- Distributions are blended rank by rank: the k-th darkest pixel gets the weighted mean level of the
+  k-th darkest pixels nearby.
+- A cut is a change in the coarse layout of light and dark, or a leap in brightness alone, by
+  default from a quarter of the range. A frame that so becomes a scene of its own isn't corrected.
+- A correction's size is the mean change of a frame's pixels.
+- The spec's "one frame and a few histograms" is a limit, with rule 7's numbers, and not a method.
+- A radius of up to 65,535 is allowed. Histograms are held for the whole radius, even across cuts.
 - A tie's grain depends on its size and its rank in the frame, and not on the frame's number. So it
   moves from frame to frame, unless those stay exactly the same.
 - At a frame's edge, the surroundings repeat the nearest pixel.
 - A blended level is rounded to the nearest, with halves going up.
 - Near a cut or an end of the film, the blend uses the frames that are left, with their usual
-  weights. So a fade is flattened a little at its ends. A scene of one frame isn't changed.
+  weights. So a fade is flattened at a scene's ends. A scene of one frame isn't changed.
 - A mark at frame 0 does nothing, and one past the last frame is refused. A cut that's both marked
   and detected is reported as marked.
 - Lines in a list of cuts end in LF, CR LF or CR, and a UTF-8 byte order mark is ignored.
