@@ -6,21 +6,24 @@ None.
 ## What must always hold
 1. A darker pixel never ends up brighter than one that was lighter in the same frame.
 2. Each corrected frame's histogram matches its target, count for count.
-3. No frame is affected by a frame on the other side of a marked or detected cut.
+3. No frame, even a bad one, is affected by a frame on the other side of a marked or detected cut.
 4. Of two pixels with the same level, the one in darker surroundings never ends up brighter.
 5. Footage that doesn't flicker comes out as it went in, if its histogram holds still.
 6. The scan is never changed, and a run that fails or is stopped by Ctrl-C, SIGTERM or SIGHUP leaves
    no partly written output file, even a hidden one.
 7. However long the film is, memory holds no more than one frame's size, two histograms for each
    step of the radius, and tables of counts: 16 MB, and 12 MB for each core that works (4 MB at up
-   to 10 bits). A histogram takes 4 bytes a level, and 512 more. Only the list of cuts and the
-   report grow with the film, by about 40 bytes a cut.
+   to 10 bits). A histogram takes 4 bytes a level, and 512 more. Only the marks and the report
+   grow with the film, by about 40 bytes a cut, and a few for each other mark or line, however long
+   its range is.
 8. Dithering draws no pattern: pixels that tie in both level and surroundings share their levels
    with no streaks, bands or hatching. Take the darker and lighter halves of a rectangle of them, at
    least 128×128. At each offset of up to 8 pixels each way, at most 60% of the pairs are in the
    same half, and each 32×32 block has from 40% to 60% of either.
 9. The same scan and options always give the same frames, on any number of cores.
 10. A run that exits with 0 puts nothing but corrected frames in the film.
+11. Whatever picture a bad frame holds, every other frame and every cut comes out the same.
+12. A held frame comes out byte for byte as it went in.
 
 ## Other rules
 - A film is one file of frames with no headers, of 8 to 16 bits a pixel. A folder of frames has to
@@ -29,6 +32,17 @@ None.
   k-th darkest pixels nearby.
 - A cut is a change in the coarse layout of light and dark, or a leap in brightness alone, by
   default from a quarter of the range. A frame that so becomes a scene of its own isn't corrected.
+- A bad frame weighs nothing in any target, even its own, and distances still count it. If its scene
+  has only bad frames within its radius, it comes out as it went in. Unless it's held, it's then
+  listed as not repaired, even with `--top 0`, with one line for each run, even across a cut.
+- No cut is detected at a bad frame. Any other is compared with the latest earlier one that isn't
+  bad, unless a marked cut separates them, and a cut that's found falls at the later of the two.
+- A held frame counts as usual in detection and in other frames' targets, unless it's also bad.
+- No cut is detected at a joined frame, but a marked one stands. Joining frame 0 or a bad frame does
+  nothing.
+- Marks from options and from the list add up, in any order, and may overlap. A range includes both
+  ends, and has only digits and a hyphen. In the list, `bad`, `hold` and `join` are in lower case,
+  and a range with no such word is refused.
 - A correction's size is the mean change of a frame's pixels.
 - The spec's "one frame and a few histograms" is a limit, with rule 7's numbers, and not a method.
 - A radius of up to 65,535 is allowed. Histograms are held for the whole radius, even across cuts.
@@ -37,12 +51,16 @@ None.
 - At a frame's edge, the surroundings repeat the nearest pixel.
 - A blended level is rounded to the nearest, with halves going up.
 - Near a cut or an end of the film, the blend uses the frames that are left, with their usual
-  weights. So a fade is flattened at a scene's ends. A scene of one frame isn't changed.
-- A mark at frame 0 does nothing, and one past the last frame is refused. A cut that's both marked
-  and detected is reported as marked.
+  weights. So a fade is flattened at a scene's ends, unless they're held. A scene of one frame isn't
+  changed.
+- A cut that's marked at frame 0 does nothing. A cut that's both marked and detected is reported as
+  marked.
+- A malformed or backward range, or any mark that reaches past the last frame, exits with 2 before a
+  frame is written. In the list, the first two are reported by their line's number.
 - Lines in a list of cuts end in LF, CR LF or CR, and a UTF-8 byte order mark is ignored.
 - Of equal corrections, the earlier frame is listed first. Unchanged frames aren't listed.
-- An empty scan is refused, and so is one with a partial frame or a level too high for its depth.
+- An empty scan is refused, and so is one with a partial frame or a level too high for its depth,
+  even in a bad or held frame.
 - A frame that changes in any way between its readings is refused. If the output is a stream, the
   top of that frame may have been sent already.
 - A scan whose size or time of modification has changed, even by `touch`, is refused once its last
