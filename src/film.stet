@@ -6,6 +6,7 @@ import ./corrections
 import ./dealing { Plan }
 import ./drafts { Draft }
 import ./frames { Format }
+import ./marks
 import ./problems { Problem }
 import ./report { Report }
 import ./schedule { Notes, Outcome, Planned, Schedule, Settings, Surveyed, Turn, Work }
@@ -103,6 +104,12 @@ fn Film.steady_in_order(self, settings: Settings, worker_count: Size, chosen: Si
 fn Film.check_marks(self, settings: Settings) {
   for cut in settings.marked_cuts {
     if cut >= @frame_count { fail Problem.cut_past_end(cut, @frame_count) }
+  }
+
+  for kind in marks.Kind.all {
+    if settings.marked_as(kind).runs.last() is some(run) and run.last >= @frame_count {
+      fail Problem.mark_past_end(kind, run.last, @frame_count)
+    }
   }
 }
 

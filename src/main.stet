@@ -12,6 +12,7 @@ import ./frames
 import ./layouts
 import ./marks
 import ./problems { Problem }
+import ./ranges { FrameSet, Range }
 import ./report { Report }
 import ./schedule
 import ./window
@@ -25,7 +26,8 @@ data Options {
   depth: frames.Depth = 8,    // bits in a pixel, which takes two bytes above 8, low byte first
   radius: window.Radius = 5,  // how many frames to blend on each side
   cut: List<Size>,            // a frame that begins a scene, counting from 0
-  cuts: cli.File?,            // a file of such frames, one on each line
+  hold: List<Range>,          // a frame to leave alone, or a range such as 20-23
+  cuts: cli.File?,            // a file of cuts, one on each line
   // how much change is a cut, or 100 to detect none
   cut_threshold: layouts.Percent = layouts.default_threshold,
   top: Size = 10,  // how many of the largest corrections to list
@@ -36,6 +38,7 @@ Options is cli.Cli {
   out as "OUT",
   radius as "-r --radius",
   cut as "--cut FRAME",
+  hold as "--hold FRAMES",
   cut_threshold as "--cut-threshold PERCENT"
 }
 
@@ -107,6 +110,7 @@ fn run(options: Options) {
   settings = schedule.Settings {
     radius: options.radius,
     marked_cuts: read_marked_cuts(options),
+    held: FrameSet.of(options.hold),
     cut_threshold: options.cut_threshold,
     top: options.top,
   }
@@ -171,6 +175,10 @@ fn report_problem(problem: Problem) -> u8 {
       report_error(1, "frame {frame} has level {level}, which is too high for --depth")
     :cut_past_end(frame, frame_count) =>
       report_error(2, "a cut is marked at frame {frame}, but the last frame is {frame_count - 1}")
+    :mark_past_end(kind, frame, frame_count) => report_error(
+      2,
+      "frame {frame} is marked as {kind.title}, but the last frame is {frame_count - 1}",
+    )
     :changed(frame) => report_error(1, "frame {frame} changed while the scan was being read")
     :scan_changed => report_error(1, "the scan changed while it was being read")
   }

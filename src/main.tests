@@ -283,3 +283,30 @@ test "a reader that goes away ends the tool with 141" with scenarios {
     expect process.wait_for_exit(1m) == 141
   })
 }
+
+test "a fade keeps its ends if they're held" with scenarios {
+  with_scan("xndZPF<2", () => {
+    expect run_command("in - --width 1 --height 1 -r 1").stdout == "undZPF<5"
+    expect run_command("in - --width 1 --height 1 -r 2 --hold 6-7 --hold 0 --hold 0-1")
+      == CommandResult { stdout: "xndZPF<2", stderr: "8 frames in 1 scene\nno frame was changed\n" }
+  })
+}
+
+test "a mark that's malformed, backward or past the end is refused before any frame"
+    with scenarios {
+  kind = each(marks.Kind.all)
+  option = "--{kind.name}"
+  with_scan("06z06", () => {
+    write_file("out", "old")
+    command = "in {each("-", "out")} --width 1 --height 1 {option}"
+    expect run_command("{command} 3-5")
+      == refusal(2, "frame 5 is marked as {kind.title}, but the last frame is 4")
+    for frames in ["5", "0-{1 << 56} {option} 1", "3-2", "1-", "-1", "1-2-3", "x", "{1 << 60}"] {
+      result = run_command("{command} {frames}")
+      expect result.exit_code == 2 and result.stdout == ""
+    }
+
+    expect read_file_bytes("out") == "old".bytes
+    expect run_command("{command} 0-4").exit_code == 0
+  })
+}

@@ -3,6 +3,11 @@
 
 const byte_order_mark = "\u{feff}"
 
+// The marks that take a range of frames.
+pub table Kind | title: Str {
+  hold         | "held"
+}
+
 pub data BadLine { line_number: Int }
 
 pub fn parse(text: [u8]) -> List<Size> {

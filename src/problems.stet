@@ -1,5 +1,6 @@
-// What can be wrong with a scan, or with the cuts that are marked in it.
+// What can be wrong with a scan, or with its marks.
 import io
+import ./marks
 
 pub type Problem =
   | not_a_file
@@ -7,6 +8,7 @@ pub type Problem =
   | partial_frame(size: Size, frame_bytes: Size)
   | too_bright(frame: Size, level: Int)
   | cut_past_end(frame: Size, frame_count: Size)
+  | mark_past_end(kind: marks.Kind, frame: Size, frame_count: Size)
   | changed(frame: Size)
   | scan_changed
   | unreadable(io.Error)

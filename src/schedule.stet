@@ -5,7 +5,9 @@ import ./corrections { Correction, Largest }
 import ./dealing { Plan }
 import ./histograms { Histogram }
 import ./layouts { Layout, Percent }
+import ./marks
 import ./problems { Problem }
+import ./ranges { FrameSet, covers }
 import ./report { Cut, CutKind }
 import ./strips { Reading }
 import ./tallies { Tally }
@@ -13,7 +15,19 @@ import ./window { Radius, Summary }
 
 // `marked_cuts` has the numbers of frames that begin a scene, counting from 0. `top` is how many
 // corrections to report.
-pub data Settings { radius: Radius, marked_cuts: Set<Size>, cut_threshold: Percent, top: Size }
+pub data Settings {
+  radius: Radius,
+  marked_cuts: Set<Size>,
+  held: FrameSet = FrameSet.new(),
+  cut_threshold: Percent,
+  top: Size,
+}
+
+pub fn Settings.marked_as(self, kind: marks.Kind) -> read FrameSet {
+  match kind {
+    :hold => @held
+  }
+}
 
 // Says whether a scene begins at this frame, and why. `change` is from the frame before it.
 fn Settings.cut_at(self, frame: Size, change: Percent) -> CutKind? {
@@ -68,6 +82,9 @@ pub type Schedule {
 }
   claim @film.size == @progress.surveyed
   claim @last_layout == if @film.is_empty() { none } else { @film[@film.size - 1].layout }
+
+  // Each frame's summary has its own marks.
+  claim every frame, seen in @film { seen.summary.is_held == covers(@settings.held.runs, frame) }
 
   // A frame follows a cut exactly if it isn't the first, and is marked or has changed enough.
   claim every frame, seen in @film {
@@ -241,7 +258,7 @@ fn Schedule.add_in_order(edit self, take surveyed: Surveyed) {
   frame = @progress.surveyed
   change = @last_layout.map(last => layouts.change(last, layout))
   cut = if change is some(percent) { @settings.cut_at(frame, percent) } else { none }
-  summary = Summary { histogram, follows_cut: cut is not none }
+  summary = Summary { histogram, follows_cut: cut is not none, is_held: @settings.held.has(frame) }
   @film = proof_only(@film + [Seen { summary, layout, change: change else 0 }])
   if cut is some(kind) { @cuts.push(Cut { frame, kind }) }
   @summaries.push_back(summary)

@@ -7,12 +7,17 @@ part proofs/window
 pub type Radius = Int where 0 <= it <= 65_535
 
 // What's kept of a frame while it's near the one that's being corrected.
-pub data Summary { histogram: Frozen<Histogram>, follows_cut: Bool }
+pub data Summary { histogram: Frozen<Histogram>, follows_cut: Bool, is_held: Bool = false }
 
 pub fn target(summaries: [Summary], center: Size, radius: Radius) -> Histogram {
   require center < summaries.size
-  claim is_target(result, summaries, center, radius)
+  claim if summaries[center].is_held {
+    result == summaries[center].histogram.value
+  } else {
+    is_target(result, summaries, center, radius)
+  }
 
+  if summaries[center].is_held { return summaries[center].histogram.value }
   (first, last) = reach(summaries, center, radius)
   blended = blend_scene(summaries[first..last + 1], center - first, radius)
   proof others_weigh_nothing(summaries, center, radius, first, last, blended)

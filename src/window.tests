@@ -1,10 +1,11 @@
 import ./samples
 
 // Each frame is one pixel.
-fn targets(levels: [Int], cuts: [Int], radius: Radius) -> List<Int> {
+fn targets(levels: [Int], cuts: [Int], radius: Radius, held: [Int] = []) -> List<Int> {
   summaries = List.filled_by(levels.size, at => Summary {
     histogram: Frozen.of(samples.histogram_of(8, [levels[at]])),
     follows_cut: cuts.has(at),
+    is_held: held.has(at),
   })
 
   List.filled_by(levels.size, center => samples.levels_of(target(summaries, center, radius))[0])
@@ -18,4 +19,8 @@ test "nearer frames weigh more" {
 test "a cut stops the blend from both sides" {
   expect targets([10, 40, 200, 230], [2], 1) == [20, 30, 210, 220]
   expect targets([10, 10, 90, 200, 200], [0, 2, 3], 65_535) == [10, 10, 90, 200, 200]
+}
+
+test "a held frame is its own target, and still counts in the others" {
+  expect targets([0, 0, 90, 0, 0], [], 2, held: [0, 2]) == [0, 23, 90, 23, 15]
 }
