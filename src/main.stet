@@ -27,6 +27,7 @@ data Options {
   radius: window.Radius = 5,  // how many frames to blend on each side
   cut: List<Size>,            // a frame that begins a scene, counting from 0
   hold: List<Range>,          // a frame to leave alone, or a range such as 20-23
+  join: List<Range>,          // a frame at which no cut is detected, or a range
   cuts: cli.File?,            // a file of cuts, one on each line
   // how much change is a cut, or 100 to detect none
   cut_threshold: layouts.Percent = layouts.default_threshold,
@@ -39,6 +40,7 @@ Options is cli.Cli {
   radius as "-r --radius",
   cut as "--cut FRAME",
   hold as "--hold FRAMES",
+  join as "--join FRAMES",
   cut_threshold as "--cut-threshold PERCENT"
 }
 
@@ -111,6 +113,7 @@ fn run(options: Options) {
     radius: options.radius,
     marked_cuts: read_marked_cuts(options),
     held: FrameSet.of(options.hold),
+    joined: FrameSet.of(options.join),
     cut_threshold: options.cut_threshold,
     top: options.top,
   }

@@ -292,6 +292,24 @@ test "a fade keeps its ends if they're held" with scenarios {
   })
 }
 
+test "no cut is detected at a joined frame, but a marked one stands" with scenarios {
+  with_scan("0z0z0z", () => {
+    report = """
+      6 frames in 3 scenes
+      cut at frame 3 (marked)
+      cut at frame 5 (detected)
+      largest corrections, in levels:
+          frame      mean     shift      peak
+              1     37.00    -37.00        37
+              0     25.00    +25.00        25
+              2     25.00    +25.00        25
+
+      """
+    expect run_command("in out --width 1 --height 1 -r 1 --join 0-4 --cut 3 --top 3")
+      == CommandResult { stdout: report }
+  })
+}
+
 test "a mark that's malformed, backward or past the end is refused before any frame"
     with scenarios {
   kind = each(marks.Kind.all)

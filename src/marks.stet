@@ -6,6 +6,7 @@ const byte_order_mark = "\u{feff}"
 // The marks that take a range of frames.
 pub table Kind | title: Str {
   hold         | "held"
+  join         | "joined"
 }
 
 pub data BadLine { line_number: Int }

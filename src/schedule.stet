@@ -19,6 +19,7 @@ pub data Settings {
   radius: Radius,
   marked_cuts: Set<Size>,
   held: FrameSet = FrameSet.new(),
+  joined: FrameSet = FrameSet.new(),
   cut_threshold: Percent,
   top: Size,
 }
@@ -26,16 +27,18 @@ pub data Settings {
 pub fn Settings.marked_as(self, kind: marks.Kind) -> read FrameSet {
   match kind {
     :hold => @held
+    :join => @joined
   }
 }
 
 // Says whether a scene begins at this frame, and why. `change` is from the frame before it.
 fn Settings.cut_at(self, frame: Size, change: Percent) -> CutKind? {
-  claim (result is not none) == (@marked_cuts.has(frame) or change >= @cut_threshold)
+  claim (result is not none)
+    == (@marked_cuts.has(frame) or (change >= @cut_threshold and not covers(@joined.runs, frame)))
 
   if @marked_cuts.has(frame) {
     :marked
-  } else if change >= @cut_threshold {
+  } else if change >= @cut_threshold and not @joined.has(frame) {
     :detected
   } else {
     none
@@ -86,11 +89,13 @@ pub type Schedule {
   // Each frame's summary has its own marks.
   claim every frame, seen in @film { seen.summary.is_held == covers(@settings.held.runs, frame) }
 
-  // A frame follows a cut exactly if it isn't the first, and is marked or has changed enough.
+  // A frame follows a cut exactly if it isn't the first, and is marked, or has changed enough and
+  // isn't joined.
   claim every frame, seen in @film {
     seen.summary.follows_cut
       == (frame > 0
-        and (@settings.marked_cuts.has(frame) or seen.change >= @settings.cut_threshold))
+        and (@settings.marked_cuts.has(frame)
+          or (seen.change >= @settings.cut_threshold and not covers(@settings.joined.runs, frame))))
   }
 
   claim every frame in 1..@film.size {
