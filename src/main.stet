@@ -26,7 +26,8 @@ data Options {
   depth: frames.Depth = 8,    // bits in a pixel, which takes two bytes above 8, low byte first
   radius: window.Radius = 5,  // how many frames to blend on each side
   cut: List<Size>,            // a frame that begins a scene, counting from 0
-  hold: List<Range>,          // a frame to leave alone, or a range such as 20-23
+  bad: List<Range>,           // a frame to repair and not blend from, or a range such as 20-23
+  hold: List<Range>,          // a frame to leave alone, or a range
   join: List<Range>,          // a frame at which no cut is detected, or a range
   cuts: cli.File?,            // a file of cuts, one on each line
   // how much change is a cut, or 100 to detect none
@@ -39,6 +40,7 @@ Options is cli.Cli {
   out as "OUT",
   radius as "-r --radius",
   cut as "--cut FRAME",
+  bad as "--bad FRAMES",
   hold as "--hold FRAMES",
   join as "--join FRAMES",
   cut_threshold as "--cut-threshold PERCENT"
@@ -112,6 +114,7 @@ fn run(options: Options) {
   settings = schedule.Settings {
     radius: options.radius,
     marked_cuts: read_marked_cuts(options),
+    bad: FrameSet.of(options.bad),
     held: FrameSet.of(options.hold),
     joined: FrameSet.of(options.join),
     cut_threshold: options.cut_threshold,

@@ -310,6 +310,15 @@ test "no cut is detected at a joined frame, but a marked one stands" with scenar
   })
 }
 
+test "a bad frame is repaired from its neighbors, and doesn't lighten them" with scenarios {
+  with_scan("0<6Bzp2>8D", () => {
+    result = run_command("in - {pair} -r 2 --bad 2 --cut-threshold 100")
+    expect result.exit_code == 0
+      and result.stdout == "2>3?@45A6B"
+      and result.stderr.contains("scene")
+  })
+}
+
 test "a mark that's malformed, backward or past the end is refused before any frame"
     with scenarios {
   kind = each(marks.Kind.all)

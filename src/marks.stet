@@ -5,6 +5,7 @@ const byte_order_mark = "\u{feff}"
 
 // The marks that take a range of frames.
 pub table Kind | title: Str {
+  bad          | "bad"
   hold         | "held"
   join         | "joined"
 }

@@ -18,6 +18,7 @@ import ./window { Radius, Summary }
 pub data Settings {
   radius: Radius,
   marked_cuts: Set<Size>,
+  bad: FrameSet = FrameSet.new(),
   held: FrameSet = FrameSet.new(),
   joined: FrameSet = FrameSet.new(),
   cut_threshold: Percent,
@@ -26,6 +27,7 @@ pub data Settings {
 
 pub fn Settings.marked_as(self, kind: marks.Kind) -> read FrameSet {
   match kind {
+    :bad => @bad
     :hold => @held
     :join => @joined
   }
@@ -87,7 +89,10 @@ pub type Schedule {
   claim @last_layout == if @film.is_empty() { none } else { @film[@film.size - 1].layout }
 
   // Each frame's summary has its own marks.
-  claim every frame, seen in @film { seen.summary.is_held == covers(@settings.held.runs, frame) }
+  claim every frame, seen in @film {
+    seen.summary.is_bad == covers(@settings.bad.runs, frame)
+      and seen.summary.is_held == covers(@settings.held.runs, frame)
+  }
 
   // A frame follows a cut exactly if it isn't the first, and is marked, or has changed enough and
   // isn't joined.
@@ -263,7 +268,13 @@ fn Schedule.add_in_order(edit self, take surveyed: Surveyed) {
   frame = @progress.surveyed
   change = @last_layout.map(last => layouts.change(last, layout))
   cut = if change is some(percent) { @settings.cut_at(frame, percent) } else { none }
-  summary = Summary { histogram, follows_cut: cut is not none, is_held: @settings.held.has(frame) }
+  summary = Summary {
+    histogram,
+    follows_cut: cut is not none,
+    is_bad: @settings.bad.has(frame),
+    is_held: @settings.held.has(frame),
+  }
+
   @film = proof_only(@film + [Seen { summary, layout, change: change else 0 }])
   if cut is some(kind) { @cuts.push(Cut { frame, kind }) }
   @summaries.push_back(summary)

@@ -7,27 +7,49 @@ part proofs/window
 pub type Radius = Int where 0 <= it <= 65_535
 
 // What's kept of a frame while it's near the one that's being corrected.
-pub data Summary { histogram: Frozen<Histogram>, follows_cut: Bool, is_held: Bool = false }
+pub data Summary {
+  histogram: Frozen<Histogram>,
+  follows_cut: Bool,
+  is_bad: Bool = false,
+  is_held: Bool = false,
+}
 
 pub fn target(summaries: [Summary], center: Size, radius: Radius) -> Histogram {
   require center < summaries.size
-  claim if summaries[center].is_held {
+  claim if is_left_alone(summaries, center, radius) {
     result == summaries[center].histogram.value
   } else {
     is_target(result, summaries, center, radius)
   }
 
-  if summaries[center].is_held { return summaries[center].histogram.value }
   (first, last) = reach(summaries, center, radius)
-  blended = blend_scene(summaries[first..last + 1], center - first, radius)
+  (own, scene) = (summaries[center], summaries[first..last + 1])
+  if own.is_held or scene.all(summary => summary.is_bad) { return own.histogram.value }
+
+  blended = blend_scene(scene, center - first, radius)
   proof others_weigh_nothing(summaries, center, radius, first, last, blended)
   blended
 }
 
-// A frame that's d away weighs radius + 1 - d. One that's further, or across a cut, weighs nothing.
+// A frame that's d away weighs radius + 1 - d. One that's further, across a cut or bad weighs
+// nothing.
 spec fn weight_of(summaries: [Summary], center: Int, radius: Int, at: Int) -> Int {
   is_in_scene = is_one_scene(summaries, min(at, center), max(at, center))
-  if is_in_scene { max(radius + 1 - (at - center).abs(), 0) } else { 0 }
+  if is_in_scene and is_trusted(summaries, at) {
+    max(radius + 1 - (at - center).abs(), 0)
+  } else {
+    0
+  }
+}
+
+spec fn is_trusted(summaries: [Summary], at: Int) -> Bool {
+  summaries.get(at) is some(summary) and not summary.is_bad
+}
+
+// The frame is held, or has nothing to be repaired from.
+spec fn is_left_alone(summaries: [Summary], center: Int, radius: Int) -> Bool {
+  (summaries.get(center) is some(own) and own.is_held)
+    or every at in 0..summaries.size { weight_of(summaries, center, radius, at) == 0 }
 }
 
 // Each rank has the weighted mean of the frames' levels at that rank.
@@ -112,6 +134,7 @@ fn blend_scene(scene: [Summary], center: Size, radius: Radius) -> Histogram {
 
   var shares = List<Share>()
   for at, summary in scene {
+    if summary.is_bad { continue }
     shares.push(Share {
       histogram: summary.histogram.value,
       weight: radius + 1 - (at - center).abs(),

@@ -1,10 +1,17 @@
 import ./samples
 
 // Each frame is one pixel.
-fn targets(levels: [Int], cuts: [Int], radius: Radius, held: [Int] = []) -> List<Int> {
+fn targets(
+  levels: [Int],
+  cuts: [Int],
+  radius: Radius,
+  bad: [Int] = [],
+  held: [Int] = [],
+) -> List<Int> {
   summaries = List.filled_by(levels.size, at => Summary {
     histogram: Frozen.of(samples.histogram_of(8, [levels[at]])),
     follows_cut: cuts.has(at),
+    is_bad: bad.has(at),
     is_held: held.has(at),
   })
 
@@ -23,4 +30,13 @@ test "a cut stops the blend from both sides" {
 
 test "a held frame is its own target, and still counts in the others" {
   expect targets([0, 0, 90, 0, 0], [], 2, held: [0, 2]) == [0, 23, 90, 23, 15]
+}
+
+test "a bad frame weighs nothing, and distances still count it" {
+  expect targets([0, 255, 80, 40], [], 2, bad: [1]) == [20, 40, 53, 56]
+  expect targets([0, 255, 80, 40], [], 2, bad: [1], held: [1]) == [20, 255, 53, 56]
+}
+
+test "a bad frame is only repaired from its own scene, and within the radius" {
+  expect targets([10, 90, 91, 92, 93, 20], [4], 2, bad: [1, 2, 3, 4]) == [10, 10, 10, 92, 20, 20]
 }
