@@ -194,9 +194,9 @@ fn flickering_scene(seed: Int) -> List<u8> {
   scan
 }
 
-fn steadied(scan: [u8]) -> List<u8> {
+fn steadied(scan: [u8], options: Str = "") -> List<u8> {
   write_file("in", scan)
-  expect run_command("in out --width 96 --height 64").exit_code == 0
+  expect run_command("in out --width 96 --height 64{options}").exit_code == 0
   read_file_bytes("out") else panic("there's no output")
 }
 
@@ -205,6 +205,18 @@ test "scenes that are spliced come out as each does alone" with scenarios {
   with_scan([], () => {
     expect steadied(a) != a
     expect steadied(a + b) == steadied(a) + steadied(b)
+  })
+}
+
+test "no picture in a bad frame changes another frame, and a held one is kept" with scenarios {
+  (scan, size) = (flickering_scene(1) + flickering_scene(2), 96 * 64)
+  frame = each(0..8)
+  (start, end) = (frame * size, (frame + 1) * size)
+  odd = each(List.filled(size, u8(255)), copy flickering_scene(3)[..size])
+  with_scan([], () => {
+    usual = steadied(scan, " --bad {frame}")
+    expect steadied(concat([scan[..start], odd, scan[end..]]), " --bad {frame} --hold {frame}")
+      == concat([usual[..start], odd, usual[end..]])
   })
 }
 
@@ -316,6 +328,55 @@ test "a bad frame is repaired from its neighbors, and doesn't lighten them" with
     expect result.exit_code == 0
       and result.stdout == "2>3?@45A6B"
       and result.stderr.contains("scene")
+  })
+}
+
+test "a flash that's marked as bad is repaired, and doesn't cut its scene" with scenarios {
+  with_scan("06z06", () => {
+    report = """
+      5 frames in 1 scene
+      largest corrections, in levels:
+          frame      mean     shift      peak
+              2     71.00    -71.00        71
+              0      2.00     +2.00         2
+              1      2.00     -2.00         2
+              3      2.00     +2.00         2
+              4      2.00     -2.00         2
+
+      """
+    expect run_command("in out --width 1 --height 1 -r 1 --bad 2")
+      == CommandResult { stdout: report }
+  })
+}
+
+test "a cut is detected past a bad frame, unless one is marked there" with scenarios {
+  with_scan("03~tw!63", () => {
+    report = """
+      8 frames in 3 scenes
+      cut at frame 3 (detected)
+      cut at frame 5 (marked)
+      largest corrections, in levels:
+          frame      mean     shift      peak
+              2     75.00    -75.00        75
+              5     21.00    +21.00        21
+              0      1.00     +1.00         1
+              1      1.00     -1.00         1
+              3      1.00     +1.00         1
+              4      1.00     -1.00         1
+              6      1.00     -1.00         1
+              7      1.00     +1.00         1
+
+      """
+    join = each("", " --join 0 --join 2")  // Neither of these does anything.
+    expect run_command("in out --width 1 --height 1 -r 1 --bad 2 --bad 5 --cut 5{join}")
+      == CommandResult { stdout: report }
+  })
+}
+
+test "a level that's too high is refused, however its frame is marked" with scenarios {
+  with_scan([1, 0, 0, 4, 2, 0], () => {
+    expect run_command("in out --width 1 --height 1 --depth 10 --{each(marks.Kind.all).name} 1")
+      == refusal(1, "frame 1 has level 1024, which is too high for --depth")
   })
 }
 

@@ -33,18 +33,31 @@ pub fn Settings.marked_as(self, kind: marks.Kind) -> read FrameSet {
   }
 }
 
-// Says whether a scene begins at this frame, and why. `change` is from the frame before it.
-fn Settings.cut_at(self, frame: Size, change: Percent) -> CutKind? {
+// Says whether a scene begins at this frame, and why. `change` is none if it wasn't compared.
+fn Settings.cut_at(self, frame: Size, change: Percent?) -> CutKind? {
   claim (result is not none)
-    == (@marked_cuts.has(frame) or (change >= @cut_threshold and not covers(@joined.runs, frame)))
+    == ((frame > 0 and @marked_cuts.has(frame))
+      or (change is some(percent)
+        and percent >= @cut_threshold
+        and not covers(@joined.runs, frame)))
 
-  if @marked_cuts.has(frame) {
+  if frame > 0 and @marked_cuts.has(frame) {
     :marked
-  } else if change >= @cut_threshold and not @joined.has(frame) {
+  } else if change is some(percent) and percent >= @cut_threshold and not @joined.has(frame) {
     :detected
   } else {
     none
   }
+}
+
+// The frame that this one is compared with. It's the latest earlier one that isn't bad, unless a
+// cut is marked in between.
+spec fn Settings.baseline(self, frame: Size) -> Size? {
+  claim if result is some(earlier) { earlier < frame and not covers(@bad.runs, earlier) }
+
+  if frame == 0 { return none }
+  if not covers(@bad.runs, frame - 1) { return frame - 1 }
+  if @marked_cuts.has(frame - 1) { none } else { @baseline(frame - 1) }
 }
 
 // What's kept of a survey until the frame's turn. With no tally, the frame is counted again then.
@@ -67,6 +80,7 @@ data Progress {
 
 // - `surveys`, `plans` and `finished` hold results until those of the earlier frames have come.
 // - `summaries` are of consecutive frames, up to the last that's surveyed. So are `waiting`.
+// - `last_layout` is what the next frame will be compared with.
 // - `problem` is with the frame after those, and ends the film there.
 // - `film` has every frame that's been surveyed, for the claims alone.
 pub type Schedule {
@@ -86,7 +100,12 @@ pub type Schedule {
   film: ProofOnly<List<Seen>> = proof_only([]),
 }
   claim @film.size == @progress.surveyed
-  claim @last_layout == if @film.is_empty() { none } else { @film[@film.size - 1].layout }
+  claim @last_layout
+    == if @settings.baseline(@progress.surveyed) is some(earlier) {
+      @film[earlier].layout
+    } else {
+      none
+    }
 
   // Each frame's summary has its own marks.
   claim every frame, seen in @film {
@@ -94,17 +113,22 @@ pub type Schedule {
       and seen.summary.is_held == covers(@settings.held.runs, frame)
   }
 
-  // A frame follows a cut exactly if it isn't the first, and is marked, or has changed enough and
-  // isn't joined.
+  // A frame follows a cut exactly if it isn't the first, and is marked, or has changed enough from
+  // its baseline and is neither bad nor joined. So a bad frame's picture decides no cut.
   claim every frame, seen in @film {
     seen.summary.follows_cut
       == (frame > 0
         and (@settings.marked_cuts.has(frame)
-          or (seen.change >= @settings.cut_threshold and not covers(@settings.joined.runs, frame))))
+          or (@settings.baseline(frame) is not none
+            and seen.change >= @settings.cut_threshold
+            and not covers(@settings.bad.runs, frame)
+            and not covers(@settings.joined.runs, frame))))
   }
 
-  claim every frame in 1..@film.size {
-    layouts.is_change(@film[frame - 1].layout, @film[frame].layout, @film[frame].change)
+  claim every frame, seen in @film {
+    if not covers(@settings.bad.runs, frame) and @settings.baseline(frame) is some(earlier) {
+      layouts.is_change(@film[earlier].layout, seen.layout, seen.change)
+    }
   }
 
   // The report lists just those frames, in order.
@@ -123,7 +147,7 @@ pub type Schedule {
   claim @waiting.size == @progress.surveyed - @progress.turns_begun
   claim @progress.turns_begun <= @progress.written + 2 * @worker_count
 
-// `change` is from the frame before.
+// `change` is from the frame's baseline.
 spec data Seen { summary: Summary, layout: Layout, change: Int }
 
 spec fn cuts_in(film: [Seen]) -> [Int] {
@@ -266,12 +290,13 @@ fn Schedule.add_in_order(edit self, take surveyed: Surveyed) {
 
   Surveyed { histogram, layout, notes } = take surveyed
   frame = @progress.surveyed
-  change = @last_layout.map(last => layouts.change(last, layout))
-  cut = if change is some(percent) { @settings.cut_at(frame, percent) } else { none }
+  is_bad = @settings.bad.has(frame)
+  change = if is_bad { none } else { @last_layout.map(last => layouts.change(last, layout)) }
+  cut = @settings.cut_at(frame, change)
   summary = Summary {
     histogram,
     follows_cut: cut is not none,
-    is_bad: @settings.bad.has(frame),
+    is_bad,
     is_held: @settings.held.has(frame),
   }
 
@@ -279,7 +304,9 @@ fn Schedule.add_in_order(edit self, take surveyed: Surveyed) {
   if cut is some(kind) { @cuts.push(Cut { frame, kind }) }
   @summaries.push_back(summary)
   @waiting.push_back(notes)
-  @last_layout = layout
+
+  // A bad frame is never compared with, and nor is one from before a cut.
+  if not is_bad { @last_layout = layout } else if cut is not none { @last_layout = none }
   @progress.surveyed += 1
 }
 
