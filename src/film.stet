@@ -57,6 +57,7 @@ pub fn Film.steady(self, settings: Settings, out: Path?) -> Report {
       frame_count: @frame_count,
       pixel_count: @format.pixel_count(),
       cuts: results.cuts,
+      unrepaired: results.unrepaired,
       largest: results.largest,
     }
   }

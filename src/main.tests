@@ -373,6 +373,32 @@ test "a cut is detected past a bad frame, unless one is marked there" with scena
   })
 }
 
+test "bad frames with nothing to be repaired from are listed in runs, unless they're held"
+    with scenarios {
+  with_scan("zz0zzzzzz3", () => {
+    options = "--width 1 --height 1 -r 1 --bad 0-1 --bad 3-6 --bad 5-8 --hold 6 --top 0"
+    expect run_command("in out {options}") == CommandResult {
+      stdout: "10 frames in 1 scene\nnot repaired: 0\nnot repaired: 4-5\nnot repaired: 7\n",
+    }
+
+    expect read_file_bytes("out") == "z000zzzz33".bytes
+  })
+}
+
+test "a run that isn't repaired is listed after the cuts, even if it crosses one" with scenarios {
+  with_scan("06z06", () => {
+    report = """
+      5 frames in 2 scenes
+      cut at frame 2 (marked)
+      not repaired: 0-4
+      no frame was changed
+
+      """
+    expect run_command("in - --width 1 --height 1 --bad 0-4 --cut 2")
+      == CommandResult { stdout: "06z06", stderr: report }
+  })
+}
+
 test "a level that's too high is refused, however its frame is marked" with scenarios {
   with_scan([1, 0, 0, 4, 2, 0], () => {
     expect run_command("in out --width 1 --height 1 --depth 10 --{each(marks.Kind.all).name} 1")

@@ -7,7 +7,7 @@ import ./histograms { Histogram }
 import ./layouts { Layout, Percent }
 import ./marks
 import ./problems { Problem }
-import ./ranges { FrameSet, covers }
+import ./ranges { FrameSet, Range, covers }
 import ./report { Cut, CutKind }
 import ./strips { Reading }
 import ./tallies { Tally }
@@ -96,6 +96,7 @@ pub type Schedule {
   last_layout: Layout? = none,
   problem: Problem? = none,
   cuts: List<Cut> = [],
+  unrepaired: FrameSet = FrameSet.new(),
   largest: Largest,
   film: ProofOnly<List<Seen>> = proof_only([]),
 }
@@ -248,6 +249,10 @@ fn Schedule.begin_turn(edit self) -> Turn {
   while end < limit and not @summaries[end].follows_cut { end += 1 }
   summaries = List.filled_by(end - first, at => copy @summaries[first + at])
 
+  if not @summaries[own].is_held and summaries.all(summary => summary.is_bad) {
+    @unrepaired.add(Range { first: number, last: number })
+  }
+
   notes = @waiting.pop_front() else panic("a frame is surveyed before its turn")
   @progress.turns_begun += 1
   changed.wake_all()
@@ -337,8 +342,8 @@ pub fn Schedule.add_written(edit self, correction: Correction) {
   changed.wake_all()
 }
 
-pub data Results { problem: Problem?, cuts: List<Cut>, largest: Largest }
+pub data Results { problem: Problem?, cuts: List<Cut>, unrepaired: FrameSet, largest: Largest }
 
 pub fn Schedule.results(self) -> Results {
-  Results { problem: @problem, cuts: @cuts, largest: @largest }
+  Results { problem: @problem, cuts: @cuts, unrepaired: @unrepaired, largest: @largest }
 }
