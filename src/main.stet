@@ -10,7 +10,7 @@ import ./drafts
 import ./film
 import ./frames
 import ./layouts
-import ./marks
+import ./marks { Marks }
 import ./problems { Problem }
 import ./ranges { FrameSet, Range }
 import ./report { Report }
@@ -29,7 +29,7 @@ data Options {
   bad: List<Range>,           // a frame to repair and not blend from, or a range such as 20-23
   hold: List<Range>,          // a frame to leave alone, or a range
   join: List<Range>,          // a frame at which no cut is detected, or a range
-  cuts: cli.File?,            // a file of cuts, one on each line
+  cuts: cli.File?,            // a file of marks, one on each line, such as 48 or bad 20-23
   // how much change is a cut, or 100 to detect none
   cut_threshold: layouts.Percent = layouts.default_threshold,
   top: Size = 10,  // how many of the largest corrections to list
@@ -65,14 +65,22 @@ type Refusal =
   | removes(Input)
   | unreadable_cuts(io.Error)
 
-fn read_marked_cuts(options: Options) -> Set<Size> {
-  var cuts = Set.of(options.cut)
-  if options.cuts is some(file) {
-    text = io.read(file.path()) catch e { fail Refusal.unreadable_cuts(e) }
-    cuts.extend(marks.parse(text))
+fn read_settings(options: Options) -> schedule.Settings {
+  Marks { cuts, bad, held, joined } = take read_marks(options)
+  schedule.Settings {
+    radius: options.radius,
+    marked_cuts: Set.of(cuts + options.cut),
+    bad: FrameSet.of(bad + options.bad),
+    held: FrameSet.of(held + options.hold),
+    joined: FrameSet.of(joined + options.join),
+    cut_threshold: options.cut_threshold,
+    top: options.top,
   }
+}
 
-  cuts
+fn read_marks(options: Options) -> Marks {
+  file = options.cuts else return Marks {}
+  marks.parse(io.read(file.path()) catch e { fail Refusal.unreadable_cuts(e) })
 }
 
 // Only a regular file can be harmed, so a device or a pipe is passed over.
@@ -111,16 +119,7 @@ fn run(options: Options) {
   refuse_to_overwrite_inputs(options)
   format = frames.Format { width: options.width, height: options.height, depth: options.depth }
   scan = film.open(options.scan.path(), format)
-  settings = schedule.Settings {
-    radius: options.radius,
-    marked_cuts: read_marked_cuts(options),
-    bad: FrameSet.of(options.bad),
-    held: FrameSet.of(options.hold),
-    joined: FrameSet.of(options.join),
-    cut_threshold: options.cut_threshold,
-    top: options.top,
-  }
-
+  settings = read_settings(options)
   out = options.out.path()
 
   // This is asked before OUT is replaced.
@@ -190,6 +189,11 @@ fn report_problem(problem: Problem) -> u8 {
   }
 }
 
+table describe(mistake: ranges.Mistake) -> Str {
+  :malformed => "isn't a frame number, or a mark such as bad 20-23"
+  :backward  => "has a range that runs backward"
+}
+
 fn main() -> u8 {
   options = cli.read<Options>("steady") catch e { return cli.report(e) }
   run(options) catch failure {
@@ -202,7 +206,7 @@ fn main() -> u8 {
         report_error(2, "{input.title} is an unfinished output, which saving may remove: rename it")
       Refusal(:unreadable_cuts(e)) => report_error(2, "{e}")
       marks.BadLine(bad) =>
-        report_error(2, "line {bad.line_number} of the list of cuts isn't a frame number")
+        report_error(2, "line {bad.line_number} of the list of cuts {describe(bad.mistake)}")
       film.Stopped(_) => report_error(3, "the run was stopped")
       io.Error(e) => report_error(3, "can't write the output: {e}")
     }

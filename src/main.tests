@@ -227,7 +227,7 @@ test "a wrong list of cuts is refused" with scenarios {
     expect run_command("in out {pair} --cut 3")
       == refusal(2, "a cut is marked at frame 3, but the last frame is 2")
     expect run_command("in out {pair} --cuts bad")
-      == refusal(2, "line 2 of the list of cuts isn't a frame number")
+      == refusal(2, "line 2 of the list of cuts isn't a frame number, or a mark such as bad 20-23")
     expect run_command("in out {pair} --cuts x") == refusal(2, "\"x\": no such file or folder")
     expect run_command("in good {pair} --cuts good")
       == refusal(2, "OUT would overwrite the list of cuts")
@@ -396,6 +396,27 @@ test "a run that isn't repaired is listed after the cuts, even if it crosses one
       """
     expect run_command("in - --width 1 --height 1 --bad 0-4 --cut 2")
       == CommandResult { stdout: "06z06", stderr: report }
+  })
+}
+
+test "marks in the file add to those in options, and can keep a flash of lightning" with scenarios {
+  with_scan("06z06xndcPF<", () => {
+    write_file("marks", "# reel 1\nbad 2 # lightning\n5\nhold\t5-6\r\nhold  10-11\n")
+    result = run_command("in - --width 1 --height 1 -r 2 --cuts marks --hold 2")
+    expect result.exit_code == 0
+      and result.stdout == "23z34xnf]RF<"
+      and result.stderr.contains("scene")
+  })
+}
+
+test "a wrong mark in the file is refused before any frame" with scenarios {
+  with_scan("06z06", () => {
+    write_file("marks", "bad 1\njoin 3-2\n")
+    expect run_command("in - --width 1 --height 1 --cuts marks")
+      == refusal(2, "line 2 of the list of cuts has a range that runs backward")
+    write_file("marks", "join 2-9\nbad 1\n")
+    expect run_command("in - --width 1 --height 1 --cuts marks")
+      == refusal(2, "frame 9 is marked as joined, but the last frame is 4")
   })
 }
 

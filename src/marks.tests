@@ -7,8 +7,36 @@ test "every mark is read, however an editor saves the list" (lines: List<Line>, 
   })
 
   text = start + rows.join(ending) + if is_ended { ending } else { "" }
-  expect parse(text) == lines.filter_map(line => line.frame.map(frame => Size(frame)))
+  expect parse(text)
+    == Marks { cuts: lines.filter_map(line => line.frame.map(frame => Size(frame))) }
 
   // A mistake is reported on its own line.
-  expect parse(start + (rows + ["x"]).join(ending)) fails BadLine { line_number: lines.size + 1 }
+  expect parse(start + (rows + ["x"]).join(ending)) fails BadLine {
+    line_number: lines.size + 1,
+    mistake: :malformed,
+  }
+}
+
+test "a word, spaces or tabs, and frames make a mark" (a: Range, b: Range, c: Range, d: Range) {
+  gap = each(" ", "\t", " \t  ")
+  expect parse("join{gap}{a}\n bad{gap}{b} # hold 1\r\n7\rhold{gap}{c}#\nbad{gap}{d}\t")
+    == Marks { cuts: [7], bad: [b, d], held: [c], joined: [a] }
+}
+
+test "any other line is malformed" {
+  line = each(
+    "bad",
+    "bad # 1",
+    "bad1",
+    "Bad 1",
+    "cut 1",
+    "1-2",
+    "1 bad",
+    "bad 1 2",
+    "bad 1 - 2",
+    "bad 1-",
+    "bad hold 1",
+    "bad\u{c}1",
+  )
+  expect parse("hold 1\n{line}\n2") fails BadLine { line_number: 2, mistake: :malformed }
 }
