@@ -36,7 +36,16 @@ test "however the work is divided, each frame keeps its order and meets its targ
   io.save("in", samples.encode(depth, pictures.join([])))
 
   (radius, cut) = ([1, 2, 65_535][rng.below(3)], rng.below(length))
-  settings = Settings { radius, marked_cuts: Set.of([Size(cut)]), cut_threshold: 100, top: 0 }
+  marked = if rng.below(2) == 0 { model.Marks {} } else { samples.random_marks(edit rng, length) }
+  settings = Settings {
+    radius,
+    marked_cuts: Set.of([Size(cut)]),
+    bad: samples.frame_set(marked.bad),
+    held: samples.frame_set(marked.held),
+    cut_threshold: 100,
+    top: 0,
+  }
+
   (scan, chosen) = (open("in", format), samples.random_sizes(edit rng, format))
   with Work = Schedule.new(settings, length, worker_count) {
     if is_drafted {
@@ -51,9 +60,10 @@ test "however the work is divided, each frame keeps its order and meets its targ
   expect out.size == length * format.pixel_count()
   for number, before in pictures {
     after = out[number * before.size..][..before.size]
-    target = model.target(pictures, number, radius, [cut])
+    target = model.target(pictures, number, radius, [cut], marked)
     expect model.keeps_order(before, after)
     expect after.sorted() == target
+    expect after == before or not marked.held.has(number)
     expect after == model.deal(before, format.width, target)
   }
 }

@@ -147,6 +147,38 @@ test "the command matches the model" (
   })
 }
 
+test "with marks in options and in a file, the command matches the model" (
+  seed: Int,
+  length: Few,
+  ranges: List<(marks.Kind, Few, Few)>,
+) with scenarios {
+  var rng = random.new(seed), levels = List<Int>(), marked = model.Marks {}
+  for _ in 0..length + 11 { levels.push(rng.below(110)) }
+  (radius, cut) = ([0, 1, 2, 65_535][rng.below(4)], rng.below(levels.size))
+  var options = "--width 1 --height 1 -r {radius} --cuts marks", list = "{cut}\n"
+  for (kind, start, size) in ranges.first_items(8) {
+    first = start - 1 + rng.below(length + 1)
+    mark = "{kind.name} {first}-{first + size - 1}"
+    if rng.below(2) == 0 { options.add(" --{mark}") } else { list.add("{mark}\n") }
+    numbers = List.filled_by(size, at => first + at)
+    match kind {
+      :bad => marked.bad.extend(numbers)
+      :hold => marked.held.extend(numbers)
+      :join => marked.joined.extend(numbers)
+    }
+  }
+
+  cuts = model.find_cuts(levels, 25, [cut], marked)
+  pictures: List<List<Int>> = levels.map(level => List.filled(1, level))
+  with_scan(samples.encode(8, levels), () => {
+    write_file("marks", list)
+    result = run_command("in - {options}")
+    expect result.exit_code == 0
+    expect result.stdout.bytes
+      == samples.encode(8, model.steady(pictures, 1, radius, cuts, marked).join([]))
+  })
+}
+
 test "footage whose histogram holds still comes out as it went in" (
   seed: Int,
   depth: frames.Depth,

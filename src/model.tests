@@ -79,19 +79,67 @@ pub fn keeps_order(before: [Int], after: [Int]) -> Bool {
     .is_sorted()
 }
 
-pub fn target(film: [List<Int>], number: Int, radius: Int, cuts: [Int]) -> List<Int> {
-  var nearby = List<List<Int>>(), weights = List<Int>()
-  for other, frame in film {
-    distance = (other - number).abs()
-    if distance <= radius and cuts.all(cut => (other < cut) == (number < cut)) {
-      nearby.push(frame)
-      weights.push(radius + 1 - distance)
+// Each list has the numbers of frames.
+pub data Marks { bad: List<Int> = [], held: List<Int> = [], joined: List<Int> = [] }
+
+// The frames that count in this one's target.
+fn sources(length: Int, number: Int, radius: Int, cuts: [Int], marks: Marks) -> List<Int> {
+  List.filled_by(length, other => other).filter(other => {
+    (other - number).abs() <= radius
+      and cuts.all(cut => (other < cut) == (number < cut))
+      and not marks.bad.has(other)
+  })
+}
+
+pub fn target(
+  film: [List<Int>],
+  number: Int,
+  radius: Int,
+  cuts: [Int],
+  marks: Marks = Marks {},
+) -> List<Int> {
+  nearby = sources(film.size, number, radius, cuts, marks)
+  if marks.held.has(number) or nearby.is_empty() { return film[number].sorted() }
+  blend(nearby.map(other => film[other]), nearby.map(other => radius + 1 - (other - number).abs()))
+}
+
+pub fn steady(
+  film: [List<Int>],
+  width: Int,
+  radius: Int,
+  cuts: [Int],
+  marks: Marks = Marks {},
+) -> List<List<Int>> {
+  List.filled_by(
+    film.size,
+    number => deal(film[number], width, target(film, number, radius, cuts, marks)),
+  )
+}
+
+// The marked and detected cuts of an 8-bit film whose frames are one pixel each.
+pub fn find_cuts(levels: [Int], threshold: Int, marked: [Int], marks: Marks) -> List<Int> {
+  numbers = List.filled_by(levels.size, number => number)
+  numbers[1..].filter(number => {
+    if marked.has(number) { return true }
+    if marks.bad.has(number) or marks.joined.has(number) { return false }
+    earlier = numbers[..number].last_where(other => not marks.bad.has(other)) else return false
+    not marked.any(cut => earlier < cut <= number)
+      and 100 * (levels[number] - levels[earlier]).abs() / 256 >= threshold
+  })
+}
+
+// The first and last of each run of frames that aren't repaired.
+pub fn unrepaired(length: Int, radius: Int, cuts: [Int], marks: Marks) -> List<(Int, Int)> {
+  var runs = List<(Int, Int)>()
+  for number in 0..length {
+    if not marks.bad.has(number) or marks.held.has(number) { continue }
+    if not sources(length, number, radius, cuts, marks).is_empty() { continue }
+    if runs.last()?.1 == number - 1 {
+      runs[runs.size - 1].1 = number
+    } else {
+      runs.push((number, number))
     }
   }
 
-  blend(nearby, weights)
-}
-
-pub fn steady(film: [List<Int>], width: Int, radius: Int, cuts: [Int]) -> List<List<Int>> {
-  List.filled_by(film.size, number => deal(film[number], width, target(film, number, radius, cuts)))
+  runs
 }

@@ -5,6 +5,7 @@ import ./dealing { Plan }
 import ./frames { Depth, Format }
 import ./histograms { Histogram }
 import ./model
+import ./ranges { FrameSet, Range }
 import ./sizes { Sizes }
 import ./splitting { Splits }
 import ./surveys
@@ -78,6 +79,29 @@ pub fn expose(edit rng: random.Rng, view: [Int], gain: Int, offset: Int) -> List
   }
 
   levels
+}
+
+// Each kind of mark is on none of the frames, on a few or on most.
+pub fn random_marks(edit rng: random.Rng, length: Size) -> model.Marks {
+  model.Marks {
+    bad: random_frames(edit rng, length),
+    held: random_frames(edit rng, length),
+    joined: random_frames(edit rng, length),
+  }
+}
+
+fn random_frames(edit rng: random.Rng, length: Size) -> List<Int> {
+  quarters = rng.below(4)
+  var numbers = List<Int>()
+  for number in 0..length {
+    if rng.below(4) < quarters { numbers.push(number) }
+  }
+
+  numbers
+}
+
+pub fn frame_set(numbers: [Int]) -> FrameSet {
+  FrameSet.of(numbers.map(number => Range { first: number, last: number }))
 }
 
 // Reads from a frame that's in memory.

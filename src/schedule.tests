@@ -1,5 +1,6 @@
 import random
 import ./frames { Format }
+import ./model
 import ./samples
 import ./sizes
 import ./surveys
@@ -96,4 +97,53 @@ test "in whatever order jobs end, a turn gets its own neighbors and cuts, and th
   } else {
     schedule.problem is some(:changed(frame)) and frame == first_bad
   }
+}
+
+test "in whatever order jobs end, marks give the model's cuts, targets and unrepaired frames" (
+  seed: Int,
+  frame_count: Length,
+  worker_count: Few,
+  reach: Few,
+) {
+  var rng = random.new(seed), running = List<Job>(), levels = List<Int>(), is_stopped = false
+  for _ in 0..frame_count { levels.push(rng.below(110)) }
+  (radius, marked) = (reach - 1, samples.random_marks(edit rng, frame_count))
+  marked_cuts = [rng.below(frame_count), rng.below(frame_count)]
+  settings = Settings {
+    radius,
+    marked_cuts: Set.of(marked_cuts.map(cut => Size(cut))),
+    bad: samples.frame_set(marked.bad),
+    held: samples.frame_set(marked.held),
+    joined: samples.frame_set(marked.joined),
+    cut_threshold: [0, 25, 25, 100][rng.below(4)],
+    top: 0,
+  }
+
+  cuts = model.find_cuts(levels, settings.cut_threshold, marked_cuts, marked)
+  pictures: List<List<Int>> = levels.map(level => List.filled(1, level))
+  var schedule = Schedule.new(settings, frame_count, worker_count)
+  while not schedule.is_over() {
+    while not is_stopped and running.size < worker_count and schedule.next_job() is some(job) {
+      if job is :stop { is_stopped = true } else { running.push(job) }
+    }
+
+    match running.remove(rng.below(running.size)) {
+      :survey(number) => schedule.add_survey(number, survey_of(levels[number]))
+      :correct(turn) => {
+        expect samples.levels_of(window.target(turn.summaries, turn.center, radius))
+          == model.target(pictures, turn.number, radius, cuts, marked)
+        schedule.add_written(Correction { frame: turn.number, total: 0, net: 0, peak: 0 })
+      }
+      :stop => panic("that isn't run")
+    }
+  }
+
+  results = schedule.results()
+  expect results.cuts == cuts.map(frame => Cut {
+    frame,
+    kind: if marked_cuts.has(frame) { :marked } else { :detected },
+  })
+
+  expect results.unrepaired.runs.map(run => (Int(run.first), Int(run.last)))
+    == model.unrepaired(frame_count, radius, cuts, marked)
 }
