@@ -12,6 +12,9 @@ MB = 1 << 20
 # How much two runs of the same size may differ, as the cores drift apart.
 NOISE = {8: 4 * MB, 9: 4 * MB, 10: 4 * MB, 16: 16 * MB}
 
+# This includes the mark's line in the list, and any line that it adds to the report.
+PER_MARK = 64
+
 
 def frame_bytes(width, height, depth):
     return width * height * (1 if depth == 8 else 2)
@@ -39,7 +42,7 @@ def limit(width, height, depth, radius, cores):
     return frame_bytes(width, height, depth) + tables + for_radius(depth, radius) + 16 * MB
 
 
-def peak(width, height, depth, length, radius=5, cores=4, out="out", is_black=False):
+def peak(width, height, depth, length, radius=5, cores=4, out="out", is_black=False, marks=()):
     if is_black:
         with open("scan", "wb") as scan:
             scan.truncate(length * frame_bytes(width, height, depth))
@@ -47,6 +50,9 @@ def peak(width, height, depth, length, radius=5, cores=4, out="out", is_black=Fa
         write_film(width, height, depth, length)
 
     options = f"--width {width} --height {height} --depth {depth} -r {radius} --cut-threshold 100"
+    with open("marks", "w") as file:
+        file.writelines(f"{mark}\n" for mark in marks)
+    options += " --cuts marks"
     command = [os.environ["PROGRAM"], "scan", out, *options.split()]
     env = {**os.environ, "STET_CORES": str(cores)}
 
@@ -61,10 +67,10 @@ def peak(width, height, depth, length, radius=5, cores=4, out="out", is_black=Fa
                 most = max([most] + [int(row.split()[1]) << 10 for row in status if "VmHWM" in row])
             time.sleep(0.001)
 
-    allowed = limit(width, height, depth, radius, cores)
+    allowed = limit(width, height, depth, radius, cores) + PER_MARK * len(marks)
     print(
         f"{width}x{height}, {depth} bits, {length} frames, radius {radius}, {cores} cores,",
-        f"to {out}: {most / MB:.1f} MB of {allowed / MB:.0f}",
+        f"{len(marks)} marks, to {out}: {most / MB:.1f} MB of {allowed / MB:.0f}",
     )
     assert run.returncode == 0 and 0 < most <= allowed
     return most
@@ -78,6 +84,11 @@ for depth in (8, 16):
     for out in ("out", "-"):
         short, long = (peak(640, 480, depth, length, out=out) for length in (100, 1500))
         assert long <= short + NOISE[depth]
+
+# Nor does a long range, even if none of it can be repaired. Many marks take a little each.
+ranges = ("bad 0-999999", "hold 0-99999", "join 0-999999")
+assert peak(4, 4, 8, 1_000_000, marks=ranges) <= peak(4, 4, 8, 10_000) + NOISE[8]
+peak(4, 4, 8, 1_000_000, radius=0, marks=[f"bad {frame}" for frame in range(0, 1_000_000, 2)])
 
 # A larger frame takes no more than its own size, on any number of cores.
 for depth in (8, 10, 16):

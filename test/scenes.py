@@ -1,6 +1,6 @@
 #!/usr/bin/env python3
 # Compares every pixel and the report with a plain version, on large frames that have clipped
-# highlights and shadows, and cuts. It calls none of the program's code.
+# highlights and shadows, cuts and marks. It calls none of the program's code.
 import array
 import itertools
 import math
@@ -17,7 +17,9 @@ SCENES = [range(0, 3), range(3, 5), range(5, 6)]
 CUTS = "6 frames in 3 scenes\ncut at frame 3 (detected)\ncut at frame 5 (marked)\n"
 
 # At the wider radius, no tally is kept until its frame's turn, so each frame is counted again.
-RADII = (1, 65535)
+# A run also has its bad frames, and its held ones. Frame 5 has nothing to be repaired from.
+PLAIN_RUNS = [(1, (), ()), (65535, (), ())]
+MARKED_RUN = (2, (1, 5), (3,))
 
 
 def make_frame(depth, picture, gain):
@@ -78,13 +80,15 @@ def rank_pixels(frame, targets):
     return ranks
 
 
-def blend(in_order, number, radius):
+def blend(in_order, number, radius, bad, held):
     scene = next(scene for scene in SCENES if number in scene)
     sums, total = [0] * PIXELS, 0
     for other in scene:
-        weight = max(radius + 1 - abs(other - number), 0)
+        weight = 0 if other in bad else max(radius + 1 - abs(other - number), 0)
         sums = [so_far + weight * level for so_far, level in zip(sums, in_order[other])]
         total += weight
+    if number in held or total == 0:
+        return in_order[number]
     return [(2 * weighted + total) // (2 * total) for weighted in sums]
 
 
@@ -100,7 +104,7 @@ def list_corrections(before, after):
     )
 
 
-def check(depth):
+def check(depth, runs):
     def encode(film):
         return b"".join(array.array("B" if depth == 8 else "H", frame).tobytes() for frame in film)
 
@@ -109,15 +113,17 @@ def check(depth):
         scan.write(encode(frames))
 
     in_order, numbers = list(map(sorted, frames)), range(len(frames))
-    blends = [[blend(in_order, number, radius) for number in numbers] for radius in RADII]
+    blends = [[blend(in_order, number, *run) for number in numbers] for run in runs]
     ranks = list(map(rank_pixels, frames, zip(*blends)))
-    for radius, targets in zip(RADII, blends):
+    for (radius, bad, held), targets in zip(runs, blends):
         dealt = [[target[rank] for rank in own] for target, own in zip(targets, ranks)]
         expected = encode(dealt)
         heading = "largest corrections, in levels:\n    frame      mean     shift      peak\n"
-        report = CUTS + heading + list_corrections(frames, dealt)
+        unrepaired = "not repaired: 5\n" if 5 in bad else ""
+        report = CUTS + unrepaired + heading + list_corrections(frames, dealt)
 
         options = f"--width {WIDTH} --height {HEIGHT} --depth {depth} -r {radius} --cut 5".split()
+        options += [f"--bad={frame}" for frame in bad] + [f"--hold={frame}" for frame in held]
         for out, cores in itertools.product(("out", "-"), ("1", "4")):
             case = f"depth {depth}, radius {radius}, {cores} cores, to {out}"
             command = [os.environ["PROGRAM"], "scan", out, *options]
@@ -135,4 +141,4 @@ def check(depth):
 
 random.seed(1)
 for depth in (8, 10, 13, 16):
-    check(depth)
+    check(depth, PLAIN_RUNS + [MARKED_RUN] if depth in (8, 16) else PLAIN_RUNS)
