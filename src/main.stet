@@ -69,7 +69,7 @@ fn read_settings(options: Options) -> schedule.Settings {
   Marks { cuts, bad, held, joined } = take read_marks(options)
   schedule.Settings {
     radius: options.radius,
-    marked_cuts: Set.of(cuts + options.cut),
+    marked_cuts: Set.of(options.cut + cuts),
     bad: FrameSet.of(bad + options.bad),
     held: FrameSet.of(held + options.hold),
     joined: FrameSet.of(joined + options.join),

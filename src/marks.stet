@@ -24,7 +24,7 @@ pub data BadLine { line_number: Int, mistake: ranges.Mistake }
 pub fn parse(text: [u8]) -> Marks {
   var marks = Marks {}
   body = text.strip_prefix(byte_order_mark) else text
-  for index, line in body.replace("\r\n", "\n").replace("\r", "\n").lines() {
+  for index, line in body.replace("\r\n", "\n").replace("\r", "\n").split('\n') {
     mark = line.cut('#').0.trim()
     if mark.is_empty() { continue }
     marks.add(mark) catch mistake { fail BadLine { line_number: index + 1, mistake } }
