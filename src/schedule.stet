@@ -211,6 +211,16 @@ pub fn Schedule.next_job(edit self) -> Job? {
     @progress.turns_begun == old @progress.turns_begun
   }
 
+  // A frame is listed as not repaired exactly if it isn't held, and its turn has only bad frames.
+  claim every frame: Int {
+    covers(@unrepaired.runs, frame)
+      == (covers(old @unrepaired.runs, frame)
+        or (result is some(:correct(turn))
+          and frame == turn.number
+          and not covers(@settings.held.runs, frame)
+          and every summary in turn.summaries { summary.is_bad }))
+  }
+
   Progress { surveys_begun, turns_begun, written, .. } = @progress
   if turns_begun == @turn_count() and (turns_begun == @frame_count or @problem is not none) {
     return :stop

@@ -96,6 +96,54 @@ pub proof fn stays_within_its_scene(
   sum_is_between(summaries, center, radius, rank, darkest, brightest)
 }
 
+// Whatever the bad frames hold, and the frames across a cut, a frame has the same target. Its own
+// histogram matters too if it's left alone.
+pub proof fn ignores_bad_frames_and_other_scenes(
+  a: [Summary],
+  b: [Summary],
+  center: Size,
+  radius: Radius,
+  rank: Size,
+) {
+  require center < a.size, a.size == b.size
+  require rank < a[center].histogram.pixel_count(), rank < b[center].histogram.pixel_count()
+  require every at in 0..a.size {
+    a[at].follows_cut == b[at].follows_cut
+      and a[at].is_bad == b[at].is_bad
+      and a[at].is_held == b[at].is_held
+  }
+
+  require every at in 0..a.size {
+    if not a[at].is_bad and is_one_scene(a, min(at, center), max(at, center)) {
+      a[at].histogram.value == b[at].histogram.value
+    }
+  }
+
+  require if is_left_alone(a, center, radius) {
+    a[center].histogram.value == b[center].histogram.value
+  }
+
+  claim if target(a, center, radius) returns first and target(b, center, radius) returns second {
+    first.level_at(rank) == second.level_at(rank)
+  }
+
+  prove every at in 0..a.size {
+    weight_of(a, center, radius, at) == weight_of(b, center, radius, at)
+  }
+
+  spec positions = range_list(0, a.size)
+  sum_same(
+    positions,
+    at => weight_of(a, center, radius, at),
+    at => weight_of(b, center, radius, at),
+  )
+  sum_same(
+    positions,
+    at => weight_of(a, center, radius, at) * level_of(a, at, rank),
+    at => weight_of(b, center, radius, at) * level_of(b, at, rank),
+  )
+}
+
 // Returns the positions of the first and last frames to blend.
 fn reach(summaries: [Summary], center: Size, radius: Radius) -> (Int, Int) {
   require center < summaries.size
@@ -130,10 +178,18 @@ fn blend_scene(scene: [Summary], center: Size, radius: Radius) -> Histogram {
   // Blending never reaches across a cut.
   proved require every at in 1..scene.size { not scene[at].follows_cut }
   proved require center < scene.size, center <= radius, scene.size - 1 - center <= radius
+  require every summary in scene {
+    summary.histogram.level_count() == scene[center].histogram.level_count()
+      and summary.histogram.pixel_count() == scene[center].histogram.pixel_count()
+  }
+
   claim is_blend_of(result, scene, center, radius)
 
   var shares = List<Share>()
   for at, summary in scene {
+    invariant are_shares_of(shares, scene, center, radius, at)
+    invariant every share in shares { share.histogram.has_size_of(scene[center].histogram.value) }
+
     if summary.is_bad { continue }
     shares.push(Share {
       histogram: summary.histogram.value,
@@ -141,7 +197,5 @@ fn blend_scene(scene: [Summary], center: Size, radius: Radius) -> Histogram {
     })
   }
 
-  blended = blending.blend(shares)
-  proof sums_of_shares(shares, scene, center, radius)
-  blended
+  blending.blend(shares)
 }

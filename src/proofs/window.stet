@@ -1,20 +1,16 @@
 // Ties the sums over a blend's shares to those over all the frames that `target` is given.
 part of window
 
-spec fn slope(center: Int, radius: Int, at: Int) -> Int { radius + 1 - (at - center).abs() }
-
-spec fn are_shares_of(shares: [Share], scene: [Summary], center: Int, radius: Int) -> Bool {
-  shares.size == scene.size and every at, share in shares {
-    share.weight == slope(center, radius, at) and share.histogram == scene[at].histogram.value
-  }
+spec fn slope(scene: [Summary], center: Int, radius: Int, at: Int) -> Int {
+  if is_trusted(scene, at) { radius + 1 - (at - center).abs() } else { 0 }
 }
 
-spec fn scene_weight(size: Int, center: Int, radius: Int) -> Int {
-  range_list(0, size).sum(at => slope(center, radius, at))
+spec fn scene_weight(scene: [Summary], center: Int, radius: Int, end: Int) -> Int {
+  range_list(0, end).sum(at => slope(scene, center, radius, at))
 }
 
-spec fn scene_sum(scene: [Summary], center: Int, radius: Int, rank: Int) -> Int {
-  range_list(0, scene.size).sum(at => slope(center, radius, at) * level_of(scene, at, rank))
+spec fn scene_sum(scene: [Summary], center: Int, radius: Int, rank: Int, end: Int) -> Int {
+  range_list(0, end).sum(at => slope(scene, center, radius, at) * level_of(scene, at, rank))
 }
 
 spec fn is_blend_of(blended: Histogram, scene: [Summary], center: Int, radius: Int) -> Bool {
@@ -23,19 +19,25 @@ spec fn is_blend_of(blended: Histogram, scene: [Summary], center: Int, radius: I
     and every rank in 0..Int(blended.pixel_count()) {
       is_rounded_mean(
         blended.level_at(rank),
-        scene_sum(scene, center, radius, rank),
-        scene_weight(scene.size, center, radius),
+        scene_sum(scene, center, radius, rank, scene.size),
+        scene_weight(scene, center, radius, scene.size),
       )
     }
 }
 
-proof fn sums_of_shares(shares: [Share], scene: [Summary], center: Int, radius: Int) {
-  require are_shares_of(shares, scene, center, radius)
-  claim shares.sum(share => share.weight) == scene_weight(scene.size, center, radius)
-  claim every rank in 0..1 << 32 {
-    shares.sum(share => share.weight * share.histogram.level_at(rank))
-      == scene_sum(scene, center, radius, rank)
-  }
+// The shares add up to the same as the scene's frames before `end`.
+spec fn are_shares_of(
+  shares: [Share],
+  scene: [Summary],
+  center: Int,
+  radius: Int,
+  end: Int,
+) -> Bool {
+  shares.sum(share => share.weight) == scene_weight(scene, center, radius, end)
+    and every rank in 0..1 << 32 {
+      shares.sum(share => share.weight * share.histogram.level_at(rank))
+        == scene_sum(scene, center, radius, rank, end)
+    }
 }
 
 // A sum over a range is the sum over the part of it where the terms aren't 0.
@@ -80,20 +82,20 @@ proof fn others_weigh_nothing(
     first,
     last + 1,
     at => weight_of(summaries, center, radius, at),
-    at => slope(center - first, radius, at),
+    at => slope(scene, center - first, radius, at),
   )
 
   prove every rank in 0..Int(blended.pixel_count()) {
     range_list(0, summaries.size)
         .sum(at => weight_of(summaries, center, radius, at) * level_of(summaries, at, rank))
-      == scene_sum(scene, center - first, radius, rank)
+      == scene_sum(scene, center - first, radius, rank, scene.size)
   } by {
     sum_of_part(
       summaries.size,
       first,
       last + 1,
       at => weight_of(summaries, center, radius, at) * level_of(summaries, at, rank),
-      at => slope(center - first, radius, at) * level_of(scene, at, rank),
+      at => slope(scene, center - first, radius, at) * level_of(scene, at, rank),
     )
   }
 }
