@@ -1,7 +1,9 @@
 # Notes
 
 ## Open questions
-None.
+- Is rule 7's allowance for a mark meant to cover options too? The library that reads the command
+  line takes about 800 bytes for each option, as it always has for `--cut`. So some tens of
+  thousands of them can pass the limit. In the `--cuts` file, they keep to it.
 
 ## What must always hold
 1. A darker pixel never ends up brighter than one that was lighter in the same frame.
@@ -14,8 +16,7 @@ None.
 7. However long the film is, memory holds no more than one frame's size, two histograms for each
    step of the radius, and tables of counts: 16 MB, and 12 MB for each core that works (4 MB at up
    to 10 bits). A histogram takes 4 bytes a level, and 512 more. Only the marks and the report
-   grow with the film, by about 40 bytes a cut, and a few for each other mark or line, however long
-   its range is.
+   grow with the film, by about 40 bytes for each cut, mark or line, however long a range is.
 8. Dithering draws no pattern: pixels that tie in both level and surroundings share their levels
    with no streaks, bands or hatching. Take the darker and lighter halves of a rectangle of them, at
    least 128×128. At each offset of up to 8 pixels each way, at most 60% of the pairs are in the
