@@ -1,13 +1,14 @@
 # Notes
 
 ## Open questions
-- Is rule 7's allowance for a mark meant to cover options too? The library that reads the command
-  line takes about 800 bytes for each option, as it always has for `--cut`. So some tens of
-  thousands of them can pass the limit. In the `--cuts` file, they keep to it.
+- Is it right that `--black` can stop a lighter pixel short of its blend? If the blend would take a
+  pixel of 12 down to 7, beside one that's kept at 9, the two would change places and break rule 1.
+  So it stops at 9, the level of that frame's brightest black pixel. Shadows can lose detail there.
 
 ## What must always hold
 1. A darker pixel never ends up brighter than one that was lighter in the same frame.
-2. Each corrected frame's histogram matches its target, count for count.
+2. Each corrected frame's histogram matches its target, count for count. The target is the blend,
+   except that black pixels keep their levels, and no other pixel goes below the brightest of them.
 3. No frame, even a bad one, is affected by a frame on the other side of a marked or detected cut.
 4. Of two pixels with the same level, the one in darker surroundings never ends up brighter.
 5. Footage that doesn't flicker comes out as it went in, if its histogram holds still.
@@ -16,7 +17,8 @@
 7. However long the film is, memory holds no more than one frame's size, two histograms for each
    step of the radius, and tables of counts: 16 MB, and 12 MB for each core that works (4 MB at up
    to 10 bits). A histogram takes 4 bytes a level, and 512 more. Only the marks and the report
-   grow with the film, by about 40 bytes for each cut, mark or line, however long a range is.
+   grow with the film, by about 40 bytes for each cut, line or mark in the `--cuts` file, however
+   long a range is. A mark that's given as an option may take about 800.
 8. Dithering draws no pattern: pixels that tie in both level and surroundings share their levels
    with no streaks, bands or hatching. Take the darker and lighter halves of a rectangle of them, at
    least 128×128. At each offset of up to 8 pixels each way, at most 60% of the pairs are in the
@@ -25,6 +27,8 @@
 10. A run that exits with 0 puts nothing but corrected frames in the film.
 11. Whatever picture a bad frame holds, every other frame and every cut comes out the same.
 12. A held frame comes out byte for byte as it went in.
+13. A black pixel, which is one at or below the `--black` level, comes out exactly as it went in.
+14. The cuts are the same with any black level as with none.
 
 ## Other rules
 - A film is one file of frames with no headers, of 8 to 16 bits a pixel. A folder of frames has to
@@ -44,7 +48,14 @@
 - Marks from options and from the list add up, in any order, and may overlap. A range includes both
   ends, and has only digits and a hyphen. In the list, `bad`, `hold` and `join` are in lower case,
   and a range with no such word is refused.
-- A correction's size is the mean change of a frame's pixels.
+- Black pixels count as usual in the ranking and in every blend. A pixel that isn't black may be
+  corrected to the black level or below it, as far as rule 2 allows.
+- A bad frame keeps its black pixels too. That doesn't list it as not repaired, even if it's black
+  all over.
+- A black level that isn't a whole number from 0 to the depth's highest exits with 2 before a frame
+  is written, with a message that names `--black`.
+- A correction's size is the mean change that was really made, over all of a frame's pixels, black
+  ones included.
 - The spec's "one frame and a few histograms" is a limit, with rule 7's numbers, and not a method.
 - A radius of up to 65,535 is allowed. Histograms are held for the whole radius, even across cuts.
 - A tie's grain depends on its size and its rank in the frame, and not on the frame's number. So it
