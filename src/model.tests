@@ -79,6 +79,18 @@ pub fn keeps_order(before: [Int], after: [Int]) -> Bool {
     .is_sorted()
 }
 
+// `corrected` has a new level for each of the frame's, in the same order. This puts back the black
+// ones, and lets no other end up darker than one of those.
+pub fn restore_blacks(frame: [Int], corrected: [Int], black: Int?) -> List<Int> {
+  limit = black else return copy corrected
+  floor = frame.filter(level => level <= limit).max() else 0
+  List.filled_by(frame.size, at => if frame[at] <= limit {
+    frame[at]
+  } else {
+    max(corrected[at], floor)
+  })
+}
+
 // Each list has the numbers of frames.
 pub data Marks { bad: List<Int> = [], held: List<Int> = [], joined: List<Int> = [] }
 

@@ -54,6 +54,12 @@ pub fn random_levels(edit rng: random.Rng, depth: Depth, count: Size) -> List<In
   levels
 }
 
+// A black level that's usually at one of these levels, or next to it.
+pub fn random_black(edit rng: random.Rng, depth: Depth, levels: [Int]) -> Size {
+  if rng.below(4) == 0 { return rng.below(1 << depth) }
+  (levels[rng.below(levels.size)] + rng.below(3) - 1).clamp(0, (1 << depth) - 1)
+}
+
 // A made-up view for 8 bits, with soft shapes of several sizes. Each seed gives another, and `pan`
 // slides it sideways by that many pixels.
 pub fn scenery(seed: Int, width: Size, height: Size, pan: Int = 0) -> List<Int> {
