@@ -2,6 +2,7 @@
 // again to divide its tied groups, and then to deal out its new levels.
 import cores
 import io
+import ./blacks
 import ./corrections
 import ./dealing { Plan }
 import ./drafts { Draft }
@@ -71,7 +72,7 @@ fn Film.steady_to_draft(self, settings: Settings, worker_count: Size, chosen: Si
   cores.each(worker_count + 1, core => {
     if core == 0 { return sync_as_written(draft, chosen.frames_per_sync) }
 
-    @work(settings.radius, chosen, (take planned) => {
+    @work(settings, chosen, (take planned) => {
       start = planned.correction.frame * frame_bytes
       @carry_out(planned, (at, bytes) => draft.write_at(start + at, bytes))
     })
@@ -85,7 +86,7 @@ fn Film.steady_to_draft(self, settings: Settings, worker_count: Size, chosen: Si
 fn Film.steady_in_order(self, settings: Settings, worker_count: Size, chosen: Sizes, out: Path?) {
   cores.each(worker_count + 1, core => {
     if core > 0 {
-      return @work(settings.radius, chosen, (take planned) => Work.add_plan(planned))
+      return @work(settings, chosen, (take planned) => Work.add_plan(planned))
     }
 
     io.save_or_print(out, write => {
@@ -138,12 +139,12 @@ fn sync_as_written(draft: Draft, frames_apart: Size) {
 }
 
 // Does jobs until there are none left, or another core has failed.
-fn Film.work<E>(self, radius: window.Radius, chosen: Sizes, deliver: fn(take Planned) fails E) {
+fn Film.work<E>(self, settings: Settings, chosen: Sizes, deliver: fn(take Planned) fails E) {
   loop {
     :ok(job) = schedule.changed.wait_for_item(() => Work.next_job()) else return
     match take job {
-      :survey(number) => Work.add_survey(number, @survey_ahead(number, radius, chosen))
-      :correct(turn) => deliver(@plan(turn, radius, chosen))
+      :survey(number) => Work.add_survey(number, @survey_ahead(number, settings.radius, chosen))
+      :correct(turn) => deliver(@plan(turn, settings, chosen))
       :stop => return
     }
   }
@@ -174,12 +175,13 @@ fn Film.survey(self, number: Size, chosen: Sizes) -> Survey {
   }
 }
 
-fn Film.plan(self, take turn: Turn, radius: window.Radius, chosen: Sizes) -> Planned {
+fn Film.plan(self, take turn: Turn, settings: Settings, chosen: Sizes) -> Planned {
   Turn { number, notes, summaries, center } = take turn
   Notes { reading, tally: kept } = take notes
   tally = take kept else @count_again(number, reading, chosen)
   histogram = summaries[center].histogram.value
-  target = window.target(summaries, center, radius)
+  var target = window.target(summaries, center, settings.radius)
+  if settings.black is some(black) { target = blacks.keep(black, histogram, target) }
   splitter = splitting.begin(tally, histogram, target)
   Tables.give_back(tally.into_table())
   splits = splitter.finish(

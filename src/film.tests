@@ -111,8 +111,8 @@ test "a film isn't whole until its last frame is written" {
 }
 
 fn correct(scan: Film, take turn: Turn) {
-  planned = scan.plan(turn, 1, sizes.for_format(scan.format))
   settings = Settings { radius: 1, marked_cuts: Set(), cut_threshold: 100, top: 0 }
+  planned = scan.plan(turn, settings, sizes.for_format(scan.format))
   with Work = Schedule.new(settings, 2, 1) {
     scan.carry_out(planned, (_, _) => panic("nothing of a changed strip is written"))
   }

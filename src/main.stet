@@ -25,6 +25,7 @@ data Options {
   height: frames.Side,        // rows in a frame
   depth: frames.Depth = 8,    // bits in a pixel, which takes two bytes above 8, low byte first
   radius: window.Radius = 5,  // how many frames to blend on each side
+  black: Size?,               // leave pixels at or below this level as they were scanned
   cut: List<Size>,            // a frame that begins a scene, counting from 0
   bad: List<Range>,           // a frame to repair and not blend from, or a range such as 20-23
   hold: List<Range>,          // a frame to leave alone, or a range
@@ -39,6 +40,7 @@ Options is cli.Cli {
   scan as "SCAN",
   out as "OUT",
   radius as "-r --radius",
+  black as "--black LEVEL",
   cut as "--cut FRAME",
   bad as "--bad FRAMES",
   hold as "--hold FRAMES",
@@ -64,11 +66,13 @@ type Refusal =
   | overwrites(Input)
   | removes(Input)
   | unreadable_cuts(io.Error)
+  | black_too_high(highest: Int)
 
 fn read_settings(options: Options) -> schedule.Settings {
   Marks { cuts, bad, held, joined } = take read_marks(options)
   schedule.Settings {
     radius: options.radius,
+    black: options.black,
     marked_cuts: Set.of(options.cut + cuts),
     bad: FrameSet.of(bad + options.bad),
     held: FrameSet.of(held + options.hold),
@@ -118,6 +122,9 @@ fn run(options: Options) {
 
   refuse_to_overwrite_inputs(options)
   format = frames.Format { width: options.width, height: options.height, depth: options.depth }
+  highest = format.level_count() - 1
+  if options.black is some(black) and black > highest { fail Refusal.black_too_high(highest) }
+
   scan = film.open(options.scan.path(), format)
   settings = read_settings(options)
   out = options.out.path()
@@ -205,6 +212,8 @@ fn main() -> u8 {
       Refusal(:removes(input)) =>
         report_error(2, "{input.title} is an unfinished output, which saving may remove: rename it")
       Refusal(:unreadable_cuts(e)) => report_error(2, "{e}")
+      Refusal(:black_too_high(highest)) =>
+        report_error(2, "--black has to be from 0 to {highest} at this depth")
       marks.BadLine(bad) =>
         report_error(2, "line {bad.line_number} of the list of cuts {describe(bad.mistake)}")
       film.Stopped(_) => report_error(3, "the run was stopped")

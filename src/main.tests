@@ -477,3 +477,91 @@ test "a mark that's malformed, backward or past the end is refused before any fr
     expect run_command("{command} 0-4").exit_code == 0
   })
 }
+
+test "black pixels come out as they went in, and still count in the other frames' blends"
+    with scenarios {
+  (scan, options, expected) = each(
+    ("(Pd0Zx(Pd", "--width 3 --black 48", "(Sk0Un(Sk"),
+    ("Z01d<Fn)2", "--width 3 --black 48", "]08d4<k)9"),
+    ("(P$z,T", "--width 2 --bad 1 --black 45", "(P$R,T"),
+    ("0!0P0'0V0!0P", "--width 2 --depth 16 --black 10032", "0!0R0'0S0!0R"),
+  )
+
+  with_scan(scan, () => {
+    result = run_command("in - --height 1 -r 1 --cut-threshold 100 {options}")
+    expect result.exit_code == 0 and result.stdout == expected and result.stderr.contains("scene")
+  })
+}
+
+test "--black 0 keeps level 0, which is otherwise corrected" with scenarios {
+  with_scan([0, 50, 6, 56], () => {
+    expect run_command("in - {pair} -r 1").stdout.bytes == [2, 52, 4, 54]
+    expect run_command("in - {pair} -r 1 --black 0").stdout.bytes == [0, 52, 4, 54]
+  })
+}
+
+test "a pixel that the blend would take below a black one stops at its level" with scenarios {
+  with_scan([9, 12, 80, 0, 0, 80, 0, 0, 80], () => {
+    options = "--width 3 --height 1 -r 2 --cut-threshold 100"
+    expect run_command("in - {options}").stdout.bytes[..3] == [5, 6, 80]
+    expect run_command("in - {options} --black {each(9..12)}").stdout.bytes[..3] == [9, 9, 80]
+  })
+}
+
+test "the report measures what was changed, over all of a frame's pixels" with scenarios {
+  with_scan("(Pd0Zx(Pd", () => {
+    report = """
+      3 frames in 1 scene
+      largest corrections, in levels:
+          frame      mean     shift      peak
+              1      5.00     -5.00        10
+              0      3.33     +3.33         7
+              2      3.33     +3.33         7
+
+      """
+    expect run_command("in out --width 3 --height 1 -r 1 --cut-threshold 100 --black 48")
+      == CommandResult { stdout: report }
+  })
+}
+
+test "a bad frame that's black all over is kept, and isn't listed as not repaired" with scenarios {
+  with_scan("d(fh", () => {
+    report = """
+      4 frames in 1 scene
+      largest corrections, in levels:
+          frame      mean     shift      peak
+              2      1.00     +1.00         1
+              3      1.00     -1.00         1
+
+      """
+    expect run_command("in out --width 1 --height 1 -r 1 --bad 1 --black 45")
+      == CommandResult { stdout: report }
+    expect read_file_bytes("out") == "d(gg".bytes
+  })
+}
+
+test "a cut is detected even if every pixel is black" with scenarios {
+  with_scan("(0xz", () => {
+    expect run_command("in out --width 1 --height 1 -r 1 --black 255") == CommandResult {
+      stdout: "4 frames in 2 scenes\ncut at frame 2 (detected)\nno frame was changed\n",
+    }
+  })
+}
+
+test "a black level that the depth doesn't have is refused before any frame" with scenarios {
+  (depth, highest) = each((8, 255), (10, 1023), (16, 65_535))
+  with_scan([1, 0, 2, 0], () => {
+    write_file("out", "old")
+    command = "in {each("-", "out")} --width 1 --height 1 --depth {depth} --black"
+    expect run_command("{command} {highest + 1}")
+      == refusal(2, "--black has to be from 0 to {highest} at this depth")
+    for level in [" -1", " 8.5", " x", " 65536", " {1 << 60}", " {"9".repeat(30)}", "=", ""] {
+      result = run_command("{command}{level}")
+      expect result.exit_code == 2 and result.stdout == ""
+      expect result.stderr.lines()[0].contains("--black")
+    }
+
+    expect read_file_bytes("out") == "old".bytes
+    expect run_command("{command} {highest}").exit_code == 0
+  })
+}

@@ -13,10 +13,11 @@ import ./strips { Reading }
 import ./tallies { Tally }
 import ./window { Radius, Summary }
 
-// `marked_cuts` has the numbers of frames that begin a scene, counting from 0. `top` is how many
-// corrections to report.
+// Pixels at or below `black` are left as they are. `marked_cuts` has the numbers of frames that
+// begin a scene, counting from 0. `top` is how many corrections to report.
 pub data Settings {
   radius: Radius,
+  black: Size? = none,
   marked_cuts: Set<Size>,
   bad: FrameSet = FrameSet.new(),
   held: FrameSet = FrameSet.new(),
