@@ -28,6 +28,7 @@ test "however the work is divided, each frame keeps its order and meets its targ
   length: Few,
   worker_count: Few,
   is_drafted: Bool,
+  has_black: Bool,
 ) with Fs, Disk, FileInfo, FileControl = FakeDisk.new(), Tables = Spares {} {
   set_time_limit(120s)
   var rng = random.new(seed), pictures = List<List<Int>>()
@@ -37,8 +38,10 @@ test "however the work is divided, each frame keeps its order and meets its targ
 
   (radius, cut) = ([1, 2, 65_535][rng.below(3)], rng.below(length))
   marked = if rng.below(2) == 0 { model.Marks {} } else { samples.random_marks(edit rng, length) }
+  black = if has_black { samples.random_black(edit rng, depth, pictures[0]) } else { none }
   settings = Settings {
     radius,
+    black,
     marked_cuts: Set.of([Size(cut)]),
     bad: samples.frame_set(marked.bad),
     held: samples.frame_set(marked.held),
@@ -60,11 +63,13 @@ test "however the work is divided, each frame keeps its order and meets its targ
   expect out.size == length * format.pixel_count()
   for number, before in pictures {
     after = out[number * before.size..][..before.size]
-    target = model.target(pictures, number, radius, [cut], marked)
+    blend = model.target(pictures, number, radius, [cut], marked)
+    target = model.restore_blacks(before.sorted(), blend, black)
     expect model.keeps_order(before, after)
     expect after.sorted() == target
     expect after == before or not marked.held.has(number)
     expect after == model.deal(before, format.width, target)
+    expect after == model.restore_blacks(before, model.deal(before, format.width, blend), black)
   }
 }
 

@@ -565,3 +565,34 @@ test "a black level that the depth doesn't have is refused before any frame" wit
     expect run_command("{command} {highest}").exit_code == 0
   })
 }
+
+test "a black level keeps its pixels and the order, and changes no cut or list of repairs" (
+  seed: Int,
+  depth: frames.Depth,
+  width: Few,
+  length: Few,
+) with scenarios {
+  var rng = random.new(seed), levels = List<Int>()
+  size = 4 * width
+  for _ in 0..length { levels.extend(samples.random_levels(edit rng, depth, size)) }
+  black = samples.random_black(edit rng, depth, levels)
+  var options = "--width {width} --height 4 --depth {depth} -r {rng.below(3)} --top 0"
+  options.add(" --cut-threshold {rng.below(101)}")
+  for frame in samples.random_marks(edit rng, length).bad { options.add(" --bad {frame}") }
+
+  with_scan(samples.encode(depth, levels), () => {
+    usual = run_command("in usual {options}")
+    expect usual.exit_code == 0 and run_command("in kept {options} --black {black}") == usual
+    (blended, kept) = (levels_in("usual", depth), levels_in("kept", depth))
+    for at in 0..levels.size by size {
+      (before, after) = (levels[at..at + size], kept[at..at + size])
+      expect every x, level in before { level > black or after[x] == level }
+      expect model.keeps_order(before, after)
+      expect after == model.restore_blacks(before, blended[at..at + size], black)
+    }
+  })
+}
+
+fn levels_in(path: Str, depth: frames.Depth) -> List<Int> {
+  samples.decode(depth, read_file_bytes(path) else panic("there's no output"))
+}
