@@ -1,5 +1,5 @@
 // Leaves the pixels at or below a black level as they were scanned.
-import ./histograms { Histogram }
+import ./histograms { Histogram, is_kept }
 
 // Returns the target for a frame whose histogram is `own`. Its black pixels have the first ranks,
 // and keep their levels. The rest follow the blend, but stop at the brightest black pixel's level,
@@ -19,6 +19,10 @@ pub simd fn keep(black: Size, own: Histogram, take blend: Histogram) -> Histogra
       } else {
         max(blend.level_at(rank), floor)
       }
+  }
+
+  claim every level in 0..=black {
+    if own.count(level) > 0 { is_kept(own.starts, result.starts, level) }
   }
 
   black_count = own.starts[black + 1]

@@ -36,6 +36,9 @@ pub type Plan {
 
 pub fn Plan.new(take reading: Reading, take splits: Splits, take target: Histogram) -> Plan {
   proved require splits.is_in_order(splits.lowest.size)
+  claim every level: Int {
+    if (old splits).keeps(level) { result.keeps(level) }
+  }
 
   shift = sum_shift(reading.format.depth)
   entries = List.filled_by(splits.lowest.size, level => {
@@ -88,20 +91,30 @@ pub fn Plan.carry_out<E>(
   fetch: fn(Size, edit [u8]) fails E,
   write: fn(Size, [u8]) fails E,
 ) {
+  given: ProofOnly<Plan> = proof_only(self)
   var plan = take self, dealer = Dealer {}
   reading = copy plan.reading
   reading.repeat(fetch, (edit strip) => {
     invariant plan.allows_all(dealer.scanned, dealer.written)
+    invariant plan.has_ranges_of(given)
 
     plan.deal_strip(edit strip, edit dealer)
-    dealer.send(strip.top * reading.format.row_bytes(), strip.replaced(), strip.format, write)
+    at = strip.top * reading.format.row_bytes()
+    dealer.send(given, at, strip.replaced(), strip.format, write)
   })
 
   if dealer.fingerprint != plan.target { panic("a corrected frame has missed its target") }
 }
 
-// Every corrected pixel leaves through here.
-fn Dealer.send<E>(self, at: Size, bytes: [u8], format: Format, write: fn(Size, [u8]) fails E) {
+// Every corrected pixel leaves through here. `plan` is the frame's, as it was before any was dealt.
+fn Dealer.send<E>(
+  self,
+  plan: ProofOnly<Plan>,
+  at: Size,
+  bytes: [u8],
+  format: Format,
+  write: fn(Size, [u8]) fails E,
+) {
   spec sent = frames.levels_in(bytes, format.pixel_bytes())
   proved require sent.size <= @written.size, @written[@written.size - sent.size..] == sent
 
@@ -109,6 +122,11 @@ fn Dealer.send<E>(self, at: Size, bytes: [u8], format: Format, write: fn(Size, [
   proved require @written.size == @scanned.size
   proved require every a, dark in @scanned, b, light in @scanned {
     if dark < light { @written[a] <= @written[b] }
+  }
+
+  // A pixel whose level the plan keeps comes out as it went in.
+  proved require every a, level in @scanned {
+    if plan.keeps(level) { @written[a] == level }
   }
 
   write(at, bytes)
@@ -130,7 +148,7 @@ type Dealer {
 
 fn Plan.deal_strip(edit self, edit strip: Strip, edit dealer: Dealer) {
   proved require @allows_all(dealer.scanned, dealer.written)
-  claim @allows_all(dealer.scanned, dealer.written)
+  claim @allows_all(dealer.scanned, dealer.written), @has_ranges_of(old self)
   claim dealer.scanned == old dealer.scanned + (old strip).levels()
   claim dealer.written == old dealer.written + strip.new_levels()
 

@@ -176,6 +176,14 @@ fn Film.survey(self, number: Size, chosen: Sizes) -> Survey {
 }
 
 fn Film.plan(self, take turn: Turn, settings: Settings, chosen: Sizes) -> Planned {
+  // The plan keeps each black level that's in the frame's histogram.
+  spec own = (old turn).summaries[(old turn).center].histogram.value
+  claim if succeeds and settings.black is some(black) {
+    every level in 0..=black {
+      if own.count(level) > 0 { result.plan.keeps(level) }
+    }
+  }
+
   Turn { number, notes, summaries, center } = take turn
   Notes { reading, tally: kept } = take notes
   tally = take kept else @count_again(number, reading, chosen)

@@ -33,6 +33,14 @@ pub spec fn Histogram.level_at(self, rank: Int) -> Int {
   (@starts.find_where(start => start > rank) else @starts.size) - 1
 }
 
+// The level has pixels, and each of their ranks has that level in the target too. No darker level
+// has moved either.
+pub spec fn is_kept(starts: [u32], target: [u32], level: Int) -> Bool {
+  0 <= level < min(starts.size, target.size) - 1
+    and starts[level] < starts[level + 1] <= target[level + 1]
+    and every darker in 0..=level { target[darker] == starts[darker] }
+}
+
 pub spec fn Histogram.has_size_of(self, other: Histogram) -> Bool {
   @level_count() == other.level_count() and @pixel_count() == other.pixel_count()
 }

@@ -6,7 +6,7 @@
 // of just the groups of tied pixels that a boundary divides.
 import cpu/simd512
 import ./buckets { Buckets }
-import ./histograms { Histogram }
+import ./histograms { Histogram, are_running_totals, is_kept }
 import ./sieves { Catch, Sieve }
 import ./sizes { Sizes }
 import ./strips { Reading }
@@ -37,6 +37,13 @@ pub spec fn Splits.is_in_order(self, level_count: Int) -> Bool {
     and every light in 0..level_count, dark in 0..light { @highest[dark] <= @lowest[light] }
 }
 
+// The level's range has only itself.
+pub spec fn Splits.keeps(self, level: Int) -> Bool {
+  0 <= level < min(@lowest.size, @highest.size)
+    and @lowest[level] == level
+    and @highest[level] == level
+}
+
 spec fn Splits.has_ranges_of(self, other: Splits) -> Bool {
   @lowest == other.lowest and @highest == other.highest
 }
@@ -45,7 +52,13 @@ spec fn Splits.has_ranges_of(self, other: Splits) -> Bool {
 pub type Splitter { splits: Splits, buckets: Buckets, open: List<OpenCell> }
   claim @splits.is_in_order(@splits.lowest.size)
 
+pub spec fn Splitter.keeps(self, level: Int) -> Bool { @splits.keeps(level) }
+
 pub fn begin(tally: Tally, histogram: Histogram, target: Histogram) -> Splitter {
+  claim every level: Int {
+    if is_kept(histogram.starts, target.starts, level) { result.keeps(level) }
+  }
+
   level_count = histogram.level_count()
   var splits = Splits {
     lowest: List.filled(level_count, u16(0)),
@@ -66,6 +79,11 @@ pub fn Splitter.finish<E>(
   fetch: fn(Size, edit [u8]) fails E,
 ) -> Splits {
   claim if succeeds { result.is_in_order(result.lowest.size) }
+  claim if succeeds {
+    every level: Int {
+      if (old self).keeps(level) { result.keeps(level) }
+    }
+  }
 
   var splits = take @splits
   open = @open[..]
@@ -97,13 +115,24 @@ simd fn Splits.divide_levels(
   boundaries: [u32],
 ) -> List<OpenCell> {
   proved require @lowest.size == starts.size - 1, @highest.size == @lowest.size
+  proved require are_running_totals(starts)
   claim @is_in_order(@lowest.size)
+  claim every level: Int {
+    if is_kept(starts, boundaries, level) { @keeps(level) }
+  }
 
   var open = List<OpenCell>(), counts = List.filled(1 << tally.buckets.bits, u32(0))
   var boundary = 1, next_carry: Size = 0
   for level in 0..starts.size - 1 {
     // `boundary` never goes back, so each range begins where the earlier ones have ended, or later.
     invariant every dark in 0..level { @highest[dark] < boundary }
+    invariant every dark in 0..level {
+      if is_kept(starts, boundaries, dark) { @keeps(dark) }
+    }
+
+    invariant every light in level..starts.size {
+      if is_kept(starts, boundaries, light) { boundary <= level + 1 }
+    }
 
     end = starts[level + 1]
     var rank = starts[level], bucket = 0

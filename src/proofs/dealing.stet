@@ -10,6 +10,11 @@ spec fn Plan.allows(self, level: Int, dealt: Int) -> Bool {
   0 <= level < @entries.size and @entries[level] & 0xffff <= dealt <= @highest[level]
 }
 
+// A pixel of this level may be dealt no other.
+pub spec fn Plan.keeps(self, level: Int) -> Bool {
+  0 <= level < @entries.size and @entries[level] & 0xffff == level and @highest[level] == level
+}
+
 spec fn Plan.allows_span(self, span: Span, dealt: Levels) -> Bool {
   every x in 0..span.size { @allows(span.levels[x], dealt[x]) }
 }
