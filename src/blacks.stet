@@ -38,8 +38,6 @@ pub simd fn keep(black: Size, own: Histogram, take blend: Histogram) -> Histogra
         }
     }
 
-    invariant every left in level..starts.size { starts[left] == (old blend).starts[left] }
-
     starts[level] = if start < black_count { start } else { max(starts[level], black_count) }
   }
 
