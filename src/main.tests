@@ -207,6 +207,21 @@ test "cuts are marked by options and by a file together" with scenarios {
   })
 }
 
+test "a second list of cuts adds to the first, which OUT can't overwrite" with scenarios {
+  with_scan([10, 10, 60, 60], () => {
+    write_file("a", "2\n")
+    write_file("b", "hold 0\n")
+    options = "--width 1 --height 1 -r 1 --cuts a --cuts b"
+    expect run_command("in - {options}") == CommandResult {
+      stdout: "\n\n<<",
+      stderr: "4 frames in 2 scenes\ncut at frame 2 (marked)\nno frame was changed\n",
+    }
+
+    expect run_command("in a {options}") == refusal(2, "OUT would overwrite the list of cuts")
+    expect read_file_bytes("a") == "2\n".bytes
+  })
+}
+
 test "a leap is detected as a cut if it reaches the threshold" with scenarios {
   with_scan([0, 3, 131, 134], () => {
     expect run_command("in out --width 1 --height 1 -r 1 --cut-threshold 50").exit_code == 0
