@@ -147,19 +147,22 @@ test "the command matches the model" (
   })
 }
 
-test "with marks in options and in a file, the command matches the model" (
+test "however marks are spread over options and lists, the command matches the model" (
   seed: Int,
   length: Few,
   ranges: List<(marks.Kind, Few, Few)>,
 ) with scenarios {
   var rng = random.new(seed), levels = List<Int>(), marked = model.Marks {}
   for _ in 0..length + 11 { levels.push(rng.below(110)) }
-  (radius, cut) = ([0, 1, 2, 65_535][rng.below(4)], rng.below(levels.size))
-  var options = "--width 1 --height 1 -r {radius} --cuts marks", list = "{cut}\n"
+  radius = [0, 1, 2, 65_535][rng.below(4)]
+  marked_cuts = List.filled_by(1 + rng.below(3), _ => rng.below(levels.size))
+
+  // Each mark is given as an option or as a line.
+  var spellings: List<(Text, Text)> = marked_cuts.map(cut => ("--cut {cut}", "{cut}"))
   for (kind, start, size) in ranges.first_items(8) {
     first = start - 1 + rng.below(length + 1)
     mark = "{kind.name} {first}-{first + size - 1}"
-    if rng.below(2) == 0 { options.add(" --{mark}") } else { list.add("{mark}\n") }
+    spellings.push(("--{mark}", mark))
     numbers = List.filled_by(size, at => first + at)
     match kind {
       :bad => marked.bad.extend(numbers)
@@ -168,11 +171,22 @@ test "with marks in options and in a file, the command matches the model" (
     }
   }
 
-  cuts = model.find_cuts(levels, 25, [cut], marked)
+  var lists = List.filled(1 + rng.below(3), List<Text>()), options = List<Text>()
+  for (option, line) in spellings {
+    if rng.below(3) == 0 { options.push(option) } else { lists[rng.below(lists.size)].push(line) }
+  }
+
+  for number in 0..lists.size { options.grow_by(1 + rng.below(2), "--cuts list{number}") }
+  rng.shuffle(edit options)
+  cuts = model.find_cuts(levels, 25, marked_cuts, marked)
   pictures: List<List<Int>> = levels.map(level => List.filled(1, level))
   with_scan(samples.encode(8, levels), () => {
-    write_file("marks", list)
-    result = run_command("in - {options}")
+    for number, lines in lists {
+      start = ["", "\u{feff}"][rng.below(2)]
+      write_file("list{number}", start + lines.join("\n") + ["", "\n", " # end"][rng.below(3)])
+    }
+
+    result = run_command("in - --width 1 --height 1 -r {radius} {options.join(" ")}")
     expect result.exit_code == 0
     expect result.stdout.bytes
       == samples.encode(8, model.steady(pictures, 1, radius, cuts, marked).join([]))
@@ -278,6 +292,23 @@ test "a wrong list of cuts is refused" with scenarios {
     expect run_command("in out {pair} --cuts x") == refusal(2, "\"x\": no such file or folder")
     expect run_command("in good {pair} --cuts good")
       == refusal(2, "OUT would overwrite the list of cuts")
+  })
+}
+
+test "each of several lists is checked as a single one is, and named for a wrong line"
+    with scenarios {
+  var names: List<Text> = ["good", "good"]
+  names.insert(each(0..=2), "reel")
+  options = "{pair} --cuts {names.join(" --cuts ")}"
+  with_scan(pulse, () => {
+    write_file("good", "# sound\n\n1\n")
+    expect run_command("in - {options}") == refusal(2, "\"reel\": no such file or folder")
+    write_file("reel", "2\nbad 2-1\n")
+    expect run_command("in - {options}")
+      == refusal(2, "line 2 of the list of cuts \"reel\" has a range that runs backward")
+    write_file("reel", "3\n")
+    expect run_command("in - {options}")
+      == refusal(2, "a cut is marked at frame 3, but the last frame is 2")
   })
 }
 

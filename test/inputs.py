@@ -4,7 +4,8 @@ import itertools
 import os
 import subprocess
 
-INPUTS = {"scan": bytes([10, 50, 30, 70, 10, 50]), "cuts": b"2\n"}
+LISTS = {"first": b"2\n", "middle": b"hold 0\n", "last": b"join 1\n"}
+INPUTS = {"scan": bytes([10, 50, 30, 70, 10, 50]), **LISTS}
 
 
 def run(arguments):
@@ -22,7 +23,8 @@ def run(arguments):
 
 
 cases = []
-sound = "--width 2 --height 1 --cuts cuts"
+lists = " ".join(f"--cuts {name}" for name in LISTS)
+sound = f"--width 2 --height 1 {lists}"
 assert run(f"scan out {sound}") == (0, [])
 for name in INPUTS:
     os.symlink(name, f"soft_{name}")
@@ -33,7 +35,7 @@ for name in INPUTS:
             cases.append(f"scan {out} {sound} {redirection} {alias}")
 
     # These would fail for another reason too, and say so.
-    for options in (sound, "--width 4 --height 1 --cuts cuts", f"{sound} --cut 9"):
+    for options in (sound, f"--width 4 --height 1 {lists}", f"{sound} --cut 9"):
         cases.append(f"scan out {options} >> {name} 2>&1")
         cases.append(f"scan out {options} 2>> {name}")
 

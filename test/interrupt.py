@@ -72,7 +72,8 @@ with open("small", "wb") as small:
 os.symlink(draft, "to_draft")
 wrong = []
 for out, name in itertools.product(("folder/out", "link"), (draft, "to_draft", "/dev/stdin")):
-    for inputs in ([name], ["small", "--cuts", name]):
+    as_list = ["small", "--cuts", name]
+    for inputs in ([name], as_list, [*as_list, "--cuts", "/dev/null"]):
         with open(draft, "w") as file:
             file.write("0\n")  # This is a sound scan, and a sound list of cuts.
         with open(draft) as file:
