@@ -17,7 +17,7 @@
 7. However long the film is, memory holds no more than one frame's size, two histograms for each
    step of the radius, and tables of counts: 16 MB, and 12 MB for each core that works (4 MB at up
    to 10 bits). A histogram takes 4 bytes a level, and 512 more. Only the marks and the report
-   grow with the film, by about 40 bytes for each cut, line or mark in the `--cuts` file, however
+   grow with the film, by about 40 bytes for each cut, line or mark in a `--cuts` file, however
    long a range is. A mark that's given as an option may take about 800.
 8. Dithering draws no pattern: pixels that tie in both level and surroundings share their levels
    with no streaks, bands or hatching. Take the darker and lighter halves of a rectangle of them, at
@@ -29,6 +29,7 @@
 12. A held frame comes out byte for byte as it went in.
 13. A black pixel, which is one at or below the `--black` level, comes out exactly as it went in.
 14. The cuts are the same with any black level as with none.
+15. Every mark in every list counts, and no list is ever changed.
 
 ## Other rules
 - A film is one file of frames with no headers, of 8 to 16 bits a pixel. A folder of frames has to
@@ -45,8 +46,8 @@
 - A held frame counts as usual in detection and in other frames' targets, unless it's also bad.
 - No cut is detected at a joined frame, but a marked one stands. Joining frame 0 or a bad frame does
   nothing.
-- Marks from options and from the list add up, in any order, and may overlap. A range includes both
-  ends, and has only digits and a hyphen. In the list, `bad`, `hold` and `join` are in lower case,
+- Marks from options and from all lists add up, in any order, and may overlap. A range includes both
+  ends, and has only digits and a hyphen. In a list, `bad`, `hold` and `join` are in lower case,
   and a range with no such word is refused.
 - Black pixels count as usual in the ranking and in every blend. A pixel that isn't black may be
   corrected to the black level or below it, as far as rule 2 allows.
@@ -68,7 +69,10 @@
 - A cut that's marked at frame 0 does nothing. A cut that's both marked and detected is reported as
   marked.
 - A malformed or backward range, or any mark that reaches past the last frame, exits with 2 before a
-  frame is written. In the list, the first two are reported by their line's number.
+  frame is written. In a list, the first two are reported by their line's number, and by its path
+  too if `--cuts` is given more than once.
+- Each list is read on its own, each time that it's given. Any other option that takes one value
+  keeps its last.
 - Lines in a list of cuts end in LF, CR LF or CR, and a UTF-8 byte order mark is ignored.
 - Of equal corrections, the earlier frame is listed first. Unchanged frames aren't listed.
 - An empty scan is refused, and so is one with a partial frame or a level too high for its depth,

@@ -30,7 +30,7 @@ data Options {
   bad: List<Range>,           // a frame to repair and not blend from, or a range such as 20-23
   hold: List<Range>,          // a frame to leave alone, or a range
   join: List<Range>,          // a frame at which no cut is detected, or a range
-  cuts: cli.File?,            // a file of marks, one on each line, such as 48 or bad 20-23
+  cuts: List<cli.File>,       // a file of marks, one on each line, such as 48 or bad 20-23
   // how much change is a cut, or 100 to detect none
   cut_threshold: layouts.Percent = layouts.default_threshold,
   top: Size = 10,  // how many of the largest corrections to list
@@ -53,9 +53,9 @@ table Input | title: Str {
   cuts      | "the list of cuts"
 }
 
-fn Options.file_of(self, input: Input) -> cli.File? {
+fn Options.files_of(self, input: Input) -> List<cli.File> {
   match input {
-    :scan => @scan
+    :scan => [@scan]
     :cuts => @cuts
   }
 }
@@ -66,6 +66,7 @@ type Refusal =
   | overwrites(Input)
   | removes(Input)
   | unreadable_cuts(io.Error)
+  | wrong_line(marks.BadLine, list: cli.File?)  // A list is only named if there are several.
   | black_too_high(highest: Int)
 
 fn read_settings(options: Options) -> schedule.Settings {
@@ -83,19 +84,24 @@ fn read_settings(options: Options) -> schedule.Settings {
 }
 
 fn read_marks(options: Options) -> Marks {
-  file = options.cuts else return Marks {}
-  marks.parse(io.read(file.path()) catch e { fail Refusal.unreadable_cuts(e) })
+  var all = Marks {}
+  for list in options.cuts {
+    text = io.read(list.path()) catch e { fail Refusal.unreadable_cuts(e) }
+    all = marks.parse(text, earlier: all) catch line {
+      fail Refusal.wrong_line(line, if options.cuts.size > 1 { list } else { none })
+    }
+  }
+
+  all
 }
 
 // Only a regular file can be harmed, so a device or a pipe is passed over.
 fn find_input<E>(options: Options, matches: fn(Path) -> Bool fails E) -> Input? {
-  Input.all.first_where(input => {
-    file = options.file_of(input) else return false
-
+  Input.all.first_where(input => options.files_of(input).any(file => {
     // An input that can't be looked at is refused when it's read.
     stat = (io.stat(file.path()) catch _ { none }) else return false
     stat.kind is :file and matches(file.path())
-  })
+  }))
 }
 
 fn input_at(options: Options, path: Path) -> Input? {
@@ -201,6 +207,11 @@ table describe(mistake: ranges.Mistake) -> Str {
   :backward  => "has a range that runs backward"
 }
 
+fn report_wrong_line(line: marks.BadLine, list: cli.File?) -> u8 {
+  name = list.map(file => " \"{file.text()}\"") else ""
+  report_error(2, "line {line.line_number} of the list of cuts{name} {describe(line.mistake)}")
+}
+
 fn main() -> u8 {
   options = cli.read<Options>("steady") catch e { return cli.report(e) }
   run(options) catch failure {
@@ -214,8 +225,7 @@ fn main() -> u8 {
       Refusal(:unreadable_cuts(e)) => report_error(2, "{e}")
       Refusal(:black_too_high(highest)) =>
         report_error(2, "--black has to be from 0 to {highest} at this depth")
-      marks.BadLine(bad) =>
-        report_error(2, "line {bad.line_number} of the list of cuts {describe(bad.mistake)}")
+      Refusal(:wrong_line(line, list)) => report_wrong_line(line, list)
       film.Stopped(_) => report_error(3, "the run was stopped")
       io.Error(e) => report_error(3, "can't write the output: {e}")
     }

@@ -236,6 +236,50 @@ test "a second list of cuts adds to the first, which OUT can't overwrite" with s
   })
 }
 
+test "the report has the marks of three lists and an option" with scenarios {
+  with_scan("dhzdh((~~", () => {
+    write_file("a", "bad 2\n")
+    write_file("b", "join 7\n")
+    write_file("c", "4\n")
+    report = """
+      9 frames in 3 scenes
+      cut at frame 4 (marked)
+      cut at frame 5 (detected)
+      largest corrections, in levels:
+          frame      mean     shift      peak
+              6     22.00    +22.00        22
+              7     21.00    -21.00        21
+              2     20.00    -20.00        20
+              0      1.00     +1.00         1
+              1      1.00     -1.00         1
+
+      """
+    expect run_command("in out --width 1 --height 1 -r 1 --cuts a --hold 8 --cuts b --cuts c")
+      == CommandResult { stdout: report }
+  })
+}
+
+test "a list may be given twice, and its last line doesn't run into the next list" with scenarios {
+  with_scan("(2<FP", () => {
+    write_file("a", "1")
+    write_file("b", "3 # reel 2")
+    report = """
+      5 frames in 3 scenes
+      cut at frame 1 (marked)
+      cut at frame 3 (marked)
+      largest corrections, in levels:
+          frame      mean     shift      peak
+              1      3.00     +3.00         3
+              2      3.00     -3.00         3
+              3      3.00     +3.00         3
+              4      3.00     -3.00         3
+
+      """
+    expect run_command("in out --width 1 --height 1 -r 1 --cuts a --cuts b --cuts a")
+      == CommandResult { stdout: report }
+  })
+}
+
 test "a leap is detected as a cut if it reaches the threshold" with scenarios {
   with_scan([0, 3, 131, 134], () => {
     expect run_command("in out --width 1 --height 1 -r 1 --cut-threshold 50").exit_code == 0

@@ -21,8 +21,9 @@ pub data Marks {
 
 pub data BadLine { line_number: Int, mistake: ranges.Mistake }
 
-pub fn parse(text: [u8]) -> Marks {
-  var marks = Marks {}
+// Returns the marks of any earlier lists, and then this one's.
+pub fn parse(text: [u8], take earlier: Marks = Marks {}) -> Marks {
+  var marks = earlier
   body = text.strip_prefix(byte_order_mark) else text
   for index, line in body.replace("\r\n", "\n").replace("\r", "\n").split('\n') {
     mark = line.cut('#').0.trim()
