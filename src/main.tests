@@ -10,6 +10,7 @@ import ./samples
 // Three frames of two pixels, of which the second is too bright.
 const pulse: List<u8> = [10, 50, 30, 70, 10, 50]
 const pair = "--width 2 --height 1"
+const replaced = "steady: OUT was replaced\n"
 
 fn with_scan(scan: [u8], scene: fn()) {
   scenarios.run(main, autostart: false, () => {
@@ -403,6 +404,20 @@ test "a signal during a slow sync leaves the old output, and nothing beside it" 
     expect process.wait_for_exit(1m) == 143
     expect process.stderr() == "steady: the run was stopped\n"
     expect io.list_names(".") == names and read_file_bytes("out") == "old".bytes
+  })
+}
+
+test "if OUT's folder can't be synced, the run fails and says that OUT was replaced"
+    with scenarios {
+  with_scan(pulse, () => {
+    write_file("out", "old")
+    set_disk_fault(:error_after(1))
+    expect run_command("in out {pair} -r 0") == CommandResult {
+      exit_code: 3,
+      stderr: "steady: can't write the output: \"out\": the system reported an error\n{replaced}",
+    }
+
+    expect read_file_bytes("out") == pulse
   })
 }
 
