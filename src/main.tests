@@ -414,7 +414,7 @@ test "if OUT's folder can't be synced, the run fails and says that OUT was repla
     set_disk_fault(:error_after(1))
     expect run_command("in out {pair} -r 0") == CommandResult {
       exit_code: 3,
-      stderr: "steady: can't write the output: \"out\": the system reported an error\n{replaced}",
+      stderr: "{replaced}steady: can't write the output: \"out\": the system reported an error\n",
     }
 
     expect read_file_bytes("out") == pulse
