@@ -29,7 +29,9 @@
 12. A held frame comes out byte for byte as it went in.
 13. A black pixel, which is one at or below the `--black` level, comes out exactly as it went in.
 14. The cuts are the same with any black level as with none.
-15. Every mark in every list counts, and no list is ever changed.
+15. A run that fails or is stopped by Ctrl-C, SIGTERM or SIGHUP leaves an output file as it was, or
+    else says "OUT was replaced".
+16. Every mark in every list counts, and no list is ever changed.
 
 ## Other rules
 - A film is one file of frames with no headers, of 8 to 16 bits a pixel. A folder of frames has to
@@ -89,7 +91,11 @@
 - The report goes to standard error whenever OUT is where standard output goes, by any name. If
   standard error goes there too, it's left out, unless that's a terminal. A socket or another device
   counts as a file or a pipe. A run that fails prints its message wherever standard error goes.
-- If the report can't be printed on standard output, the run exits with 3, though OUT is whole and
-  in place. On standard error, such a failure is ignored.
+- If the report can't be printed on standard output, the run exits with 3, or ends by SIGPIPE if its
+  reader has gone. On standard error, such a failure is ignored.
 - A run that a signal stops ends by that signal. If it was saving a file, it first says so, and has
-  30 seconds to clean up.
+  30 seconds to clean up. It doesn't wait for a flush to end.
+- A signal that comes after OUT is replaced doesn't stop the run, unless its report is held up, but
+  the run still ends by it.
+- "OUT was replaced" comes before any other message. It's said even if OUT is new, but never of a
+  stream, or for a signal in the last instant, once the report is out and the run is exiting.

@@ -1,13 +1,15 @@
 // Saves a file whose parts several cores write, each at its own offset. As with `io.save`, it's
 // written under a hidden name, and gets its own only once it's whole and on the disk.
 import io
-import system { FsError, OpenFile }
+import system { OpenFile }
+import unix
 
 pub type Draft { path: Path, folder: OpenFile, file: OpenFile }
 
-// Returns none unless `path` is a regular file or a free name, and a draft can be made beside it.
-// `io.save_or_print` deals with links, pipes and devices, and says what's wrong with the rest.
-pub fn begin(path: Path) -> Draft? {
+// Returns none unless `out` leads to a regular file or a free name, and a draft can be made there.
+// `io.save_or_print` deals with pipes and devices, and says what's wrong with the rest.
+pub fn begin(out: Path) -> Draft? {
+  path = if Disk.save_target(out) is :other(target) { system.any_path(target) } else { out }
   match FileInfo.stat(:path(path), false) {
     :ok(details) if details.kind is :file => {}
     :failed(:missing) => {}
@@ -35,12 +37,19 @@ pub fn Draft.write_at(self, at: Size, bytes: [u8]) {
   @file.write_at(at, bytes) catch reason { fail io.error(@path, reason) }
 }
 
+// A signal ends the wait, however slow the disk is.
 pub fn Draft.sync(self) {
-  @file.sync() catch reason { fail io.error(@path, reason) }
+  match Disk.sync_yielding(@file, false) {
+    :done => {}
+    :failed(reason) => fail io.error(@path, reason)
+    :canceled => fail io.error(@path, :canceled)
+    else => fail io.error(@path, :other)
+  }
 }
 
 // Calls `fill`, and then gives the draft its name for good. If that fails, the draft is removed.
-pub fn Draft.save<E>(self, fill: fn() fails E | io.Error) {
+// It sets `is_replaced` as soon as the draft has its name, since a failure may still follow.
+pub fn Draft.save<E>(self, edit is_replaced: Bool, fill: fn() fails E | io.Error) {
   // A draft only gets its name after it's been filled without a failure, and synced.
   claim before Disk.publish(_, _, _) { call_fill returned _ and Draft.sync returned _ }
   claim if succeeds { Disk.publish returned :done and io.sync_parent returned _ }
@@ -48,10 +57,19 @@ pub fn Draft.save<E>(self, fill: fn() fails E | io.Error) {
   // Whatever goes wrong, it tries to leave no draft behind.
   claim Disk.publish returned :done or Disk.unlink called
 
+  // However the save ends, its caller knows if the rename was made.
+  claim if Disk.publish returned :done { is_replaced }
+  claim Disk.publish called or is_replaced == old is_replaced
+
   {
     call_fill(fill)
     @sync()
-    match Disk.publish(@file, false, false) {
+    own = FileInfo.stat_of(@file)
+    outcome = Disk.publish(@file, false, false)
+
+    // A rename that reports a failure may still have been made, as on a network's disk.
+    is_replaced = outcome is :done or (own is :ok(draft) and is_at(draft, @path))
+    match outcome {
       :done => {}
       :failed(reason) => fail io.error(@path, reason)
       :timed_out => fail io.error(@path, :busy)
@@ -60,10 +78,15 @@ pub fn Draft.save<E>(self, fill: fn() fails E | io.Error) {
     }
   } catch failure {
     _ = as_cleanup(() => Disk.unlink(@file))
+    _ = Disk.close(@file)  // If it were just dropped, a failed sync would be reported twice.
     fail failure
   }
 
   io.sync_parent(@path)
+}
+
+fn is_at(file: unix.Metadata, path: Path) -> Bool {
+  FileInfo.stat(:path(path), false) is :ok(named) and named.is_same_file(file)
 }
 
 // A claim can't name a parameter's calls, but it can name this function's.

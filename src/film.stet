@@ -42,13 +42,14 @@ pub fn open(path: Path, format: Format) -> Film {
   Film { file, opened: stat, format, frame_count: stat.size / format.frame_bytes() }
 }
 
-// Saves the corrected frames to `out`, or prints them if it's none.
-pub fn Film.steady(self, settings: Settings, out: Path?) -> Report {
+// Saves the corrected frames to `out`, or prints them if it's none. `is_replaced` is set once
+// they're in the file, even if this then fails.
+pub fn Film.steady(self, settings: Settings, out: Path?, edit is_replaced: Bool) -> Report {
   worker_count = sizes.worker_count(cores.count(), @frame_count)
   chosen = sizes.for_format(@format, worker_count)
   with Work = Schedule.new(settings, @frame_count, worker_count), Tables = Spares {} {
     if out is some(path) and drafts.begin(path) is some(draft) {
-      draft.save(() => @steady_to_draft(settings, worker_count, chosen, draft))
+      draft.save(edit is_replaced, () => @steady_to_draft(settings, worker_count, chosen, draft))
     } else {
       @steady_in_order(settings, worker_count, chosen, out)
     }

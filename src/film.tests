@@ -53,7 +53,11 @@ test "however the work is divided, each frame keeps its order and meets its targ
   with Work = Schedule.new(settings, length, worker_count) {
     if is_drafted {
       draft = drafts.begin("out") else panic("the name is free")
-      draft.save(() => scan.steady_to_draft(settings, worker_count, chosen, draft))
+      var is_replaced = false
+      draft.save(
+        edit is_replaced,
+        () => scan.steady_to_draft(settings, worker_count, chosen, draft),
+      )
     } else {
       scan.steady_in_order(settings, worker_count, chosen, "out")
     }
@@ -137,12 +141,12 @@ test "a tally is only kept if the radius leaves room for its carries as well as 
   expect (surveyed.notes.tally is not none) == (radius <= widest)
 }
 
-fn save_with_syncs(settings: Settings) {
+fn save_with_syncs(settings: Settings, edit is_replaced: Bool) {
   scan = open("in", Format { width: 2, height: 1, depth: 8 })
   chosen = Sizes { ..sizes.for_format(scan.format), frames_per_sync: 1 }
   draft = drafts.begin("out") else fail Stopped {}
   with Work = Schedule.new(settings, scan.frame_count, 3) {
-    draft.save(() => scan.steady_to_draft(settings, 3, chosen, draft))
+    draft.save(edit is_replaced, () => scan.steady_to_draft(settings, 3, chosen, draft))
   }
 }
 
@@ -151,12 +155,13 @@ test "with several workers and a sync after each frame, a save that succeeds las
   io.save("in", [10, 50, 30, 70, 10, 50, 30, 70])
   io.save("out", "old")
   settings = Settings { radius: 1, marked_cuts: Set(), cut_threshold: 100, top: 0 }
-  var is_saved = false
+  var is_saved = false, is_replaced = false
   simulate(() => {
-    save_with_syncs(settings) catch _ { return }
+    save_with_syncs(settings, edit is_replaced) catch _ { return }
     is_saved = true
   })
 
+  expect is_replaced == (io.read("out") != "old".bytes)
   Disk.restart(Sim.below(9))
   out = io.read("out")
   expect out == [17, 57, 20, 60, 20, 60, 23, 63] or (out == "old".bytes and not is_saved)

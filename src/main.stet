@@ -13,7 +13,6 @@ import ./layouts
 import ./marks { Marks }
 import ./problems { Problem }
 import ./ranges { FrameSet, Range }
-import ./report { Report }
 import ./schedule
 import ./window
 
@@ -123,7 +122,7 @@ fn refuse_to_overwrite_inputs(options: Options) {
 
 fn run(options: Options) {
   // Nothing is written until OUT is known not to be an input.
-  claim before film.Film.steady(_, _, _) { refuse_to_overwrite_inputs returned _ }
+  claim before film.Film.steady(_, _, _, _) { refuse_to_overwrite_inputs returned _ }
   claim never uses files except [files.read, film.Film.steady]
 
   refuse_to_overwrite_inputs(options)
@@ -137,11 +136,24 @@ fn run(options: Options) {
 
   // This is asked before OUT is replaced.
   place = place_for_report(out)
-  report = stopping_cleanly(out, () => scan.steady(settings, out)).text()
-  match place {
-    :stdout => io.with_stdout(print => print(report))
-    :stderr => io.print_error(report.trim_end())
-    :nowhere => {}
+  stopping_cleanly(out, (edit is_replaced) => {
+    report = scan.steady(settings, out, edit is_replaced).text()
+    match place {
+      :stdout if is_replaced and not tasks.is_canceled() => print_until_signal(report)
+      :stdout => io.with_stdout(print => print(report))
+      :stderr => io.print_error(report.trim_end())
+      :nowhere => {}
+    }
+  })
+}
+
+// A pipe takes this many bytes all at once or not at all, so a signal can't cut such a write short.
+const pipe_piece_bytes = 4096
+
+// A signal that's caught would have to wait for `io.with_stdout`, whose reader may have stalled.
+fn print_until_signal(report: Str) {
+  for piece in report.bytes.chunks(pipe_piece_bytes) {
+    io.write_stdout(piece) catch io.Error { reason: :canceled, .. } { return }
   }
 }
 
@@ -150,21 +162,33 @@ const grace = 30s
 
 // A signal makes `work` fail, which removes its draft, and then ends the program. For a stream it
 // does that at once: there's nothing to remove, and a reader could hold the run up.
-fn stopping_cleanly<E>(out: Path?, work: fn() -> Report fails E) -> Report {
+//
+// `work` sets its argument once it has replaced OUT. After that, any signal or failure says so.
+fn stopping_cleanly<E>(out: Path?, work: fn(edit Bool) fails E | io.Error) {
+  var is_replaced = false
   if out is not some(path) or (io.stat(path) is some(stat) and stat.kind is not :file) {
-    return work()
+    return work(edit is_replaced)
   }
 
-  (report, received) = sockets.until_signal([:int, :term, :hup], grace, () => {
-    work() catch failure {
+  (_, received) = sockets.until_signal([:int, :term, :hup], grace, () => {
+    work(edit is_replaced) catch failure {
+      if is_replaced { say_replaced() }
       if tasks.is_canceled() { fail film.Stopped {} }
       fail failure
     }
-  })
+  }) catch io.Error(e) {
+    // Only once signals aren't caught does a print to a closed pipe end the program by SIGPIPE.
+    if is_replaced and e.reason is :closed { io.with_stdout(print => print("\n")) }
+    fail e
+  }
 
-  if received is some(signal) { Signals.exit_with_signal(signal) }
-  report
+  if received is some(signal) {
+    if is_replaced { say_replaced() }
+    Signals.exit_with_signal(signal)
+  }
 }
+
+fn say_replaced() { Log.line("steady: OUT was replaced") }
 
 type ReportPlace = stdout | stderr | nowhere
 
