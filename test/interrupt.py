@@ -87,6 +87,28 @@ assert not wrong, "\n".join(wrong)
 subprocess.check_output([os.environ["PROGRAM"], "small", "folder/out", "--width=2", "--height=1"])
 assert os.listdir("folder") == ["out"]
 
+
+def start_drafting(out):
+    """Returns a run once it has begun to write, which takes it seconds."""
+    def names():
+        return {entry.name for entry in os.scandir("folder") if entry.stat().st_size > 100}
+
+    before, run = names(), start(out, stdout=subprocess.DEVNULL)
+    while not names() - before:
+        assert run.poll() is None, "the run ended before it could be stopped"
+        time.sleep(0.001)
+    return run
+
+
+# The killed run may have been going beside another.
+for out in ("folder/out", "link"):
+    with start_drafting(out) as first, start_drafting(out) as second:
+        second.kill()
+        first.terminate()
+    assert len(os.listdir("folder")) == 2
+    subprocess.check_output([os.environ["PROGRAM"], "small", out, "--width=2", "--height=1"])
+    assert os.listdir("folder") == ["out"], (out, os.listdir("folder"))
+
 # A run that's held up by a reader stops too, well before its grace period would have run out.
 os.mkfifo("pipe")
 for out in ("-", "pipe"):
