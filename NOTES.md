@@ -32,6 +32,7 @@
 15. A run that fails or is stopped by Ctrl-C, SIGTERM or SIGHUP leaves an output file as it was, or
     else says "OUT was replaced".
 16. Every mark in every list counts, and no list is ever changed.
+17. No run removes the hidden file of one that's still going, or any file but OUT's hidden ones.
 
 ## Other rules
 - A film is one file of frames with no headers, of 8 to 16 bits a pixel. A folder of frames has to
@@ -87,6 +88,8 @@
 - A run is refused if OUT, standard output or standard error leads to the scan, or to a list of cuts
   that's a regular file. For standard error it exits with 2 and prints nothing, unless the command
   line itself is wrong, which is reported before the scan is known. Any other OUT is replaced.
+- As a run begins to save, it removes the hidden files of all dead runs to the same file, by any
+  name or link. It goes on without a word if it can't, as when it may not list the folder.
 - An input whose real name ends in `.saving~` is refused, unless OUT is `-`.
 - The report goes to standard error whenever OUT is where standard output goes, by any name. If
   standard error goes there too, it's left out, unless that's a terminal. A socket or another device

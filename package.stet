@@ -2,6 +2,7 @@ stet 55 sha384:26ddffcae810c9e652173bd82c143449b901fbec22662ef3d37be99e9c436ea6b
 
 // All that this program may access. If its code needs more, stet check says what to add.
 limits src/main.stet
-  may read $1, each $--cuts, /dev/stdout, /dev/stderr
+  // It reads SCAN and each --cuts, and lists OUT's folder, for which limits have no name.
+  may read anything
   may edit $2
   only src/drafts may use system.any_path

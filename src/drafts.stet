@@ -4,10 +4,17 @@ import io
 import system { OpenFile }
 import unix
 
+const suffix = ".saving~"
+
+// A draft's owner holds a lock on this byte, as for any of std's temporary files.
+const in_use_byte = 1 << 62
+
 pub type Draft { path: Path, folder: OpenFile, file: OpenFile }
 
 // Returns none unless `out` leads to a regular file or a free name, and a draft can be made there.
 // `io.save_or_print` deals with pipes and devices, and says what's wrong with the rest.
+//
+// It removes the drafts that dead runs have left for the same file, so that their room is free.
 pub fn begin(out: Path) -> Draft? {
   path = if Disk.save_target(out) is :other(target) { system.any_path(target) } else { out }
   match FileInfo.stat(:path(path), false) {
@@ -20,13 +27,64 @@ pub fn begin(out: Path) -> Draft? {
   name = try path.name()
   :ok(folder) = Disk.open_to_change(:path(path)) else return none
   :ok(file) = Disk.draft(folder, name.bytes, :writable, none) else return none
-  Draft { path, folder, file }
+  draft = Draft { path, folder, file }
+  draft.remove_abandoned()
+  draft
+}
+
+// `Disk.draft` only removes one whose name it takes. The run goes on if the folder can't be listed.
+fn Draft.remove_abandoned(self) {
+  :ok(real) = FileInfo.real_path_of(@file) else return
+  (above, some(own_name)) = real.cut_last('/') else return
+  own = system.raw_name_bytes(own_name)
+  stem = stem_of(own) else return
+  :ok(listing) = Disk.open(:path(system.any_path("{above}/")), :read, :default) else return
+
+  // The folder may have a file for each frame of a film, so it's read a batch at a time.
+  var is_first = true
+  while FileInfo.read_names(listing, is_first) is :ok(entries) and not entries.is_empty() {
+    is_first = false
+    for entry in entries {
+      if entry.name != own and stem_of(entry.name) == stem {
+        remove_unless_in_use(@folder, entry.name)
+      }
+    }
+  }
+}
+
+// One file's drafts are named .NAME.HASH.saving~, .NAME.HASH-2.saving~ and so on. This returns what
+// they have in common, or none for another kind of name.
+fn stem_of(name: [u8]) -> [u8]? {
+  numbered = try name.strip_suffix(suffix)
+  (stem, last) = numbered.cut_last('-')
+  if last is some(number) and number.parse_digits(10) is not none { stem } else { numbered }
+}
+
+expect stem_of(".a-1.9f.saving~") == ".a-1.9f".bytes
+expect stem_of(".a-1.9f-12.saving~") == ".a-1.9f".bytes
+expect stem_of(".a-1.9f.saving") is none
+
+// While this holds its lock, no run can take the file over, or remove it and reuse its name. The
+// lock is shared, since a colleague's draft may only be readable.
+fn remove_unless_in_use(folder: OpenFile, name: [u8]) {
+  // A file is only removed once it's been locked, and then found to have no other run's lock.
+  claim before Disk.is_locked(_, _, _) { Disk.lock(at: in_use_byte, mode: :shared) returned :done }
+  claim before FileControl.remove_in(_, _) { Disk.is_locked(at: in_use_byte) returned :unlocked }
+
+  :ok(file) = Disk.open(folder.entry(name), :read, :default) else return
+  if Disk.lock(file, in_use_byte, 1, :shared) is :done
+      and Disk.is_locked(file, in_use_byte, 1) is :unlocked
+      and FileInfo.stat_of(file) is :ok(details)
+      and details.kind is :file
+      and is_named(details, folder.entry(name)) {
+    _ = FileControl.remove_in(folder, name)
+  }
 }
 
 // Says whether the file that `path` leads to has a draft's name. An open file may have none.
 pub fn is_draft(path: Path) -> Bool {
   real = io.real_path(path) catch io.Error { reason: :missing, .. } { return false }
-  real.ends_with(".saving~")
+  real.ends_with(suffix)
 }
 
 // Writes to space that's already allocated are quicker. Where none can be, they go ahead anyway,
@@ -68,7 +126,7 @@ pub fn Draft.save<E>(self, edit is_replaced: Bool, fill: fn() fails E | io.Error
     outcome = Disk.publish(@file, false, false)
 
     // A rename that reports a failure may still have been made, as on a network's disk.
-    is_replaced = outcome is :done or (own is :ok(draft) and is_at(draft, @path))
+    is_replaced = outcome is :done or (own is :ok(draft) and is_named(draft, :path(@path)))
     match outcome {
       :done => {}
       :failed(reason) => fail io.error(@path, reason)
@@ -85,8 +143,9 @@ pub fn Draft.save<E>(self, edit is_replaced: Bool, fill: fn() fails E | io.Error
   io.sync_parent(@path)
 }
 
-fn is_at(file: unix.Metadata, path: Path) -> Bool {
-  FileInfo.stat(:path(path), false) is :ok(named) and named.is_same_file(file)
+// Says whether the name leads to this file, and not by a link.
+fn is_named(file: unix.Metadata, name: system.At) -> Bool {
+  FileInfo.stat(name, false) is :ok(named) and named.is_same_file(file)
 }
 
 // A claim can't name a parameter's calls, but it can name this function's.

@@ -100,14 +100,31 @@ def start_drafting(out):
     return run
 
 
+def run_small(out):
+    command = [os.environ["PROGRAM"], "small", out, "--width=2", "--height=1"]
+    assert subprocess.run(command, capture_output=True, check=True).stderr == b""
+
+
 # The killed run may have been going beside another.
 for out in ("folder/out", "link"):
     with start_drafting(out) as first, start_drafting(out) as second:
         second.kill()
         first.terminate()
     assert len(os.listdir("folder")) == 2
-    subprocess.check_output([os.environ["PROGRAM"], "small", out, "--width=2", "--height=1"])
+    run_small(out)
     assert os.listdir("folder") == ["out"], (out, os.listdir("folder"))
+
+# A run that's still going keeps its file, even while it's suspended.
+with start_drafting("link") as first, start_drafting("link") as second:
+    second.send_signal(signal.SIGSTOP)
+    first.kill()
+    first.wait()
+    try:
+        run_small("folder/out")
+        left = os.listdir("folder")
+    finally:
+        second.kill()
+assert len(left) == 2 and any(name.endswith("-2.saving~") for name in left), left
 
 # A run that's held up by a reader stops too, well before its grace period would have run out.
 os.mkfifo("pipe")
