@@ -15,6 +15,9 @@ NOISE = {8: 4 * MB, 9: 4 * MB, 10: 4 * MB, 16: 16 * MB}
 # This includes the mark's line in the list, and any line that it adds to the report.
 PER_MARK = 64
 
+# A cut or a correction in the report.
+PER_LINE = 40
+
 
 def frame_bytes(width, height, depth):
     return width * height * (1 if depth == 8 else 2)
@@ -42,14 +45,18 @@ def limit(width, height, depth, radius, cores):
     return frame_bytes(width, height, depth) + tables + for_radius(depth, radius) + 16 * MB
 
 
-def peak(width, height, depth, length, radius=5, cores=4, out="out", is_black=False, marks=()):
+def peak(
+    width, height, depth, length, radius=5, cores=4, out="out", is_black=False, marks=(),
+    threshold=100, top=10,
+):
     if is_black:
         with open("scan", "wb") as scan:
             scan.truncate(length * frame_bytes(width, height, depth))
     else:
         write_film(width, height, depth, length)
 
-    options = f"--width {width} --height {height} --depth {depth} -r {radius} --cut-threshold 100"
+    options = f"--width {width} --height {height} --depth {depth} -r {radius}"
+    options += f" --cut-threshold {threshold} --top {top}"
     with open("marks", "w") as file:
         file.writelines(f"{mark}\n" for mark in marks)
     options += " --cuts marks"
@@ -67,10 +74,11 @@ def peak(width, height, depth, length, radius=5, cores=4, out="out", is_black=Fa
                 most = max([most] + [int(row.split()[1]) << 10 for row in status if "VmHWM" in row])
             time.sleep(0.001)
 
-    allowed = limit(width, height, depth, radius, cores) + PER_MARK * len(marks)
+    lines = min(top, length) + (length if threshold < 100 else 0)
+    allowed = limit(width, height, depth, radius, cores) + PER_MARK * len(marks) + PER_LINE * lines
     print(
         f"{width}x{height}, {depth} bits, {length} frames, radius {radius}, {cores} cores,",
-        f"{len(marks)} marks, to {out}: {most / MB:.1f} MB of {allowed / MB:.0f}",
+        f"{len(marks)} marks, {lines} lines, to {out}: {most / MB:.1f} MB of {allowed / MB:.0f}",
     )
     assert run.returncode == 0 and 0 < most <= allowed
     return most
@@ -89,6 +97,9 @@ for depth in (8, 16):
 ranges = ("bad 0-999999", "hold 0-99999", "join 0-999999")
 assert peak(4, 4, 8, 1_000_000, marks=ranges) <= peak(4, 4, 8, 10_000) + NOISE[8]
 peak(4, 4, 8, 1_000_000, radius=0, marks=[f"bad {frame}" for frame in range(0, 1_000_000, 2)])
+
+# So does each listed correction.
+assert peak(1, 1, 8, 1_000_000, top=1_000_000) <= peak(1, 1, 8, 1_000_000) + PER_LINE * 1_000_000
 
 # A larger frame takes no more than its own size, on any number of cores.
 for depth in (8, 10, 16):
