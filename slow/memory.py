@@ -98,8 +98,12 @@ ranges = ("bad 0-999999", "hold 0-99999", "join 0-999999")
 assert peak(4, 4, 8, 1_000_000, marks=ranges) <= peak(4, 4, 8, 10_000) + NOISE[8]
 peak(4, 4, 8, 1_000_000, radius=0, marks=[f"bad {frame}" for frame in range(0, 1_000_000, 2)])
 
-# So does each listed correction.
-assert peak(1, 1, 8, 1_000_000, top=1_000_000) <= peak(1, 1, 8, 1_000_000) + PER_LINE * 1_000_000
+# So does each line of the report, of either kind and on either stream. A list that doubles as it
+# grows takes most just past a power of two.
+for length, out in ((1_000_000, "out"), (1_100_000, "out"), (1_100_000, "-")):
+    allowed = peak(1, 1, 8, length, out=out) + PER_LINE * length
+    assert peak(1, 1, 8, length, out=out, top=length) <= allowed
+    assert peak(1, 1, 8, length, out=out, threshold=0) <= allowed
 
 # A larger frame takes no more than its own size, on any number of cores.
 for depth in (8, 10, 16):
