@@ -1,4 +1,5 @@
 // Measures how much each frame is changed, and keeps the largest corrections.
+import sorted
 import ./histograms { Histogram }
 import ./splitting { Splits }
 
@@ -62,11 +63,15 @@ pub fn Largest.offer(edit self, correction: Correction) {
 }
 
 // From the largest down.
-pub fn Largest.list(self) -> List<Correction> {
-  claim is_permutation(result, @kept.items()), result.size <= @limit
+pub fn Largest.list(take self) -> List<Correction> {
+  claim is_permutation(result, (old @kept).items()), result.size <= old @limit
   claim every i in 0..result.size, j in i..result.size { result[i].total >= result[j].total }
 
-  var listed = copy @kept.unordered()
+  var listed = (take @kept).into_list()
+
+  // The first sort needs no more room, but isn't proved to sort. The second is, and only takes room
+  // if something is out of order.
+  sorted.sort_unstable(edit listed, (a, b) => is_listed_after(b, a))
   listed.sort_with((a, b) => is_listed_after(b, a))
   listed
 }

@@ -10,7 +10,7 @@ import ./frames { Format }
 import ./marks
 import ./problems { Problem }
 import ./report { Report }
-import ./schedule { Notes, Outcome, Planned, Schedule, Settings, Surveyed, Turn, Work }
+import ./schedule { Notes, Outcome, Planned, Results, Schedule, Settings, Surveyed, Turn, Work }
 import ./sizes { Sizes }
 import ./splitting
 import ./strips
@@ -54,13 +54,13 @@ pub fn Film.steady(self, settings: Settings, out: Path?, edit is_replaced: Bool)
       @steady_in_order(settings, worker_count, chosen, out)
     }
 
-    results = Work.results()
+    Results { cuts, unrepaired, largest } = take Work.take_results()
     Report {
       frame_count: @frame_count,
       pixel_count: @format.pixel_count(),
-      cuts: results.cuts,
-      unrepaired: results.unrepaired,
-      largest: results.largest,
+      cuts,
+      unrepaired,
+      largest,
     }
   }
 }
@@ -117,7 +117,7 @@ fn Film.check_marks(self, settings: Settings) {
 }
 
 fn fail_unless_whole() {
-  if Work.results().problem is some(problem) { fail problem }
+  if Work.first_problem() is some(problem) { fail problem }
   if not Work.is_over() { fail Stopped {} }
 }
 

@@ -13,6 +13,7 @@ import ./layouts
 import ./marks { Marks }
 import ./problems { Problem }
 import ./ranges { FrameSet, Range }
+import ./report { Report }
 import ./schedule
 import ./window
 
@@ -137,24 +138,19 @@ fn run(options: Options) {
   // This is asked before OUT is replaced.
   place = place_for_report(out)
   stopping_cleanly(out, (edit is_replaced) => {
-    report = scan.steady(settings, out, edit is_replaced).text()
+    report = scan.steady(settings, out, edit is_replaced)
     match place {
       :stdout if is_replaced and not tasks.is_canceled() => print_until_signal(report)
-      :stdout => io.with_stdout(print => print(report))
-      :stderr => io.print_error(report.trim_end())
+      :stdout => io.with_stdout(print => report.print(piece => print(piece)))
+      :stderr => report.print(piece => io.print_error(piece.trim_end()))
       :nowhere => {}
     }
   })
 }
 
-// A pipe takes this many bytes all at once or not at all, so a signal can't cut such a write short.
-const pipe_piece_bytes = 4096
-
 // A signal that's caught would have to wait for `io.with_stdout`, whose reader may have stalled.
-fn print_until_signal(report: Str) {
-  for piece in report.bytes.chunks(pipe_piece_bytes) {
-    io.write_stdout(piece) catch io.Error { reason: :canceled, .. } { return }
-  }
+fn print_until_signal(take report: Report) {
+  report.print(piece => io.write_stdout(piece)) catch io.Error { reason: :canceled, .. } {}
 }
 
 // How long a run has to remove its unfinished output, once a signal has told it to stop.

@@ -65,6 +65,28 @@ test "by default, five frames on each side are blended, and ten corrections list
   })
 }
 
+test "a long report is whole and in order, on either stream" with scenarios {
+  // The frames are 60 and 66 by turns, in scenes of two, so each moves by 2 toward the other.
+  var cuts = "", report = "300 frames in 150 scenes\n"
+  for frame in 2..300 by 2 {
+    cuts.add("{frame}\n")
+    report.add("cut at frame {frame} (marked)\n")
+  }
+
+  report.add("largest corrections, in levels:\n    frame      mean     shift      peak\n")
+  for frame in 0..300 {
+    report.add("{"{frame}".pad_start(9)}      2.00     {["+", "-"][frame % 2]}2.00         2\n")
+  }
+
+  with_scan("<B".repeat(150), () => {
+    write_file("cuts", cuts)
+    options = "--width 1 --height 1 -r 1 --cuts cuts --top 300"
+    expect run_command("in out {options}") == CommandResult { stdout: report }
+    expect run_command("in - {options}")
+      == CommandResult { stdout: ">@".repeat(150), stderr: report }
+  })
+}
+
 test "the report stays out of frames that are printed" with scenarios {
   with_scan("ab", () => {
     expect run_command("in - {pair}")

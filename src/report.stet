@@ -16,27 +16,43 @@ pub data Report {
   largest: Largest,
 }
 
-pub fn Report.text(self) -> Text {
-  scene_count = @cuts.size + 1
-  var text =
-    "{@frame_count.with_noun("frame", "frames")} in {scene_count.with_noun("scene", "scenes")}\n"
-  for cut in @cuts { text.add("cut at frame {cut.frame} ({cut.kind.name})\n") }
-  for run in @unrepaired.runs { text.add("not repaired: {run}\n") }
-  if @largest.limit == 0 { return text }
-  listed = @largest.list()
-  if listed.is_empty() { return text + "no frame was changed\n" }
+// A pipe takes this many bytes all at once or not at all, so a signal can't cut such a write short.
+const max_piece_bytes = 4096
 
-  text.add("largest corrections, in levels:\n")
-  text.add(row(["frame", "mean", "shift", "peak"]))
-  for correction in listed {
-    sign = if correction.net < 0 { "-" } else { "+" }
-    shift = "{sign}{@per_pixel(correction.net.abs())}"
-    text.add(row(["{correction.frame}", @per_pixel(correction.total), shift, "{correction.peak}"]))
-  }
+// Passes the report to `write` in pieces of whole lines, so that its text is never all in memory.
+pub fn Report.print<E>(take self, write: fn(Str) fails E) {
+  var piece = ""
+  @each_line(line => {
+    if piece.size + line.size > max_piece_bytes {
+      write(piece)
+      piece.clear()
+    }
 
-  text
+    piece.add(line)
+  })
+
+  write(piece)
 }
 
-fn Report.per_pixel(self, total: Int) -> Text { (F64(total) / F64(@pixel_count)).to_fixed(2) }
+fn Report.each_line<E>(take self, add: fn(Str) fails E) {
+  scene_count = @cuts.size + 1
+  add("{@frame_count.with_noun("frame", "frames")} in {scene_count.with_noun("scene", "scenes")}\n")
+  for cut in @cuts { add("cut at frame {cut.frame} ({cut.kind.name})\n") }
+  for run in @unrepaired.runs { add("not repaired: {run}\n") }
+  if @largest.limit == 0 { return }
+  listed = (take @largest).list()
+  if listed.is_empty() { return add("no frame was changed\n") }
+
+  add("largest corrections, in levels:\n")
+  add(row(["frame", "mean", "shift", "peak"]))
+  for correction in listed {
+    sign = if correction.net < 0 { "-" } else { "+" }
+    shift = "{sign}{per_pixel(correction.net.abs(), @pixel_count)}"
+    mean = per_pixel(correction.total, @pixel_count)
+    add(row(["{correction.frame}", mean, shift, "{correction.peak}"]))
+  }
+}
+
+fn per_pixel(total: Int, pixel_count: Size) -> Text { (F64(total) / F64(pixel_count)).to_fixed(2) }
 
 fn row(cells: [Text]) -> Text { cells.map(cell => cell.pad_start(9)).join(" ") + "\n" }

@@ -187,7 +187,8 @@ pub locked port Work = Schedule {
   add_written,
   written,
   is_over,
-  results,
+  first_problem,
+  take_results,
 }
 
 // This is woken whenever there may be something new to do.
@@ -338,6 +339,7 @@ pub fn Schedule.next_plan(edit self) -> Delivery? {
 }
 
 pub fn Schedule.written(self) -> Size { @progress.written }
+pub fn Schedule.first_problem(self) -> Problem? { @problem }
 
 pub fn Schedule.is_over(self) -> Bool {
   @progress.written == @frame_count or (@problem is not none and @progress.written == @turn_count())
@@ -353,8 +355,9 @@ pub fn Schedule.add_written(edit self, correction: Correction) {
   changed.wake_all()
 }
 
-pub data Results { problem: Problem?, cuts: List<Cut>, unrepaired: FrameSet, largest: Largest }
+pub data Results { cuts: List<Cut>, unrepaired: FrameSet, largest: Largest }
 
-pub fn Schedule.results(self) -> Results {
-  Results { problem: @problem, cuts: @cuts, unrepaired: @unrepaired, largest: @largest }
+// The corrections are moved out, since a copy would double their memory.
+pub fn Schedule.take_results(edit self) -> Results {
+  Results { cuts: @cuts, unrepaired: @unrepaired, largest: replace(edit @largest, Largest.new(0)) }
 }

@@ -90,8 +90,9 @@ test "in whatever order jobs end, a turn gets its own neighbors and cuts, and th
   expected =
     List.filled_by(if is_sound { frame_count } else { max(first_bad - radius, 0) }, at => at)
   expect turns.sorted() == expected and schedule.is_over()
-  expect schedule.results().cuts == cuts
-  expect schedule.largest.list().map(correction => correction.frame) == expected
+  results = schedule.take_results()
+  expect results.cuts == cuts
+  expect results.largest.list().map(correction => correction.frame) == expected
   expect if is_sound {
     schedule.problem is none
   } else {
@@ -138,7 +139,7 @@ test "in whatever order jobs end, marks give the model's cuts, targets and unrep
     }
   }
 
-  results = schedule.results()
+  results = schedule.take_results()
   expect results.cuts == cuts.map(frame => Cut {
     frame,
     kind: if marked_cuts.has(frame) { :marked } else { :detected },
