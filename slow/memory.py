@@ -2,6 +2,7 @@
 # Measures the peak memory of $PROGRAM as the film, the frame and the radius grow, and holds it to
 # rule 7 in NOTES.md. Run it by hand on Linux, in an empty folder with 10 GB free. It takes about
 # two minutes, and the numbers depend a little on the machine.
+import math
 import os
 import random
 import subprocess
@@ -35,6 +36,27 @@ def write_film(width, height, depth, length):
             scan.write(bytes(dark) + grain[2 * number + dark:2 * number + size])
 
 
+def write_widened(width, height, depth, length):
+    """A grainy, flickering scan of 8 bits that's been widened to 16. Nearly every level of a target
+    divides a tie, so a frame's plan is about as large as one can be."""
+    picture = bytes(
+        int(120 + 70 * math.sin(9 * x / width) * math.cos(7 * y / height))
+        for y in range(height) for x in range(width)
+    )
+    size = len(picture)
+    grain = random.randbytes(size + length).translate(bytes(level % 24 for level in range(256)))
+    frame = bytearray(frame_bytes(width, height, depth))
+    with open("scan", "wb") as scan:
+        for number in range(length):
+            gain = random.uniform(0.8, 1.2)
+            lit = picture.translate(bytes(min(int(level * gain), 230) for level in range(256)))
+
+            # No byte's sum carries into the next.
+            total = int.from_bytes(lit, "big") + int.from_bytes(grain[number:number + size], "big")
+            frame[::2] = frame[1::2] = total.to_bytes(size, "big")
+            scan.write(frame)
+
+
 def for_radius(depth, radius):
     """Two histograms for each step, and a few hundred bytes that go with each."""
     return 2 * radius * ((4 << depth) + 512)
@@ -47,13 +69,13 @@ def limit(width, height, depth, radius, cores):
 
 def peak(
     width, height, depth, length, radius=5, cores=4, out="out", is_black=False, marks=(),
-    threshold=100, top=10,
+    threshold=100, top=10, write=write_film,
 ):
     if is_black:
         with open("scan", "wb") as scan:
             scan.truncate(length * frame_bytes(width, height, depth))
     else:
-        write_film(width, height, depth, length)
+        write(width, height, depth, length)
 
     options = f"--width {width} --height {height} --depth {depth} -r {radius}"
     options += f" --cut-threshold {threshold} --top {top}"
@@ -124,3 +146,7 @@ for depth, radii in (
     for radius in radii:
         wide = peak(2048, 1556, depth, 600, radius, is_black=True)
         assert wide <= narrow + for_radius(depth, radius) + 16 * MB + NOISE[depth]
+
+# Plans wait for the one core that writes a stream, beside as many tallies as are ever kept.
+for cores in (1, 4):
+    peak(2048, 1556, 16, 200, 15, cores, "-", write=write_widened)
