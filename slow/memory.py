@@ -1,7 +1,7 @@
 #!/usr/bin/env python3
 # Measures the peak memory of $PROGRAM as the film, the frame and the radius grow, and holds it to
 # rule 7 in NOTES.md. Run it by hand on Linux, in an empty folder with 10 GB free. It takes about
-# two minutes, and the numbers depend a little on the machine.
+# ten minutes, and the numbers depend a little on the machine.
 import math
 import os
 import random
@@ -150,3 +150,11 @@ for depth, radii in (
 # Plans wait for the one core that writes a stream, beside as many tallies as are ever kept.
 for cores in (1, 4):
     peak(2048, 1556, 16, 200, 15, cores, "-", write=write_widened)
+
+# Smaller frames are allowed less, though their plans are as large. Memory levels off after a few
+# hundred of them, once the allocator has its spares.
+for cores in (1, 2, 8):
+    short, long = (
+        peak(1025, 1025, 16, length, 31, cores, "-", write=write_widened) for length in (400, 1200)
+    )
+    assert long <= short + NOISE[16]
