@@ -16,9 +16,10 @@
    no partly written output file, even a hidden one.
 7. However long the film is, memory holds no more than one frame's size, two histograms for each
    step of the radius, and tables of counts: 16 MB, and 12 MB for each core that works (4 MB at up
-   to 10 bits). A histogram takes 4 bytes a level, and 512 more. Only the marks and the report
-   grow with the film, by about 40 bytes for each cut, line or mark in a `--cuts` file, however
-   long a range is. A mark that's given as an option may take about 800.
+   to 10 bits). Above 10 bits, output to a stream may take another 24 MB, and 8 MB for each core
+   that works. A histogram takes 4 bytes a level, and 512 more. Only the marks and the report grow
+   with the film, by about 40 bytes for each cut, listed correction, or line or mark in a `--cuts`
+   file, however long a range is. A mark that's given as an option may take about 800.
 8. Dithering draws no pattern: pixels that tie in both level and surroundings share their levels
    with no streaks, bands or hatching. Take the darker and lighter halves of a rectangle of them, at
    least 128×128. At each offset of up to 8 pixels each way, at most 60% of the pairs are in the

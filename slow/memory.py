@@ -62,9 +62,10 @@ def for_radius(depth, radius):
     return 2 * radius * ((4 << depth) + 512)
 
 
-def limit(width, height, depth, radius, cores):
-    tables = cores * (12 if depth > 10 else 4) * MB
-    return frame_bytes(width, height, depth) + tables + for_radius(depth, radius) + 16 * MB
+def limit(width, height, depth, radius, cores, out):
+    tables = (16 + cores * (12 if depth > 10 else 4)) * MB
+    for_stream = (24 + 8 * cores) * MB if out == "-" and depth > 10 else 0
+    return frame_bytes(width, height, depth) + for_radius(depth, radius) + tables + for_stream
 
 
 def peak(
@@ -97,7 +98,8 @@ def peak(
             time.sleep(0.001)
 
     lines = min(top, length) + (length if threshold < 100 else 0)
-    allowed = limit(width, height, depth, radius, cores) + PER_MARK * len(marks) + PER_LINE * lines
+    allowed = limit(width, height, depth, radius, cores, out)
+    allowed += PER_MARK * len(marks) + PER_LINE * lines
     print(
         f"{width}x{height}, {depth} bits, {length} frames, radius {radius}, {cores} cores,",
         f"{len(marks)} marks, {lines} lines, to {out}: {most / MB:.1f} MB of {allowed / MB:.0f}",
