@@ -1,9 +1,9 @@
 # Notes
 
 ## Open questions
-- Is it right that `--black` can stop a lighter pixel short of its blend? If the blend would take a
-  pixel of 12 down to 7, beside one that's kept at 9, the two would change places and break rule 1.
-  So it stops at 9, the level of that frame's brightest black pixel. Shadows can lose detail there.
+- Should rule 7 allow a few more MB for output to a file? On one core, a grainy scan that's widened
+  from 8 bits to 16 passed the limit by up to 3 MB, at the widest radius that keeps its finer counts
+  (31 at 1025×1025). Keeping fewer of those would cost about a fifth of the speed at such a radius.
 
 ## What must always hold
 1. A darker pixel never ends up brighter than one that was lighter in the same frame.
@@ -99,7 +99,7 @@
   reader has gone. On standard error, such a failure is ignored.
 - A run that a signal stops ends by that signal. If it was saving a file, it first says so, and has
   30 seconds to clean up. It doesn't wait for a flush to end.
-- A signal that comes after OUT is replaced doesn't stop the run, unless its report is held up, but
-  the run still ends by it.
+- After OUT is replaced, a signal still ends the run, and may cut the report short. The run then
+  doesn't say that it was stopped.
 - "OUT was replaced" comes before any other message. It's said even if OUT is new, but never of a
   stream, or for a signal in the last instant, once the report is out and the run is exiting.

@@ -610,6 +610,7 @@ test "black pixels come out as they went in, and still count in the other frames
   (scan, options, expected) = each(
     ("(Pd0Zx(Pd", "--width 3 --black 48", "(Sk0Un(Sk"),
     ("Z01d<Fn)2", "--width 3 --black 48", "]08d4<k)9"),
+    ("PR(*(*", "--width 2 --black 80", "PP(*(*"),
     ("(P$z,T", "--width 2 --bad 1 --black 45", "(P$R,T"),
     ("0!0P0'0V0!0P", "--width 2 --depth 16 --black 10032", "0!0R0'0S0!0R"),
   )
