@@ -1,10 +1,5 @@
 # Notes
 
-## Open questions
-- Should rule 7 allow a few more MB for output to a file? On one core, a grainy scan that's widened
-  from 8 bits to 16 passed the limit by up to 3 MB, at the widest radius that keeps its finer counts
-  (31 at 1025×1025). Keeping fewer of those would cost about a fifth of the speed at such a radius.
-
 ## What must always hold
 1. A darker pixel never ends up brighter than one that was lighter in the same frame.
 2. Each corrected frame's histogram matches its target, count for count. The target is the blend,
@@ -16,10 +11,11 @@
    no partly written output file, even a hidden one.
 7. However long the film is, memory holds no more than one frame's size, two histograms for each
    step of the radius, and tables of counts: 16 MB, and 12 MB for each core that works (4 MB at up
-   to 10 bits). Above 10 bits, output to a stream may take another 24 MB, and 8 MB for each core
-   that works. A histogram takes 4 bytes a level, and 512 more. Only the marks and the report grow
-   with the film, by about 40 bytes for each cut, listed correction, or line or mark in a `--cuts`
-   file, however long a range is. A mark that's given as an option may take about 800.
+   to 10 bits). Above 10 bits, output to a file may take another 4 MB, and output to a stream
+   another 24 MB, and 8 MB for each core that works. A histogram takes 4 bytes a level, and 512
+   more. Only the marks and the report grow with the film, by about 40 bytes for each cut, listed
+   correction, or line or mark in a `--cuts` file, however long a range is. A mark that's given as
+   an option may take about 800.
 8. Dithering draws no pattern: pixels that tie in both level and surroundings share their levels
    with no streaks, bands or hatching. Take the darker and lighter halves of a rectangle of them, at
    least 128×128. At each offset of up to 8 pixels each way, at most 60% of the pairs are in the
