@@ -24,6 +24,22 @@ test "by default, five frames on each side are blended, and ten corrections list
   })
 }
 
+test "an option that takes one value keeps its last" with scenarios {
+  with_scan("0<0<0", () => {
+    result = run_command("in - --width 1 --height 1 -r 4 --radius 1")
+    expect result.exit_code == 0 and result.stdout == "46664" and result.stderr.contains("scene")
+  })
+}
+
+test "equal pixels are ranked by their surroundings, which repeat the frame's edge" with scenarios {
+  with_scan("zPPPPP(P<(28>DPVbz", () => {
+    result = run_command("in - --width 3 --height 3 -r 1 --cut-threshold 100")
+    expect result.exit_code == 0
+      and result.stdout == `zVPRLJ(H9(5@DHPT\z`
+      and result.stderr.contains("scene")
+  })
+}
+
 test "a flat frame is shared between two levels, and is then steady" with scenarios {
   with_scan("A".repeat(3 * 720) + "D".repeat(720), () => {
     report = """

@@ -11,6 +11,22 @@ test "a leap is detected as a cut if it reaches the threshold" with scenarios {
   })
 }
 
+test "by default, a leap of a quarter of the range is a cut, and one level less isn't"
+    with scenarios {
+  with_scan(`!a"%`, () => {
+    report = """
+      4 frames in 2 scenes
+      cut at frame 1 (detected)
+      {heading}
+              1     21.00    -21.00        21
+              2     17.00    +17.00        17
+              3      1.00     -1.00         1
+
+      """
+    expect run_command("in out --width 1 --height 1 -r 1") == CommandResult { stdout: report }
+  })
+}
+
 test "a flash is a scene of its own, and isn't corrected" with scenarios {
   with_scan("06z06", () => {
     report = """

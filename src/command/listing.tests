@@ -24,6 +24,28 @@ test "marks in the file add to those in options, and can keep a flash of lightni
   })
 }
 
+test "a list may have a byte order mark, lines that end in CR, and a cut at frame 0"
+    with scenarios {
+  with_scan("03zzzzz!$", () => {
+    write_file("marks", "\u{feff}0\rbad 2-5\r4\r7")
+    report = """
+      9 frames in 3 scenes
+      cut at frame 4 (marked)
+      cut at frame 7 (marked)
+      not repaired: 3-4
+      {heading}
+              2     71.00    -71.00        71
+              0      1.00     +1.00         1
+              1      1.00     -1.00         1
+              7      1.00     +1.00         1
+              8      1.00     -1.00         1
+
+      """
+    expect run_command("in out --width 1 --height 1 -r 1 --cuts marks")
+      == CommandResult { stdout: report }
+  })
+}
+
 test "a second list of cuts adds to the first, which OUT can't overwrite" with scenarios {
   with_scan([10, 10, 60, 60], () => {
     write_file("a", "2\n")

@@ -1,4 +1,5 @@
 // Scans, options and marks that are refused.
+import io
 import server/scenarios { CommandResult, read_file_bytes, run_command, write_file }
 import ../main { pair, pulse, refusal, with_scan }
 import ../marks
@@ -31,6 +32,45 @@ test "a scan that doesn't fit the format is refused, and the old output is kept"
     expect run_command("in out --width 1 --height 1 --depth 10 -r 0")
       == refusal(1, "frame 2 has level 1024, which is too high for --depth")
     expect read_file_bytes("out") == "old".bytes
+  })
+}
+
+test "a refusal prints no frame, and leaves no file" with scenarios {
+  (name, scan, arguments, expected) = each(
+    (
+      "scan",
+      "abcdef",
+      "- --width 2 --height 2",
+      refusal(
+        1,
+        "the scan's 6 bytes aren't whole frames of 4: check --width, --height and --depth",
+      ),
+    ),
+    (
+      "scan",
+      "0?0@0?",
+      "out --width 1 --height 1 --depth 14 --hold 1",
+      refusal(1, "frame 1 has level 16432, which is too high for --depth"),
+    ),
+    (
+      "reel.saving~",
+      "abc",
+      "out --width 1 --height 1",
+      refusal(2, "the scan is an unfinished output, which saving may remove: rename it"),
+    ),
+    (
+      "scan",
+      "abc",
+      "missing/out --width 1 --height 1",
+      refusal(3, "can't write the output: \"missing/out\": no such file or folder"),
+    ),
+  )
+
+  with_scan([], () => {
+    write_file(name, scan)
+    names = io.list_names(".")
+    expect run_command("{name} {arguments}") == expected
+    expect io.list_names(".") == names
   })
 }
 
