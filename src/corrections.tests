@@ -12,7 +12,7 @@ test "the measure agrees with comparing the pixels" (seed: Int, depth: Depth) {
   dealt = samples.deal(format, levels, after, samples.random_sizes(edit rng, format))
   moves = List.filled_by(30, at => dealt[at] - levels[at])
   distances = moves.map(move => move.abs())
-  (splits, _) = samples.split(format, levels, after, sizes.for_format(format))
+  splits = samples.split(format, levels, after, sizes.for_format(format)).splits
   correction = measure(7, before, after, splits)
   expect correction.total == distances.sum() and correction.net == moves.sum()
   expect correction.peak == distances.max() and correction.frame == 7

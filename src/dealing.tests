@@ -114,15 +114,12 @@ test "clipped areas that are spread over many levels match the model" (seed: Int
 fn deal_by(width: Int, levels: [Int], target_levels: [Int], spoil: fn(edit Splits)) -> List<u8> {
   format = Format { width, height: levels.size / width, depth: 8 }
   (frame, target) = (samples.encode(8, levels), samples.histogram_of(8, target_levels))
-  var splits = samples.split(format, levels, target, sizes.for_format(format)).0, out = List<u8>()
+  var splits = samples.split(format, levels, target, sizes.for_format(format)).splits
+  var out = List<u8>()
   spoil(edit splits)
-  reading =
-    strips.read_first(format, 1, (at, edit into) => samples.fetch(frame, at, edit into), _ => {})
-  Plan.new(reading, splits, target).carry_out(
-    (at, edit into) => samples.fetch(frame, at, edit into),
-    (_, bytes) => out.extend(bytes),
-  )
-
+  reading = strips.read_first(format, 1, samples.fetcher(frame), _ => {})
+  Plan.new(reading, splits, target)
+    .carry_out(samples.fetcher(frame), (_, bytes) => out.extend(bytes))
   out
 }
 

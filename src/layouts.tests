@@ -5,12 +5,7 @@ const side = 256
 
 fn Layout.of_frame(format: Format, frame: [u8]) -> Layout {
   var meter = Meter.new(format)
-  _ = strips.read_first(
-    format,
-    7,
-    (at, edit into) => samples.fetch(frame, at, edit into),
-    strip => meter.add(strip),
-  )
+  _ = strips.read_first(format, 7, samples.fetcher(frame), strip => meter.add(strip))
   meter.finish()
 }
 

@@ -8,6 +8,7 @@ import ./model
 import ./ranges { FrameSet, Range }
 import ./sizes { Sizes }
 import ./splitting { Splits }
+import ./strips { Reading }
 import ./surveys
 
 pub fn encode(depth: Depth, levels: [Int]) -> List<u8> {
@@ -110,8 +111,10 @@ pub fn frame_set(numbers: [Int]) -> FrameSet {
   FrameSet.of(numbers.map(number => Range { first: number, last: number }))
 }
 
-// Reads from a frame that's in memory.
-pub fn fetch(frame: [u8], at: Size, edit into: [u8]) { into.copy_from(frame[at..at + into.size]) }
+// Returns a `fetch` that reads from a frame that's in memory.
+pub fn fetcher(frame: [u8]) -> fn(Size, edit [u8]) { fetch(frame, _, _) }
+
+fn fetch(frame: [u8], at: Size, edit into: [u8]) { into.copy_from(frame[at..at + into.size]) }
 
 // Any way of dividing the work, with tables that are small enough for a test.
 pub fn random_sizes(edit rng: random.Rng, format: Format) -> Sizes {
@@ -123,33 +126,30 @@ pub fn random_sizes(edit rng: random.Rng, format: Format) -> Sizes {
   }
 }
 
-// Returns a frame's splits, and whether finding them read the frame again.
-pub fn split(format: Format, levels: [Int], target: Histogram, sizes: Sizes) -> (Splits, Bool) {
+// `was_read_again` says whether finding the splits took another reading.
+pub data SplitFrame { splits: Splits, reading: Reading, was_read_again: Bool }
+
+pub fn split(format: Format, levels: [Int], target: Histogram, sizes: Sizes) -> SplitFrame {
   frame = encode(format.depth, levels)
-  survey = surveys.survey(format, sizes, [], (at, edit into) => fetch(frame, at, edit into))
-  var was_read = false
+  survey = surveys.survey(format, sizes, [], fetcher(frame))
+  var was_read_again = false
   splitter = splitting.begin(survey.tally, survey.tally.histogram(), target)
   splits = splitter.finish(survey.reading, target, sizes, (at, edit into) => {
-    was_read = true
+    was_read_again = true
     fetch(frame, at, edit into)
   })
 
-  (splits, was_read)
+  SplitFrame { splits, reading: survey.reading, was_read_again }
 }
 
 // Gives a frame in memory any target, which a film can't. Whatever else the test looks at, the
 // frame's order has to be kept, and its target met.
 pub fn deal(format: Format, levels: [Int], target: Histogram, sizes: Sizes) -> List<Int> {
   frame = encode(format.depth, levels)
-  survey = surveys.survey(format, sizes, [], (at, edit into) => fetch(frame, at, edit into))
-  splits = splitting.begin(survey.tally, survey.tally.histogram(), target)
-    .finish(survey.reading, target, sizes, (at, edit into) => fetch(frame, at, edit into))
-
+  SplitFrame { splits, reading, .. } = split(format, levels, target, sizes)
   var out = List.filled(frame.size, u8(0))
-  Plan.new(survey.reading, splits, target).carry_out(
-    (at, edit into) => fetch(frame, at, edit into),
-    (at, bytes) => out[at..at + bytes.size].copy_from(bytes),
-  )
+  Plan.new(reading, splits, target)
+    .carry_out(fetcher(frame), (at, bytes) => out[at..at + bytes.size].copy_from(bytes))
 
   dealt = decode(format.depth, out)
   expect model.keeps_order(levels, dealt)

@@ -13,20 +13,41 @@ fn level_of(number: Int, leaps: [Int]) -> Int {
 }
 
 fn survey_of(level: Int) -> Outcome {
-  frame = [u8(level)]
-  survey = surveys.survey(
-    format,
-    sizes.for_format(format),
-    [],
-    (at, edit into) => samples.fetch(frame, at, edit into),
-  )
-
+  survey = surveys.survey(format, sizes.for_format(format), [], samples.fetcher([u8(level)]))
   notes = Notes { reading: survey.reading, tally: none }
   :surveyed(Surveyed {
     histogram: Frozen.of(survey.tally.histogram()),
     layout: survey.layout,
     notes,
   })
+}
+
+// Acts as the workers, whose jobs end in a random order, until they've been told to stop.
+fn Schedule.run_jobs(
+  edit self,
+  edit rng: random.Rng,
+  survey: fn(Size) -> Outcome,
+  correct: fn(Turn) -> Correction,
+) {
+  var running = List<Job>(), is_stopped = false
+  loop {
+    while not is_stopped and running.size < @worker_count and @next_job() is some(job) {
+      if job is :stop { is_stopped = true } else { running.push(job) }
+    }
+
+    expect @summaries.size <= 2 * @settings.radius + @worker_count + 1
+    if running.is_empty() { break }
+    match running.remove(rng.below(running.size)) {
+      :survey(number) => @add_survey(number, survey(number))
+      :correct(turn) => {
+        expect not @is_over()
+        @add_written(correct(turn))
+      }
+      :stop => panic("that isn't run")
+    }
+  }
+
+  expect is_stopped and @is_over()
 }
 
 type Few = Int where 1 <= it <= 5
@@ -38,7 +59,7 @@ test "in whatever order jobs end, a turn gets its own neighbors and cuts, and th
   worker_count: Few,
   reach: Few,
 ) {
-  var rng = random.new(seed), running = List<Job>(), turns = List<Int>(), is_stopped = false
+  var rng = random.new(seed), turns = List<Int>()
   (radius, first_bad) = (reach - 1, rng.below(2 * frame_count))
   var marks = List<Size>(), leaps = List<Int>(), cuts = List<Cut>()
   for frame in 0..frame_count {
@@ -52,44 +73,32 @@ test "in whatever order jobs end, a turn gets its own neighbors and cuts, and th
 
   settings = Settings { radius, marked_cuts: Set.of(marks), cut_threshold: 25, top: frame_count }
   var schedule = Schedule.new(settings, frame_count, worker_count)
-  while not is_stopped or not running.is_empty() {
-    while not is_stopped and running.size < worker_count and schedule.next_job() is some(job) {
-      if job is :stop { is_stopped = true } else { running.push(job) }
-    }
-
-    expect schedule.summaries.size <= 2 * radius + worker_count + 1
-    expect is_stopped or not running.is_empty()
-    if running.is_empty() { break }
-    match running.remove(rng.below(running.size)) {
-      :survey(number) => schedule.add_survey(
-        number,
-        if number < first_bad {
-          survey_of(level_of(number, leaps))
-        } else {
-          :failed(:changed(number))
-        },
-      )
-      :correct(turn) => {
-        scene_start = cuts.last_where(cut => cut.frame <= turn.number)?.frame else 0
-        scene_end = cuts.first_where(cut => cut.frame > turn.number)?.frame else frame_count
-        first = max(turn.number - radius, scene_start)
-        end = min(turn.number + radius + 1, scene_end)
-        expect turn.summaries.map(summary => samples.levels_of(summary.histogram.value)[0])
-          == List.filled_by(end - first, at => level_of(first + at, leaps))
-        expect turn.summaries.map(summary => summary.follows_cut)
-          == List.filled_by(end - first, at => cuts.any(cut => cut.frame == first + at))
-        expect turn.center == turn.number - first
-        turns.push(turn.number)
-        schedule.add_written(Correction { frame: turn.number, total: 1, net: 1, peak: 1 })
-      }
-      :stop => panic("that isn't run")
-    }
-  }
+  schedule.run_jobs(
+    edit rng,
+    number => if number < first_bad {
+      survey_of(level_of(number, leaps))
+    } else {
+      :failed(:changed(number))
+    },
+    turn => {
+      scene_start = cuts.last_where(cut => cut.frame <= turn.number)?.frame else 0
+      scene_end = cuts.first_where(cut => cut.frame > turn.number)?.frame else frame_count
+      first = max(turn.number - radius, scene_start)
+      end = min(turn.number + radius + 1, scene_end)
+      expect turn.summaries.map(summary => samples.levels_of(summary.histogram.value)[0])
+        == List.filled_by(end - first, at => level_of(first + at, leaps))
+      expect turn.summaries.map(summary => summary.follows_cut)
+        == List.filled_by(end - first, at => cuts.any(cut => cut.frame == first + at))
+      expect turn.center == turn.number - first
+      turns.push(turn.number)
+      Correction { frame: turn.number, total: 1, net: 1, peak: 1 }
+    },
+  )
 
   is_sound = first_bad >= frame_count
   expected =
     List.filled_by(if is_sound { frame_count } else { max(first_bad - radius, 0) }, at => at)
-  expect turns.sorted() == expected and schedule.is_over()
+  expect turns.sorted() == expected
   results = schedule.take_results()
   expect results.cuts == cuts
   expect results.largest.list().map(correction => correction.frame) == expected
@@ -106,7 +115,7 @@ test "in whatever order jobs end, marks give the model's cuts, targets and unrep
   worker_count: Few,
   reach: Few,
 ) {
-  var rng = random.new(seed), running = List<Job>(), levels = List<Int>(), is_stopped = false
+  var rng = random.new(seed), levels = List<Int>()
   for _ in 0..frame_count { levels.push(rng.below(110)) }
   (radius, marked) = (reach - 1, samples.random_marks(edit rng, frame_count))
   marked_cuts = [rng.below(frame_count), rng.below(frame_count)]
@@ -123,21 +132,15 @@ test "in whatever order jobs end, marks give the model's cuts, targets and unrep
   cuts = model.find_cuts(levels, settings.cut_threshold, marked_cuts, marked)
   pictures: List<List<Int>> = levels.map(level => List.filled(1, level))
   var schedule = Schedule.new(settings, frame_count, worker_count)
-  while not schedule.is_over() {
-    while not is_stopped and running.size < worker_count and schedule.next_job() is some(job) {
-      if job is :stop { is_stopped = true } else { running.push(job) }
-    }
-
-    match running.remove(rng.below(running.size)) {
-      :survey(number) => schedule.add_survey(number, survey_of(levels[number]))
-      :correct(turn) => {
-        expect samples.levels_of(window.target(turn.summaries, turn.center, radius))
-          == model.target(pictures, turn.number, radius, cuts, marked)
-        schedule.add_written(Correction { frame: turn.number, total: 0, net: 0, peak: 0 })
-      }
-      :stop => panic("that isn't run")
-    }
-  }
+  schedule.run_jobs(
+    edit rng,
+    number => survey_of(levels[number]),
+    turn => {
+      expect samples.levels_of(window.target(turn.summaries, turn.center, radius))
+        == model.target(pictures, turn.number, radius, cuts, marked)
+      Correction { frame: turn.number, total: 0, net: 0, peak: 0 }
+    },
+  )
 
   results = schedule.take_results()
   expect results.cuts == cuts.map(frame => Cut {

@@ -12,7 +12,7 @@ fn scan(format: Format, strip_height: Int, levels: [Int]) -> (List<(Int, Int)>, 
   var strip = Strip.new(format, strip_height)
   for top in 0..format.height by strip_height {
     bottom = min(top + strip_height, format.height)
-    strip.load(top, bottom, (at, edit into) => samples.fetch(frame, at, edit into))
+    strip.load(top, bottom, samples.fetcher(frame))
     for at in 0..strip.pixel_count() by max_size {
       span.load(strip, at)
       for x in 0..span.size { keys.push((span.levels[x], span.sums[x])) }

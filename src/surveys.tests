@@ -6,7 +6,7 @@ import ./samples
 
 fn survey_of(format: Format, levels: [Int], sizes: Sizes) -> Survey {
   frame = samples.encode(format.depth, levels)
-  survey(format, sizes, [9; 300], (at, edit into) => samples.fetch(frame, at, edit into))
+  survey(format, sizes, [9; 300], samples.fetcher(frame))
 }
 
 fn histogram_of(depth: Depth, levels: [Int]) -> histograms.Histogram {
