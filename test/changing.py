@@ -2,13 +2,16 @@
 # Changes the scan while the built program reads it, and expects the run to fail.
 import itertools
 import os
+import random
 import signal
-import subprocess
-import time
 
-# Small frames of 16 bits are slow for their size. These are also far more than a pipe holds.
-FRAME, LENGTH = 32 * 32 * 2, 3000
-OPTIONS = "--width 32 --height 32 --depth 16 --radius 1".split()
+from program import (
+    OUTS, SLOW_FRAME_BYTES, SLOW_OPTIONS, encode, holds_old, make_outs, save_old, start, wait_until,
+    write_file,
+)
+
+# These frames are far more than a pipe holds.
+FRAME, LENGTH = SLOW_FRAME_BYTES, 3000
 
 # Each change is at a frame that's done, or at one that hasn't been read yet.
 CHANGES = {
@@ -30,18 +33,14 @@ def has_begun_a_draft():
 
 def run_and_change(out, change):
     """Makes the change once the first frame has been written."""
-    with open("scan", "wb") as scan:
-        scan.write(b"\7" * (LENGTH * FRAME))
+    write_file("scan", b"\7" * (LENGTH * FRAME))
     os.utime("scan", (0, 0))  # So the change shows, however coarse the disk's clock is.
 
-    command = [os.environ["PROGRAM"], "scan", out, *OPTIONS]
-    env = {**os.environ, "STET_CORES": "2"}
-    with subprocess.Popen(command, stdout=subprocess.PIPE, stderr=subprocess.PIPE, env=env) as run:
+    with start(f"scan {out} {SLOW_OPTIONS} --radius 1", cores=2) as run:
         if out == "-":
             run.stdout.read(FRAME)
-        while out != "-" and not has_begun_a_draft():
-            assert run.poll() is None, "the run ended before the scan could be changed"
-            time.sleep(0.001)
+        else:
+            wait_until(run, has_begun_a_draft)
 
         run.send_signal(signal.SIGSTOP)
         with open("scan", "r+b") as scan:
@@ -51,19 +50,37 @@ def run_and_change(out, change):
         return run.stderr.read().decode(), run.wait()
 
 
-os.mkdir("folder")
-os.symlink("folder/out", "link")
-wrong = []
-for out, (name, change) in itertools.product(("-", "folder/out", "link"), CHANGES.items()):
-    with open("folder/out", "w") as file:
-        file.write("old")
+def change_between_readings(depth):
+    """Changes a frame that's large enough to be read in many strips, after its first reading."""
+    width, height = 1283, 821
+    frames = [random.choices(range(2, 1 << depth), k=width * height) for _ in range(3)]
+    write_file("scan", encode(depth, frames))
 
+    # Frame 1 has been surveyed once frame 0 begins to come, and isn't dealt until that has gone.
+    with start(f"scan - --width {width} --height {height} --depth {depth} --radius 1") as run:
+        run.stdout.read(1)
+        with open("scan", "r+b") as scan:
+            scan.seek(len(encode(depth, [frames[0], frames[1][:5]])))
+            scan.write(encode(depth, [[1]]))
+        run.stdout.read()
+        return run.stderr.read().decode(), run.wait()
+
+
+random.seed(1)
+for depth in (8, 12, 16):
+    ending = change_between_readings(depth)
+    assert ending == ("steady: frame 1 changed while the scan was being read\n", 1), (depth, ending)
+
+make_outs()
+wrong = []
+for out, (name, change) in itertools.product(("-", *OUTS), CHANGES.items()):
+    save_old()
     message = "the scan changed while it was being read"
     if name == "the last frame is cut off":
         message = f"frame {LENGTH - 1} changed while the scan was being read"
 
     ending = run_and_change(out, change)
-    is_kept = os.listdir("folder") == ["out"] and os.path.getsize("folder/out") == len("old")
+    is_kept = os.listdir("folder") == ["out"] and holds_old()
     if ending != (f"steady: {message}\n", 1) or not is_kept:
         wrong.append(f"to {out}, {name}: exit code {ending[1]}")
 

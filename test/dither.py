@@ -3,9 +3,9 @@
 # and knows nothing of how tied pixels are ordered.
 import array
 import itertools
-import os
 import random
-import subprocess
+
+from program import decode, encode, steady, write_file
 
 REACH, BLOCK = 8, 32
 
@@ -15,13 +15,9 @@ OFFSETS = [(x, y) for y in range(REACH + 1) for x in range(-REACH, REACH + 1) if
 
 def steady_first(first, second, width, depth):
     """Returns the rows of the first of two frames, which moves a third of the way to the second."""
-    kind = "B" if depth == 8 else "H"
-    with open("scan", "wb") as scan:
-        array.array(kind, first + second).tofile(scan)
-
+    write_file("scan", encode(depth, [first, second]))
     options = f"--width {width} --height {len(first) // width} --depth {depth} --cut-threshold 100"
-    command = [os.environ["PROGRAM"], "scan", "-", "-r", "1", *options.split()]
-    film = array.array(kind, subprocess.run(command, capture_output=True, check=True).stdout)
+    film = decode(depth, steady("-", f"{options} -r 1")[0])
     return [film[at:at + width] for at in range(0, len(first), width)]
 
 

@@ -7,7 +7,8 @@ import random
 import resource
 import shutil
 import signal
-import subprocess
+
+from program import run, write_file
 
 LENGTH = 200_000
 SCENE_LENGTH = 10
@@ -36,22 +37,20 @@ def seconds_for(extreme="", limit=resource.RLIM_INFINITY):
         options += " --cut-threshold 100"
 
     before = used_seconds()
-    run = subprocess.run(
-        [os.environ["PROGRAM"], "scan", "out", *options.split()],
-        stdout=subprocess.DEVNULL,
-        env={**os.environ, "STET_CORES": "1"},
-        preexec_fn=lambda: resource.setrlimit(resource.RLIMIT_CPU, (limit, limit)),
+    ended = run(
+        f"scan out {options}",
+        cores=1,
+        prepare=lambda: resource.setrlimit(resource.RLIMIT_CPU, (limit, limit)),
     )
-    if run.returncode == -signal.SIGKILL:
+    if ended.returncode == -signal.SIGKILL:
         return None
 
-    assert run.returncode == 0, options
+    assert ended.returncode == 0, (options, ended.stderr)
     return used_seconds() - before
 
 
 random.seed(1)
-with open("scan", "wb") as scan:
-    scan.write(random.randbytes(16 * LENGTH))
+write_file("scan", random.randbytes(16 * LENGTH))
 with open("cuts", "w") as cuts:
     cuts.writelines(f"{frame}\n" for frame in range(0, LENGTH, SCENE_LENGTH))
 

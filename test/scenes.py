@@ -1,12 +1,12 @@
 #!/usr/bin/env python3
 # Compares every pixel and the report with a plain version, on large frames that have clipped
 # highlights and shadows, cuts and marks. It calls none of the program's code.
-import array
 import itertools
 import math
-import os
 import random
-import subprocess
+
+import plain
+from program import encode, steady, write_file
 
 WIDTH, HEIGHT = 811, 547
 PIXELS = WIDTH * HEIGHT
@@ -58,12 +58,7 @@ def shuffled(count, key):
 
 def rank_pixels(frame, targets):
     """Returns each pixel's rank, by level and then surroundings, with ties dithered."""
-    across = []
-    for y in range(HEIGHT):
-        row = frame[y * WIDTH:(y + 1) * WIDTH]
-        across += map(sum, zip(row[:1] + row[:-1], row, row[1:] + row[-1:]))
-    above, below = across[:WIDTH] + across[:-WIDTH], across[WIDTH:] + across[-WIDTH:]
-    keys = [own << 20 | a + b + c - own for a, b, c, own in zip(above, across, below, frame)]
+    keys = [own << 20 | around for own, around in zip(frame, plain.surroundings(frame, WIDTH))]
 
     ranks, first = [0] * PIXELS, 0
     order = sorted(range(PIXELS), key=keys.__getitem__)
@@ -92,50 +87,26 @@ def blend(in_order, number, radius, bad, held):
     return [(2 * weighted + total) // (2 * total) for weighted in sums]
 
 
-def list_corrections(before, after):
-    rows = []
-    for number, (old, new) in enumerate(zip(before, after)):
-        moves = [b - a for a, b in zip(old, new)]
-        rows.append((-sum(map(abs, moves)), number, sum(moves), max(map(abs, moves))))
-    return "".join(
-        f"{number:9} {-total / PIXELS:9.2f} {net / PIXELS:+9.2f} {peak:9}\n"
-        for total, number, net, peak in sorted(rows)
-        if total != 0
-    )
-
-
 def check(depth, runs):
-    def encode(film):
-        return b"".join(array.array("B" if depth == 8 else "H", frame).tobytes() for frame in film)
-
     frames = [make_frame(depth, picture, gain) for picture, gain in SHOTS]
-    with open("scan", "wb") as scan:
-        scan.write(encode(frames))
+    write_file("scan", encode(depth, frames))
 
     in_order, numbers = list(map(sorted, frames)), range(len(frames))
     blends = [[blend(in_order, number, *run) for number in numbers] for run in runs]
     ranks = list(map(rank_pixels, frames, zip(*blends)))
     for (radius, bad, held), targets in zip(runs, blends):
         dealt = [[target[rank] for rank in own] for target, own in zip(targets, ranks)]
-        expected = encode(dealt)
-        heading = "largest corrections, in levels:\n    frame      mean     shift      peak\n"
+        expected = encode(depth, dealt)
         unrepaired = "not repaired: 5\n" if 5 in bad else ""
-        report = CUTS + unrepaired + heading + list_corrections(frames, dealt)
+        report = CUTS + unrepaired + plain.list_corrections(frames, dealt)
 
-        options = f"--width {WIDTH} --height {HEIGHT} --depth {depth} -r {radius} --cut 5".split()
-        options += [f"--bad={frame}" for frame in bad] + [f"--hold={frame}" for frame in held]
-        for out, cores in itertools.product(("out", "-"), ("1", "4")):
+        options = f"--width {WIDTH} --height {HEIGHT} --depth {depth} -r {radius} --cut 5"
+        options += "".join(f" --bad={frame}" for frame in bad)
+        options += "".join(f" --hold={frame}" for frame in held)
+        for out, cores in itertools.product(("out", "-"), (1, 4)):
             case = f"depth {depth}, radius {radius}, {cores} cores, to {out}"
-            command = [os.environ["PROGRAM"], "scan", out, *options]
-            env = {**os.environ, "STET_CORES": cores}
-            run = subprocess.run(command, capture_output=True, env=env)
-            assert run.returncode == 0, f"{case}: {run.stderr}"
-            if out == "-":
-                written, printed = run.stdout, run.stderr
-            else:
-                with open(out, "rb") as file:
-                    written, printed = file.read(), run.stdout
-            assert printed.decode() == report, f"{case}: expected {report!r}, got {printed}"
+            written, printed = steady(out, options, cores)
+            assert printed == report, f"{case}: expected {report!r}, got {printed!r}"
             assert written == expected, f"{case}: wrong pixels"
 
 
