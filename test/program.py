@@ -83,6 +83,12 @@ def decode(depth, film):
     return array.array("B" if depth == 8 else "H", film)
 
 
+def write_slow_scan():
+    """A whole run on this scan, with SLOW_OPTIONS, would take seconds."""
+    with open("scan", "wb") as scan:
+        scan.truncate(30_000 * SLOW_FRAME_BYTES)
+
+
 def make_outs():
     os.mkdir("folder")
     os.symlink("folder/out", "link")

@@ -8,26 +8,25 @@ import socket
 import subprocess
 import tty
 
-FRAMES = bytes([17, 57, 20, 60, 17, 57])
-OPTIONS = "--width 2 --height 1 -r 1"
-REPORT = b"""3 frames in 1 scene
-largest corrections, in levels:
-    frame      mean     shift      peak
+import program
+from plain import HEADING
+from program import PULSE, PULSE_OPTIONS, STEADIED, in_shell, read_file, write_file
+
+REPORT = f"""3 frames in 1 scene
+{HEADING}\
         1     10.00    -10.00        10
         0      7.00     +7.00         7
         2      7.00     +7.00         7
-"""
+""".encode()
 
 KINDS = ("named file", "removed file", "pipe", "named pipe", "socket", "terminal")
-NAMES = {"stdout": ["-", "/dev/stdout", "/dev/fd/1", "link"], "stderr": ["/dev/stderr"]}
+NAMES = {
+    "stdout": ["-", "/dev/stdout", "/dev/./stdout", "/dev/fd/1", "link"],
+    "stderr": ["/dev/stderr"],
+}
+
 os.symlink("/dev/stdout", "link")
-with open("scan", "wb") as scan:
-    scan.write(bytes([10, 50, 30, 70, 10, 50]))
-
-
-def read_file(name):
-    with open(name, "rb") as file:
-        return file.read()
+write_file("scan", PULSE)
 
 
 def type_in(line):
@@ -75,8 +74,7 @@ def run(kind, out, joined, options):
     """Returns the exit code, and all that reached the sink and each stream that isn't joined."""
     reader, writer = open_sink(kind)
     streams = {name: writer if name in joined else subprocess.PIPE for name in NAMES}
-    command = [os.environ["PROGRAM"], "scan", out.format(writer), *options.split()]
-    ended = subprocess.run(command, pass_fds=[writer], **streams)
+    ended = program.run(f"scan {out.format(writer)} {options}", pass_fds=[writer], **streams)
     os.close(writer)
     received = drain(reader)
     if kind == "named file":
@@ -89,8 +87,8 @@ def run(kind, out, joined, options):
 def after_success(kind, joined):
     for name in ("stdout", "stderr"):
         if name not in joined:
-            return 0, {"sink": FRAMES, name: REPORT}
-    return 0, {"sink": FRAMES + REPORT if kind == "terminal" else FRAMES}
+            return 0, {"sink": STEADIED, name: REPORT}
+    return 0, {"sink": STEADIED + REPORT if kind == "terminal" else STEADIED}
 
 
 def after_failure(joined):
@@ -100,21 +98,24 @@ def after_failure(joined):
 
 wrong = []
 for line in ("nohup {} > out", "{} > out 2>&1", "{} 2>&1 | cat > out", "{} > out 2> out"):
-    code = type_in(line.format(f'"$PROGRAM" scan - {OPTIONS}'))
-    if (code, read_file("out")) != (0, FRAMES):
+    code = type_in(line.format(in_shell(f"scan - {PULSE_OPTIONS}")))
+    if (code, read_file("out")) != (0, STEADIED):
         wrong.append(f"{line}: exit code {code}, and {len(read_file('out'))} bytes")
 
 for kind, joined in itertools.product(KINDS, ([], ["stdout"], ["stderr"], ["stdout", "stderr"])):
     if not joined and kind in ("removed file", "socket"):
         # These can only be written as a standard stream.
-        assert run(kind, "/dev/fd/{}", joined, OPTIONS)[0] == 3
+        assert run(kind, "/dev/fd/{}", joined, PULSE_OPTIONS)[0] == 3
         continue
 
     outs = ["/dev/fd/{}"] + [out for name in joined for out in NAMES[name]]
     if kind.startswith("named"):
         outs.append("sink")
 
-    endings = {OPTIONS: after_success(kind, joined), f"{OPTIONS} --cut 3": after_failure(joined)}
+    endings = {
+        PULSE_OPTIONS: after_success(kind, joined),
+        f"{PULSE_OPTIONS} --cut 3": after_failure(joined),
+    }
     for out, options in itertools.product(outs, endings):
         if (ending := run(kind, out, joined, options)) != endings[options]:
             wrong.append(f"{out} {options}, with {joined} to a {kind}: {ending}")

@@ -9,80 +9,57 @@ import os
 import random
 import select
 import signal
-import subprocess
-import time
 
-SCAN = bytes([10, 50, 30, 70, 10, 50])
-OLD, NEW = b"old", bytes([17, 57, 20, 60, 17, 57])
-OUTS = ("folder/out", "link")
+import program
+from program import (
+    OLD, OUTS, PULSE, PULSE_OPTIONS, STEADIED, STOP_SIGNALS, STOPPED, make_outs, read_file,
+    save_old, wait_until, write_file,
+)
+
 RENAME = "?renameat,renameat2"
-SIGNALS = (signal.SIGINT, signal.SIGTERM, signal.SIGHUP)
-STOPPED = "steady: the run was stopped\n"
-FAILED = 'steady: can\'t write the output: "folder/out": the system reported an error\n'
-REPLACED = "steady: OUT was replaced\n"
+FAILED = b'steady: can\'t write the output: "folder/out": the system reported an error\n'
+REPLACED = b"steady: OUT was replaced\n"
 
-os.mkdir("folder")
-os.symlink("folder/out", "link")
-with open("scan", "wb") as scan:
-    scan.write(SCAN)
+make_outs()
+write_file("scan", PULSE)
 
 
-def restore_signals():  # A script that runs in the background may be ignoring these.
-    for number in SIGNALS:
-        signal.signal(number, signal.SIG_DFL)
-
-
-def start(out, injection=None, arguments="scan --width 2 --height 1 -r 1", stdout=subprocess.PIPE):
-    with open("folder/out", "wb") as old, open("calls", "w"):
-        old.write(OLD)
-
+def start(out, injection=None, arguments=f"scan {PULSE_OPTIONS}", **options):
+    save_old()
+    write_file("calls", b"")
     tracing = f"strace -D -f -o calls -e inject={injection}" if injection else ""
-    command = [*tracing.split(), os.environ["PROGRAM"], *arguments.split(), out]
-    return subprocess.Popen(
-        command, stdout=stdout, stderr=subprocess.PIPE, text=True, preexec_fn=restore_signals
-    )
-
-
-def wait_for(run, words):
-    """Waits until strace has written them."""
-    with open("calls") as calls:
-        seen = ""
-        while words not in seen:
-            assert run.poll() is None, f"the run ended before {words}"
-            time.sleep(0.001)
-            seen += calls.read()
+    return program.start(f"{arguments} {out}", under=tracing, **options)
 
 
 def ending(run):
     """Returns the exit code, the messages and what OUT holds. Nothing may be left beside it."""
     lines = run.communicate()[1].splitlines(keepends=True)
-    messages = "".join(line for line in lines if not line.startswith("strace: "))
+    messages = b"".join(line for line in lines if not line.startswith(b"strace: "))
     assert os.listdir("folder") == ["out"], os.listdir("folder")
-    with open("folder/out", "rb") as out:
-        return run.returncode, messages, out.read()
+    return run.returncode, messages, read_file("folder/out")
 
 
 def interrupt(out, call, number):
     """Sends the signal while the call is held up, as on a disk that takes seconds over it."""
     with start(out, f"{call}:delay_exit=2s:when=1") as run:
-        wait_for(run, "(DELAYED)")
+        wait_until(run, lambda: b"(DELAYED)" in read_file("calls"))
         run.send_signal(number)
         code, *rest = ending(run)
 
     # When the runtime raises the signal again, strace can hold that up until it has fallen back on
-    # exiting with the shell's code. test/interrupt.py checks the ending with no strace.
+    # exiting with the shell's code. test/signal_while_writing.py checks it with no strace.
     return (-number if code == 128 + number else code, *rest)
 
 
 for out in OUTS:
-    for number in SIGNALS:
+    for number in STOP_SIGNALS:
         found = interrupt(out, "fdatasync,fsync", number)
         assert found == (-number, STOPPED, OLD), (out, number, found)
 
     for call, number, expected in (
         ("pwrite64", signal.SIGHUP, (STOPPED, OLD)),
-        (RENAME, signal.SIGINT, (REPLACED, NEW)),
-        ("fsync", signal.SIGTERM, (REPLACED, NEW)),
+        (RENAME, signal.SIGINT, (REPLACED, STEADIED)),
+        ("fsync", signal.SIGTERM, (REPLACED, STEADIED)),
     ):
         found = interrupt(out, call, number)
         assert found == (-number, *expected), (out, call, found)
@@ -92,19 +69,18 @@ for out in OUTS:
         ("pwrite64", (FAILED, OLD)),
         ("fdatasync", (FAILED, OLD)),
         (RENAME, (FAILED, OLD)),
-        ("fsync", (REPLACED + FAILED, NEW)),
+        ("fsync", (REPLACED + FAILED, STEADIED)),
     ):
         with start(out, f"{call}:error=EIO") as run:
             assert (found := ending(run)) == (3, *expected), (out, call, found)
 
 # The report comes once OUT is replaced. Its disk may be full, or its reader may stall or go away.
-with open("long", "wb") as scan:
-    scan.write(random.Random(1).randbytes(50_000))  # Its report is 2 MB, which no pipe holds.
+write_file("long", random.Random(1).randbytes(50_000))  # Its report is 2 MB, which no pipe holds.
 
 for out in OUTS:
     with open("/dev/full", "w") as full, start(out, stdout=full) as run:
-        message = 'steady: can\'t write the output: "standard output": the disk is full\n'
-        assert (found := ending(run)) == (3, REPLACED + message, NEW), (out, found)
+        message = b'steady: can\'t write the output: "standard output": the disk is full\n'
+        assert (found := ending(run)) == (3, REPLACED + message, STEADIED), (out, found)
 
     reader, writer = os.pipe()
     long_report = "long --width 1 --height 1 --cut-threshold 100 --top 50000"
@@ -116,5 +92,5 @@ for out in OUTS:
 
     os.close(reader)
     with start(out, stdout=writer) as run:
-        assert (found := ending(run)) == (-signal.SIGPIPE, REPLACED, NEW), (out, found)
+        assert (found := ending(run)) == (-signal.SIGPIPE, REPLACED, STEADIED), (out, found)
     os.close(writer)
