@@ -18,6 +18,7 @@ from program import (
 
 RENAME = "?renameat,renameat2"
 FAILED = b'steady: can\'t write the output: "folder/out": the system reported an error\n'
+CLOSED = b'steady: can\'t write the output: "standard output": it\'s closed\n'
 REPLACED = b"steady: OUT was replaced\n"
 
 make_outs()
@@ -39,9 +40,9 @@ def ending(run):
     return run.returncode, messages, read_file("folder/out")
 
 
-def interrupt(out, call, number):
+def interrupt(out, call, number, **options):
     """Sends the signal while the call is held up, as on a disk that takes seconds over it."""
-    with start(out, f"{call}:delay_exit=2s:when=1") as run:
+    with start(out, f"{call}:delay_exit=2s:when=1", **options) as run:
         wait_until(run, lambda: b"(DELAYED)" in read_file("calls"))
         run.send_signal(number)
         code, *rest = ending(run)
@@ -49,6 +50,10 @@ def interrupt(out, call, number):
     # When the runtime raises the signal again, strace can hold that up until it has fallen back on
     # exiting with the shell's code. test/signal_while_writing.py checks it with no strace.
     return (-number if code == 128 + number else code, *rest)
+
+
+def ignore_sigpipe():
+    signal.signal(signal.SIGPIPE, signal.SIG_IGN)
 
 
 for out in OUTS:
@@ -63,6 +68,11 @@ for out in OUTS:
     ):
         found = interrupt(out, call, number)
         assert found == (-number, *expected), (out, call, found)
+
+# A signal that comes too late to stop the save doesn't keep the report from being printed.
+with open("report", "wb") as report:
+    found = interrupt("folder/out", "fsync", signal.SIGINT, stdout=report)
+assert found == (-signal.SIGINT, REPLACED, STEADIED) and read_file("report").count(b"\n") == 6
 
 for out in OUTS:
     for call, expected in (
@@ -93,4 +103,18 @@ for out in OUTS:
     os.close(reader)
     with start(out, stdout=writer) as run:
         assert (found := ending(run)) == (-signal.SIGPIPE, REPLACED, STEADIED), (out, found)
+    with start(out, stdout=writer, prepare=ignore_sigpipe) as run:
+        assert (found := ending(run)) == (3, REPLACED + CLOSED, STEADIED), (out, found)
     os.close(writer)
+
+# The report's reader may also have gone when OUT is a stream, or a file that's written in place.
+reader, writer = os.pipe()
+os.close(reader)
+in_place = os.open("film", os.O_WRONLY | os.O_CREAT)
+for out, prepare, expected in (
+    ("/dev/null", None, (-signal.SIGPIPE, b"")),
+    ("/dev/null", ignore_sigpipe, (3, CLOSED)),
+    (f"/dev/fd/{in_place}", None, (3, CLOSED)),
+):
+    with start(out, stdout=writer, prepare=prepare, pass_fds=[in_place]) as run:
+        assert (found := ending(run)) == (*expected, OLD), (out, found)

@@ -33,6 +33,14 @@ for out, number in itertools.product(OUTS, STOP_SIGNALS):
     assert os.listdir("folder") == ["out"] and holds_old(), (out, number, os.listdir("folder"))
     os.remove("folder/out")
 
+# A file that's named by a descriptor is written in place, but a signal is caught even so.
+with open("film", "wb") as film:
+    arguments = f"scan /dev/fd/{film.fileno()} {SLOW_OPTIONS}"
+    with start(arguments, cores=2, pass_fds=[film.fileno()]) as run:
+        wait_until(run, lambda: os.path.getsize("film") > 0)
+        run.send_signal(signal.SIGINT)
+        assert run.communicate() == (b"", STOPPED) and run.returncode == -signal.SIGINT
+
 # A run that's held up by a reader stops too, well before its grace period would have run out.
 os.mkfifo("pipe")
 for out in ("-", "pipe"):
