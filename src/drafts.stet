@@ -107,7 +107,7 @@ pub fn Draft.sync(self) {
 
 // Calls `fill`, and then gives the draft its name for good. If that fails, the draft is removed.
 // It sets `is_replaced` as soon as the draft has its name, since a failure may still follow.
-pub fn Draft.save<E>(self, edit is_replaced: Bool, fill: fn() fails E | io.Error) {
+pub fn Draft.save<R, E>(self, edit is_replaced: Bool, fill: fn() -> R fails E | io.Error) -> R {
   // A draft only gets its name after it's been filled without a failure, and synced.
   claim before Disk.publish(_, _, _) { call_fill returned _ and Draft.sync returned _ }
   claim if succeeds { Disk.publish returned :done and io.sync_parent returned _ }
@@ -119,8 +119,8 @@ pub fn Draft.save<E>(self, edit is_replaced: Bool, fill: fn() fails E | io.Error
   claim if Disk.publish returned :done { is_replaced }
   claim Disk.publish called or is_replaced == old is_replaced
 
-  {
-    call_fill(fill)
+  filled = {
+    value = call_fill(fill)
     @sync()
     own = FileInfo.stat_of(@file)
     outcome = Disk.publish(@file, false, false)
@@ -134,6 +134,8 @@ pub fn Draft.save<E>(self, edit is_replaced: Bool, fill: fn() fails E | io.Error
       :canceled => fail io.error(@path, :canceled)
       else => fail io.error(@path, :other)
     }
+
+    value
   } catch failure {
     _ = as_cleanup(() => Disk.unlink(@file))
     _ = Disk.close(@file)  // If it were just dropped, a failed sync would be reported twice.
@@ -141,6 +143,7 @@ pub fn Draft.save<E>(self, edit is_replaced: Bool, fill: fn() fails E | io.Error
   }
 
   io.sync_parent(@path)
+  filled
 }
 
 // Says whether the name leads to this file, and not by a link.
@@ -149,4 +152,4 @@ fn is_named(file: unix.Metadata, name: system.At) -> Bool {
 }
 
 // A claim can't name a parameter's calls, but it can name this function's.
-fn call_fill<E>(fill: fn() fails E | io.Error) { fill() }
+fn call_fill<R, E>(fill: fn() -> R fails E | io.Error) -> R { fill() }

@@ -6,11 +6,11 @@ import ./blacks
 import ./corrections
 import ./dealing { Plan }
 import ./drafts { Draft }
-import ./frames { Format }
 import ./marks
 import ./problems { Problem }
 import ./report { Report }
-import ./schedule { Notes, Outcome, Planned, Results, Schedule, Settings, Surveyed, Turn, Work }
+import ./scans { Scan }
+import ./schedule { Notes, Outcome, Planned, Schedule, Settings, Surveyed, Turn, Work }
 import ./sizes { Sizes }
 import ./splitting
 import ./strips
@@ -27,91 +27,78 @@ locked port Tables = Spares { borrow, give_back }
 fn Spares.borrow(edit self) -> List<u8> { @tables.pop() else [] }
 fn Spares.give_back(edit self, take table: List<u8>) { @tables.push(table) }
 
-// `opened` is how the file was when its frames were counted.
-pub type Film { file: io.File, opened: io.Stat, format: Format, frame_count: Size }
+// A scan, what's asked for it, and how that work is divided.
+pub type Film { scan: Scan, settings: Settings, worker_count: Size, sizes: Sizes }
 
-pub fn open(path: Path, format: Format) -> Film {
-  file = io.open(path) catch e { fail Problem.unreadable(e) }
-  stat = file.stat() catch e { fail Problem.unreadable(e) }
-  if stat.kind is not :file { fail Problem.not_a_file }
-  if stat.size == 0 { fail Problem.empty }
-  if stat.size % format.frame_bytes() != 0 {
-    fail Problem.partial_frame(stat.size, format.frame_bytes())
-  }
-
-  Film { file, opened: stat, format, frame_count: stat.size / format.frame_bytes() }
+pub fn Film.new(take scan: Scan, take settings: Settings) -> Film {
+  worker_count = sizes.worker_count(cores.count(), scan.frame_count)
+  Film { sizes: sizes.for_format(scan.format, worker_count), scan, settings, worker_count }
 }
 
 // Saves the corrected frames to `out`, or prints them if it's none. `is_replaced` is set once
 // they're in the file, even if this then fails.
-pub fn Film.steady(self, settings: Settings, out: Path?, edit is_replaced: Bool) -> Report {
-  worker_count = sizes.worker_count(cores.count(), @frame_count)
-  chosen = sizes.for_format(@format, worker_count)
-  with Work = Schedule.new(settings, @frame_count, worker_count), Tables = Spares {} {
-    if out is some(path) and drafts.begin(path) is some(draft) {
-      draft.save(edit is_replaced, () => @steady_to_draft(settings, worker_count, chosen, draft))
-    } else {
-      @steady_in_order(settings, worker_count, chosen, out)
-    }
-
-    Results { cuts, unrepaired, largest } = take Work.take_results()
-    Report {
-      frame_count: @frame_count,
-      pixel_count: @format.pixel_count(),
-      cuts,
-      unrepaired,
-      largest,
-    }
+pub fn Film.steady(self, out: Path?, edit is_replaced: Bool) -> Report {
+  if out is some(path) and drafts.begin(path) is some(draft) {
+    draft.save(edit is_replaced, () => @steady_to_draft(draft))
+  } else {
+    @steady_in_order(out)
   }
 }
 
 // Each worker writes its own frames, and one more core sends them to the disk meanwhile.
-fn Film.steady_to_draft(self, settings: Settings, worker_count: Size, chosen: Sizes, draft: Draft) {
-  @check_marks(settings)
-  frame_bytes = @format.frame_bytes()
-  draft.reserve(@frame_count * frame_bytes)
-  cores.each(worker_count + 1, core => {
-    if core == 0 { return sync_as_written(draft, chosen.frames_per_sync) }
+fn Film.steady_to_draft(self, draft: Draft) -> Report {
+  @check_marks()
+  frame_bytes = @scan.format.frame_bytes()
+  draft.reserve(@scan.frame_count * frame_bytes)
+  with Work = @schedule(), Tables = Spares {} {
+    cores.each(@worker_count + 1, core => {
+      if core == 0 { return sync_as_written(draft, @sizes.frames_per_sync) }
 
-    @work(settings, chosen, (take planned) => {
-      start = planned.correction.frame * frame_bytes
-      @carry_out(planned, (at, bytes) => draft.write_at(start + at, bytes))
+      @work((take planned) => {
+        start = planned.correction.frame * frame_bytes
+        @carry_out(planned, (at, bytes) => draft.write_at(start + at, bytes))
+      })
     })
-  })
 
-  fail_unless_whole()
-  @fail_if_changed()
+    fail_unless_whole()
+    @scan.fail_if_changed()
+    Work.take_report(@scan.format.pixel_count())
+  }
 }
 
 // A stream takes frames in order, so the workers only plan them, and one more core does the rest.
-fn Film.steady_in_order(self, settings: Settings, worker_count: Size, chosen: Sizes, out: Path?) {
-  cores.each(worker_count + 1, core => {
-    if core > 0 {
-      return @work(settings, chosen, (take planned) => Work.add_plan(planned))
-    }
+fn Film.steady_in_order(self, out: Path?) -> Report {
+  with Work = @schedule(), Tables = Spares {} {
+    cores.each(@worker_count + 1, core => {
+      if core > 0 { return @work((take planned) => Work.add_plan(planned)) }
 
-    io.save_or_print(out, write => {
-      @check_marks(settings)
-      loop {
-        :ok(next) = schedule.changed.wait_for_item(() => Work.next_plan()) else fail Stopped {}
-        :planned(planned) = take next else break
-        @carry_out(planned, (_, bytes) => write(bytes))
-      }
+      io.save_or_print(out, write => {
+        @check_marks()
+        loop {
+          :ok(next) = schedule.changed.wait_for_item(() => Work.next_plan()) else fail Stopped {}
+          :planned(planned) = take next else break
+          @carry_out(planned, (_, bytes) => write(bytes))
+        }
 
-      fail_unless_whole()
-      @fail_if_changed()
+        fail_unless_whole()
+        @scan.fail_if_changed()
+      })
     })
-  })
+
+    Work.take_report(@scan.format.pixel_count())
+  }
 }
 
-fn Film.check_marks(self, settings: Settings) {
-  for cut in settings.marked_cuts {
-    if cut >= @frame_count { fail Problem.cut_past_end(cut, @frame_count) }
+fn Film.schedule(self) -> Schedule { Schedule.new(@settings, @scan.frame_count, @worker_count) }
+
+fn Film.check_marks(self) {
+  for cut in @settings.marked_cuts {
+    if cut >= @scan.frame_count { fail Problem.cut_past_end(cut, @scan.frame_count) }
   }
 
   for kind in marks.Kind.all {
-    if settings.marked_as(kind).runs.last() is some(run) and run.last >= @frame_count {
-      fail Problem.mark_past_end(kind, run.last, @frame_count)
+    if @settings.marked_as(kind).runs.last() is some(run) and run.last >= @scan.frame_count {
+      fail Problem.mark_past_end(kind, run.last, @scan.frame_count)
     }
   }
 }
@@ -119,12 +106,6 @@ fn Film.check_marks(self, settings: Settings) {
 fn fail_unless_whole() {
   if Work.first_problem() is some(problem) { fail problem }
   if not Work.is_over() { fail Stopped {} }
-}
-
-// A frame's checksums only cover the time between its own readings, and miss frames that are added.
-fn Film.fail_if_changed(self) {
-  stat = @file.stat() catch e { fail Problem.unreadable(e) }
-  if stat.size != @opened.size or stat.modified != @opened.modified { fail Problem.scan_changed }
 }
 
 fn sync_as_written(draft: Draft, frames_apart: Size) {
@@ -140,12 +121,12 @@ fn sync_as_written(draft: Draft, frames_apart: Size) {
 }
 
 // Does jobs until there are none left, or another core has failed.
-fn Film.work<E>(self, settings: Settings, chosen: Sizes, deliver: fn(take Planned) fails E) {
+fn Film.work<E>(self, deliver: fn(take Planned) fails E) {
   loop {
     :ok(job) = schedule.changed.wait_for_item(() => Work.next_job()) else return
     match take job {
-      :survey(number) => Work.add_survey(number, @survey_ahead(number, settings.radius, chosen))
-      :correct(turn) => deliver(@plan(turn, settings, chosen))
+      :survey(number) => Work.add_survey(number, @survey_ahead(number))
+      :correct(turn) => deliver(@plan(turn))
       :stop => return
     }
   }
@@ -154,32 +135,30 @@ fn Film.work<E>(self, settings: Settings, chosen: Sizes, deliver: fn(take Planne
 // Another core has failed, or a signal has come, so the output has to be dropped.
 pub data Stopped {}
 
-fn Film.survey_ahead(self, number: Size, radius: window.Radius, chosen: Sizes) -> Outcome {
-  Survey { reading, tally, layout } = @survey(number, chosen) catch problem {
-    return :failed(problem)
-  }
+fn Film.survey_ahead(self, number: Size) -> Outcome {
+  Survey { reading, tally, layout } = @survey(number) catch problem { return :failed(problem) }
 
   histogram = Frozen.of(tally.histogram())
-  is_kept = sizes.can_keep_tally(@format, radius, tally.byte_count())
+  is_kept = sizes.can_keep_tally(@scan.format, @settings.radius, tally.byte_count())
   notes = Notes { reading, tally: if is_kept { tally } else { none } }
   :surveyed(Surveyed { histogram, layout, notes })
 }
 
-fn Film.survey(self, number: Size, chosen: Sizes) -> Survey {
+fn Film.survey(self, number: Size) -> Survey {
   surveys.survey(
-    @format,
-    chosen,
+    @scan.format,
+    @sizes,
     Tables.borrow(),
-    (at, edit into) => @fetch(number, at, edit into),
+    (at, edit into) => @scan.fetch(number, at, edit into),
   ) catch surveys.TooBright(e) {
     fail Problem.too_bright(number, e.level)
   }
 }
 
-fn Film.plan(self, take turn: Turn, settings: Settings, chosen: Sizes) -> Planned {
+fn Film.plan(self, take turn: Turn) -> Planned {
   // The plan keeps each black level that's in the frame's histogram.
   spec own = (old turn).summaries[(old turn).center].histogram.value
-  claim if succeeds and settings.black is some(black) {
+  claim if succeeds and @settings.black is some(black) {
     every level in 0..=black {
       if own.count(level) > 0 { result.plan.keeps(level) }
     }
@@ -187,17 +166,17 @@ fn Film.plan(self, take turn: Turn, settings: Settings, chosen: Sizes) -> Planne
 
   Turn { number, notes, summaries, center } = take turn
   Notes { reading, tally: kept } = take notes
-  tally = take kept else @count_again(number, reading, chosen)
+  tally = take kept else @count_again(number, reading)
   histogram = summaries[center].histogram.value
-  var target = window.target(summaries, center, settings.radius)
-  if settings.black is some(black) { target = blacks.keep(black, histogram, target) }
+  var target = window.target(summaries, center, @settings.radius)
+  if @settings.black is some(black) { target = blacks.keep(black, histogram, target) }
   splitter = splitting.begin(tally, histogram, target)
   Tables.give_back(tally.into_table())
   splits = splitter.finish(
     reading,
     target,
-    chosen,
-    (at, edit into) => @fetch(number, at, edit into),
+    @sizes,
+    (at, edit into) => @scan.fetch(number, at, edit into),
   ) catch strips.Changed(_) {
     fail Problem.changed(number)
   }
@@ -206,8 +185,8 @@ fn Film.plan(self, take turn: Turn, settings: Settings, chosen: Sizes) -> Planne
   Planned { correction, plan: Plan.new(reading, splits, target) }
 }
 
-fn Film.count_again(self, number: Size, first: strips.Reading, chosen: Sizes) -> tallies.Tally {
-  again = @survey(number, chosen)
+fn Film.count_again(self, number: Size, first: strips.Reading) -> tallies.Tally {
+  again = @survey(number)
   if again.reading != first { fail Problem.changed(number) }
   take again.tally
 }
@@ -215,17 +194,11 @@ fn Film.count_again(self, number: Size, first: strips.Reading, chosen: Sizes) ->
 fn Film.carry_out(self, take planned: Planned, write: fn(Size, [u8]) fails io.Error) {
   Planned { correction, plan } = take planned
   plan.carry_out(
-    (at, edit into) => @fetch(correction.frame, at, edit into),
+    (at, edit into) => @scan.fetch(correction.frame, at, edit into),
     write,
   ) catch strips.Changed(_) {
     fail Problem.changed(correction.frame)
   }
 
   Work.add_written(correction)
-}
-
-fn Film.fetch(self, number: Size, at: Size, edit into: [u8]) {
-  start = number * @format.frame_bytes() + at
-  size = @file.read_at(start, edit into) catch e { fail Problem.unreadable(e) }
-  if size < into.size { fail Problem.changed(number) }
 }

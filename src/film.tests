@@ -1,11 +1,30 @@
 import random
 import sim
 import system { FakeDisk }
-import ./frames { Depth }
+import ./frames { Depth, Format }
 import ./model
 import ./samples
+import ./scans
 
 type Few = Int where 1 <= it <= 4
+
+const plain_settings = Settings { radius: 1, marked_cuts: Set(), cut_threshold: 100, top: 0 }
+const pair = Format { width: 2, height: 1, depth: 8 }
+
+// The film that's in the file "in", for one worker.
+fn film_of(format: Format, take settings: Settings = plain_settings) -> Film {
+  Film {
+    scan: scans.open("in", format),
+    settings,
+    worker_count: 1,
+    sizes: sizes.for_format(format),
+  }
+}
+
+fn Film.save(self, edit is_replaced: Bool) {
+  draft = drafts.begin("out") else fail Stopped {}
+  _ = draft.save(edit is_replaced, () => @steady_to_draft(draft))
+}
 
 // Bands of rows, of which some are clipped to black or white.
 fn banded_picture(edit rng: random.Rng, format: Format) -> List<Int> {
@@ -29,7 +48,7 @@ test "however the work is divided, each frame keeps its order and meets its targ
   worker_count: Few,
   is_drafted: Bool,
   has_black: Bool,
-) with Fs, Disk, FileInfo, FileControl = FakeDisk.new(), Tables = Spares {} {
+) with Fs, Disk, FileInfo, FileControl = FakeDisk.new() {
   set_time_limit(120s)
   var rng = random.new(seed), pictures = List<List<Int>>()
   format = Format { width: 1 + rng.below(70), height: 1 + rng.below(24), depth }
@@ -49,19 +68,9 @@ test "however the work is divided, each frame keeps its order and meets its targ
     top: 0,
   }
 
-  (scan, chosen) = (open("in", format), samples.random_sizes(edit rng, format))
-  with Work = Schedule.new(settings, length, worker_count) {
-    if is_drafted {
-      draft = drafts.begin("out") else panic("the name is free")
-      var is_replaced = false
-      draft.save(
-        edit is_replaced,
-        () => scan.steady_to_draft(settings, worker_count, chosen, draft),
-      )
-    } else {
-      scan.steady_in_order(settings, worker_count, chosen, "out")
-    }
-  }
+  var film = film_of(format, settings), is_replaced = false
+  (film.worker_count, film.sizes) = (worker_count, samples.random_sizes(edit rng, format))
+  if is_drafted { film.save(edit is_replaced) } else { _ = film.steady_in_order("out") }
 
   out = samples.decode(depth, io.read("out"))
   expect out.size == length * format.pixel_count()
@@ -80,9 +89,8 @@ test "however the work is divided, each frame keeps its order and meets its targ
 test "a scan that changes after its survey is noticed, whether or not its tally was kept"
     with Fs, Disk, FileInfo, FileControl = FakeDisk.new(), Tables = Spares {} {
   io.save("in", [1, 2, 3, 4])
-  scan = open("in", Format { width: 2, height: 1, depth: 8 })
-  chosen = sizes.for_format(scan.format)
-  :surveyed(surveyed) = scan.survey_ahead(1, 1, chosen) else panic("the scan is sound")
+  film = film_of(pair)
+  :surveyed(surveyed) = film.survey_ahead(1) else panic("the scan is sound")
   var notes = copy surveyed.notes
   if each(false, true) { notes.tally = none }
   summaries: List<window.Summary> = [
@@ -91,25 +99,23 @@ test "a scan that changes after its survey is noticed, whether or not its tally 
 
   writer = io.open_to_write("in")
   if each(false, true) { writer.resize(3) } else { writer.write_at(3, [9]) }
-  expect correct(scan, Turn { number: 1, notes, summaries, center: 0 }) fails Problem.changed(1)
+  expect correct(film, Turn { number: 1, notes, summaries, center: 0 }) fails Problem.changed(1)
 }
 
 test "a frame that's cut short, or has changed when it's counted again, is refused at once"
     with Fs, Disk, FileInfo, FileControl = FakeDisk.new(), Tables = Spares {} {
   io.save("in", [1, 2, 3, 4])
-  scan = open("in", Format { width: 2, height: 1, depth: 8 })
-  chosen = sizes.for_format(scan.format)
-  reading = copy scan.survey(0, chosen).reading
+  film = film_of(pair)
+  reading = copy film.survey(0).reading
   writer = io.open_to_write("in")
   writer.write_at(0, [9])
   writer.resize(3)
-  expect scan.count_again(0, reading, chosen) fails Problem.changed(0)
-  expect scan.survey(1, chosen) fails Problem.changed(1)
+  expect film.count_again(0, reading) fails Problem.changed(0)
+  expect film.survey(1) fails Problem.changed(1)
 }
 
 test "a film isn't whole until its last frame is written" {
-  settings = Settings { radius: 1, marked_cuts: Set(), cut_threshold: 100, top: 0 }
-  with Work = Schedule.new(settings, 2, 1) {
+  with Work = Schedule.new(plain_settings, 2, 1) {
     for frame in [1, 0] {
       expect fail_unless_whole() fails Stopped {}
       Work.add_written(corrections.Correction { frame, total: 0, net: 0, peak: 0 })
@@ -119,45 +125,41 @@ test "a film isn't whole until its last frame is written" {
   }
 }
 
-fn correct(scan: Film, take turn: Turn) {
-  settings = Settings { radius: 1, marked_cuts: Set(), cut_threshold: 100, top: 0 }
-  planned = scan.plan(turn, settings, sizes.for_format(scan.format))
-  with Work = Schedule.new(settings, 2, 1) {
-    scan.carry_out(planned, (_, _) => panic("nothing of a changed strip is written"))
+fn correct(film: Film, take turn: Turn) {
+  planned = film.plan(turn)
+  with Work = film.schedule() {
+    film.carry_out(planned, (_, _) => panic("nothing of a changed strip is written"))
   }
 }
 
 test "a tally is only kept if the radius leaves room for its carries as well as its table"
     with Fs, Disk, FileInfo, FileControl = FakeDisk.new(), Tables = Spares {} {
   io.save("in", List.filled(64 * 48, u8(0)))
-  scan = open("in", Format { width: 64, height: 48, depth: 8 })
-  chosen = Sizes { ..sizes.for_format(scan.format), bucket_bits: 0 }
+  var film = film_of(Format { width: 64, height: 48, depth: 8 })
+  film.sizes.bucket_bits = 0
 
   // The table has a byte for each level. The count of black pixels wraps around 12 times, and the
   // list of those carries has room for 16.
   widest = (16 << 20) / (256 + 16 * 4)
   radius = each(0, widest, widest + 1)
-  :surveyed(surveyed) = scan.survey_ahead(0, radius, chosen) else panic("the scan is sound")
+  film.settings.radius = radius
+  :surveyed(surveyed) = film.survey_ahead(0) else panic("the scan is sound")
   expect (surveyed.notes.tally is not none) == (radius <= widest)
 }
 
-fn save_with_syncs(settings: Settings, edit is_replaced: Bool) {
-  scan = open("in", Format { width: 2, height: 1, depth: 8 })
-  chosen = Sizes { ..sizes.for_format(scan.format), frames_per_sync: 1 }
-  draft = drafts.begin("out") else fail Stopped {}
-  with Work = Schedule.new(settings, scan.frame_count, 3) {
-    draft.save(edit is_replaced, () => scan.steady_to_draft(settings, 3, chosen, draft))
-  }
+fn save_with_syncs(edit is_replaced: Bool) {
+  var film = film_of(pair)
+  (film.worker_count, film.sizes.frames_per_sync) = (3, 1)
+  film.save(edit is_replaced)
 }
 
 test "with several workers and a sync after each frame, a save that succeeds lasts"
-    with Fs, Disk, FileInfo, FileControl = FakeDisk.new(), Tables = Spares {} {
+    with Fs, Disk, FileInfo, FileControl = FakeDisk.new() {
   io.save("in", [10, 50, 30, 70, 10, 50, 30, 70])
   io.save("out", "old")
-  settings = Settings { radius: 1, marked_cuts: Set(), cut_threshold: 100, top: 0 }
   var is_saved = false, is_replaced = false
   simulate(() => {
-    save_with_syncs(settings, edit is_replaced) catch _ { return }
+    save_with_syncs(edit is_replaced) catch _ { return }
     is_saved = true
   })
 

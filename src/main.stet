@@ -12,21 +12,22 @@ import ./options { Options }
 import ./problems { Problem }
 import ./refusals { Refusal }
 import ./report { Report }
+import ./scans
 
 fn run(options: Options) {
   // Nothing is written until OUT is known not to be an input.
-  claim before film.Film.steady(_, _, _, _) { inputs.refuse_to_overwrite returned _ }
+  claim before film.Film.steady(_, _, _) { inputs.refuse_to_overwrite returned _ }
   claim never uses files except [files.read, film.Film.steady]
 
   inputs.refuse_to_overwrite(options)
-  scan = film.open(options.scan.path(), options.read_format())
-  settings = options.read_settings()
+  scan = scans.open(options.scan.path(), options.read_format())
+  reel = film.Film.new(scan, options.read_settings())
   out = options.out.path()
 
   // This is asked before OUT is replaced.
   place = place_for_report(out)
   stopping_cleanly(out, (edit is_replaced) => {
-    report = scan.steady(settings, out, edit is_replaced)
+    report = reel.steady(out, edit is_replaced)
     match place {
       :stdout if is_replaced and not tasks.is_canceled() => print_until_signal(report)
       :stdout => io.with_stdout(print => report.print(piece => print(piece)))

@@ -8,7 +8,7 @@ import ./layouts { Layout, Percent }
 import ./marks
 import ./problems { Problem }
 import ./ranges { FrameSet, Range, covers }
-import ./report { Cut, CutKind }
+import ./report { Cut, CutKind, Report }
 import ./strips { Reading }
 import ./tallies { Tally }
 import ./window { Radius, Summary }
@@ -188,7 +188,7 @@ pub locked port Work = Schedule {
   written,
   is_over,
   first_problem,
-  take_results,
+  take_report,
 }
 
 // This is woken whenever there may be something new to do.
@@ -355,9 +355,8 @@ pub fn Schedule.add_written(edit self, correction: Correction) {
   changed.wake_all()
 }
 
-pub data Results { cuts: List<Cut>, unrepaired: FrameSet, largest: Largest }
-
 // The corrections are moved out, since a copy would double their memory.
-pub fn Schedule.take_results(edit self) -> Results {
-  Results { cuts: @cuts, unrepaired: @unrepaired, largest: replace(edit @largest, Largest.new(0)) }
+pub fn Schedule.take_report(edit self, pixel_count: Size) -> Report {
+  largest = replace(edit @largest, Largest.new(0))
+  Report { frame_count: @frame_count, pixel_count, cuts: @cuts, unrepaired: @unrepaired, largest }
 }

@@ -99,9 +99,9 @@ test "in whatever order jobs end, a turn gets its own neighbors and cuts, and th
   expected =
     List.filled_by(if is_sound { frame_count } else { max(first_bad - radius, 0) }, at => at)
   expect turns.sorted() == expected
-  results = schedule.take_results()
-  expect results.cuts == cuts
-  expect results.largest.list().map(correction => correction.frame) == expected
+  report = schedule.take_report(1)
+  expect report.cuts == cuts
+  expect report.largest.list().map(correction => correction.frame) == expected
   expect if is_sound {
     schedule.problem is none
   } else {
@@ -142,12 +142,12 @@ test "in whatever order jobs end, marks give the model's cuts, targets and unrep
     },
   )
 
-  results = schedule.take_results()
-  expect results.cuts == cuts.map(frame => Cut {
+  report = schedule.take_report(1)
+  expect report.cuts == cuts.map(frame => Cut {
     frame,
     kind: if marked_cuts.has(frame) { :marked } else { :detected },
   })
 
-  expect results.unrepaired.runs.map(run => (Int(run.first), Int(run.last)))
+  expect report.unrepaired.runs.map(run => (Int(run.first), Int(run.last)))
     == model.unrepaired(frame_count, radius, cuts, marked)
 }
