@@ -11,18 +11,16 @@ const in_use_byte = 1 << 62
 
 pub type Draft { path: Path, folder: OpenFile, file: OpenFile }
 
-// Returns none unless `out` leads to a regular file or a free name, and a draft can be made there.
-// `io.save_or_print` deals with pipes and devices, and says what's wrong with the rest.
+// The file that saving to `out` would replace or create.
+pub fn follow_links(out: Path) -> Path {
+  if Disk.save_target(out) is :other(target) { system.any_path(target) } else { out }
+}
+
+// `path` has to be a regular file or a free name, and not a link. Returns none if no draft can be
+// made there.
 //
 // It removes the drafts that dead runs have left for the same file, so that their room is free.
-pub fn begin(out: Path) -> Draft? {
-  path = if Disk.save_target(out) is :other(target) { system.any_path(target) } else { out }
-  match FileInfo.stat(:path(path), false) {
-    :ok(details) if details.kind is :file => {}
-    :failed(:missing) => {}
-    else => return none
-  }
-
+pub fn begin(path: Path) -> Draft? {
   if path.display().ends_with("/") { return none }
   name = try path.name()
   :ok(folder) = Disk.open_to_change(:path(path)) else return none

@@ -37,7 +37,7 @@ test "a new draft removes all that dead runs to its OUT have left, and no other 
     match step {
       :begins(choice) => {
         (out, target) = outs[choice % outs.size]
-        draft = begin(system.any_path(out)) else panic("the name can be saved")
+        draft = begin(follow_links(system.any_path(out))) else panic("the name can be saved")
         dead.retain(leftover => leftover.target != target)
         leftover = Leftover { target, name: name_of(draft) }
         going.push(Run { draft, leftover })

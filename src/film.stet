@@ -30,23 +30,17 @@ fn Spares.give_back(edit self, take table: List<u8>) { @tables.push(table) }
 // A scan, what's asked for it, and how that work is divided.
 pub type Film { scan: Scan, settings: Settings, worker_count: Size, sizes: Sizes }
 
+// The work was canceled before its last frame was written. This doesn't say why: `cores.each`
+// passes on the failure of any core that caused it, and src/ending.stet knows of any signal.
+pub data Unfinished {}
+
 pub fn Film.new(take scan: Scan, take settings: Settings) -> Film {
   worker_count = sizes.worker_count(cores.count(), scan.frame_count)
   Film { sizes: sizes.for_format(scan.format, worker_count), scan, settings, worker_count }
 }
 
-// Saves the corrected frames to `out`, or prints them if it's none. `is_replaced` is set once
-// they're in the file, even if this then fails.
-pub fn Film.steady(self, out: Path?, edit is_replaced: Bool) -> Report {
-  if out is some(path) and drafts.begin(path) is some(draft) {
-    draft.save(edit is_replaced, () => @steady_to_draft(draft))
-  } else {
-    @steady_in_order(out)
-  }
-}
-
 // Each worker writes its own frames, and one more core sends them to the disk meanwhile.
-fn Film.steady_to_draft(self, draft: Draft) -> Report {
+pub fn Film.steady_to_draft(self, draft: Draft) -> Report {
   @check_marks()
   frame_bytes = @scan.format.frame_bytes()
   draft.reserve(@scan.frame_count * frame_bytes)
@@ -66,8 +60,9 @@ fn Film.steady_to_draft(self, draft: Draft) -> Report {
   }
 }
 
-// A stream takes frames in order, so the workers only plan them, and one more core does the rest.
-fn Film.steady_in_order(self, out: Path?) -> Report {
+// Writes the frames to `out`, or prints them if it's none. A stream takes them in order, so the
+// workers only plan them, and one more core does the rest.
+pub fn Film.steady_in_order(self, out: Path?) -> Report {
   with Work = @schedule(), Tables = Spares {} {
     cores.each(@worker_count + 1, core => {
       if core > 0 { return @work((take planned) => Work.add_plan(planned)) }
@@ -75,7 +70,7 @@ fn Film.steady_in_order(self, out: Path?) -> Report {
       io.save_or_print(out, write => {
         @check_marks()
         loop {
-          :ok(next) = schedule.changed.wait_for_item(() => Work.next_plan()) else fail Stopped {}
+          :ok(next) = schedule.changed.wait_for_item(() => Work.next_plan()) else fail Unfinished {}
           :planned(planned) = take next else break
           @carry_out(planned, (_, bytes) => write(bytes))
         }
@@ -105,7 +100,7 @@ fn Film.check_marks(self) {
 
 fn fail_unless_whole() {
   if Work.first_problem() is some(problem) { fail problem }
-  if not Work.is_over() { fail Stopped {} }
+  if not Work.is_over() { fail Unfinished {} }
 }
 
 fn sync_as_written(draft: Draft, frames_apart: Size) {
@@ -120,7 +115,7 @@ fn sync_as_written(draft: Draft, frames_apart: Size) {
   }
 }
 
-// Does jobs until there are none left, or another core has failed.
+// Does jobs until there are none left, or it's canceled.
 fn Film.work<E>(self, deliver: fn(take Planned) fails E) {
   loop {
     :ok(job) = schedule.changed.wait_for_item(() => Work.next_job()) else return
@@ -131,9 +126,6 @@ fn Film.work<E>(self, deliver: fn(take Planned) fails E) {
     }
   }
 }
-
-// Another core has failed, or a signal has come, so the output has to be dropped.
-pub data Stopped {}
 
 fn Film.survey_ahead(self, number: Size) -> Outcome {
   Survey { reading, tally, layout } = @survey(number) catch problem { return :failed(problem) }

@@ -1,6 +1,7 @@
 import random
 import sim
 import system { FakeDisk }
+import ./drafts
 import ./frames { Depth, Format }
 import ./model
 import ./samples
@@ -22,7 +23,7 @@ fn film_of(format: Format, take settings: Settings = plain_settings) -> Film {
 }
 
 fn Film.save(self, edit is_replaced: Bool) {
-  draft = drafts.begin("out") else fail Stopped {}
+  draft = drafts.begin("out") else fail Unfinished {}
   _ = draft.save(edit is_replaced, () => @steady_to_draft(draft))
 }
 
@@ -117,7 +118,7 @@ test "a frame that's cut short, or has changed when it's counted again, is refus
 test "a film isn't whole until its last frame is written" {
   with Work = Schedule.new(plain_settings, 2, 1) {
     for frame in [1, 0] {
-      expect fail_unless_whole() fails Stopped {}
+      expect fail_unless_whole() fails Unfinished {}
       Work.add_written(corrections.Correction { frame, total: 0, net: 0, peak: 0 })
     }
 
