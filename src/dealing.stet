@@ -7,7 +7,7 @@ import cpu/simd512
 import ./fingerprints { Fingerprint }
 import ./frames { Format }
 import ./histograms { Histogram }
-import ./picks { Marks, Position }
+import ./picks { Picks, Position }
 import ./plateaus { Plateau }
 import ./spans { Levels, Span, SpanSize }
 import ./splitting { Splits }
@@ -137,8 +137,8 @@ fn Dealer.send<E>(
 type Dealer {
   span: Box<Span> = Span.new(),
   dealt: Box<Levels> = Box.of([0; spans.max_size]),
-  marks: Marks = [0; spans.max_blocks],
-  taken: Marks = [0; spans.max_blocks],
+  picked: Picks = [0; spans.max_blocks],
+  taken: Picks = [0; spans.max_blocks],
   positions: picks.Positions = picks.no_positions(),
   searches: Box<Searches> = Box.of(Searches {}),
   fingerprint: Fingerprint = Fingerprint.empty(),
@@ -181,29 +181,29 @@ fn Plan.deal_span(edit self, edit dealer: Dealer) {
   claim dealer.span == old dealer.span
 
   span = dealer.span
-  deal_by_entries(@entries, @reading.format.depth, span, edit dealer.dealt, edit dealer.marks)
+  deal_by_entries(@entries, @reading.format.depth, span, edit dealer.dealt, edit dealer.picked)
   for plateau in @plateaus {
-    if plateau.take_marks(span, edit dealer.marks, edit dealer.taken) == 0 { continue }
+    if plateau.take_picks(span, edit dealer.picked, edit dealer.taken) == 0 { continue }
     taken = dealer.taken[..span.block_count()]
-    @ties.deal_marked(plateau.position, taken, edit dealer.dealt)
+    @ties.deal_picked(plateau.position, taken, edit dealer.dealt)
     lowest = u16(@entries[plateau.level] & 0xffff)
     if not are_between(dealer.dealt, taken, lowest, @highest[plateau.level]) { out_of_range() }
   }
 
-  count = picks.list<4>(dealer.marks, span.size, edit dealer.positions)
+  count = picks.list<4>(dealer.picked, span.size, edit dealer.positions)
   @deal_unsure(span, dealer.positions[..count], edit dealer.searches, edit dealer.dealt)
 }
 
-simd fn are_between(dealt: Levels, marks: [u64], lowest: u16, highest: u16) -> Bool {
-  require marks.size <= spans.max_blocks
+simd fn are_between(dealt: Levels, picked: [u64], lowest: u16, highest: u16) -> Bool {
+  require picked.size <= spans.max_blocks
   claim if result {
     every x, level in dealt {
-      if picks.is_marked(marks, x) { lowest <= level <= highest }
+      if picks.is_picked(picked, x) { lowest <= level <= highest }
     }
   }
 
   simd512.enable()
-  for block, mask in marks {
+  for block, mask in picked {
     at = block * spans.block_size
     outside = masks.bitmask_x64(k => (dealt[at + k] < lowest) | (dealt[at + k] > highest))
     if mask & outside != 0 { return false }
@@ -212,14 +212,14 @@ simd fn are_between(dealt: Levels, marks: [u64], lowest: u16, highest: u16) -> B
   true
 }
 
-// Deals to each pixel by its level's entry, and marks those for which that isn't enough. A sum is
+// Deals to each pixel by its level's entry, and picks those for which that isn't enough. A sum is
 // only cut down to 15 bits if a level is too high for the depth, which the survey has refused.
 simd fn deal_by_entries(
   entries: [u32],
   depth: frames.Depth,
   span: Span,
   edit dealt: Levels,
-  edit marks: Marks,
+  edit picked: Picks,
 ) {
   claim follows_entries(entries, span, dealt, span.size)
 
@@ -241,7 +241,7 @@ simd fn deal_by_entries(
       mask |= u64(unsure) << (16 * row)
     }
 
-    marks[block] = mask
+    picked[block] = mask
   }
 }
 

@@ -19,7 +19,7 @@ pub data Marks {
   joined: List<Range> = [],
 }
 
-pub data BadLine { line_number: Int, mistake: ranges.Mistake }
+pub data WrongLine { line_number: Int, mistake: ranges.Mistake }
 
 // Returns the marks of any earlier lists, and then this one's.
 pub fn parse(text: [u8], take earlier: Marks = Marks {}) -> Marks {
@@ -28,7 +28,7 @@ pub fn parse(text: [u8], take earlier: Marks = Marks {}) -> Marks {
   for index, line in body.replace("\r\n", "\n").replace("\r", "\n").split('\n') {
     mark = line.cut('#').0.trim()
     if mark.is_empty() { continue }
-    marks.add(mark) catch mistake { fail BadLine { line_number: index + 1, mistake } }
+    marks.add(mark) catch mistake { fail WrongLine { line_number: index + 1, mistake } }
   }
 
   marks
@@ -49,8 +49,8 @@ fn Marks.add(edit self, mark: [u8]) {
 
 expect parse("") == Marks {}
 expect parse("# reel 1\r\n120\r\n\r\n 48 # the train\n48") == Marks { cuts: [120, 48, 48] }
-expect parse("1\n-2") fails BadLine { line_number: 2, mistake: :malformed }
-expect parse("1 2") fails BadLine { line_number: 1, mistake: :malformed }
-expect parse("999999999999999999") fails BadLine { line_number: 1, mistake: :malformed }
+expect parse("1\n-2") fails WrongLine { line_number: 2, mistake: :malformed }
+expect parse("1 2") fails WrongLine { line_number: 1, mistake: :malformed }
+expect parse("999999999999999999") fails WrongLine { line_number: 1, mistake: :malformed }
 expect parse("# reel 1\r120\r48\r") == Marks { cuts: [120, 48] }
-expect parse("bad 1\njoin 3-2") fails BadLine { line_number: 2, mistake: :backward }
+expect parse("bad 1\njoin 3-2") fails WrongLine { line_number: 2, mistake: :backward }

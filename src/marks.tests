@@ -11,7 +11,7 @@ test "every mark is read, however an editor saves the list" (lines: List<Line>, 
     == Marks { cuts: lines.filter_map(line => line.frame.map(frame => Size(frame))) }
 
   // A mistake is reported on its own line.
-  expect parse(start + (rows + ["x"]).join(ending)) fails BadLine {
+  expect parse(start + (rows + ["x"]).join(ending)) fails WrongLine {
     line_number: lines.size + 1,
     mistake: :malformed,
   }
@@ -38,5 +38,5 @@ test "any other line is malformed" {
     "bad hold 1",
     "bad\u{c}1",
   )
-  expect parse("hold 1\n{line}\n2") fails BadLine { line_number: 2, mistake: :malformed }
+  expect parse("hold 1\n{line}\n2") fails WrongLine { line_number: 2, mistake: :malformed }
 }

@@ -1,5 +1,5 @@
-test "the positions are those of the marks" (marks: Marks, size: SpanSize, is_full: Bool) {
-  masks = if is_full { [u64.max_value(); spans.max_blocks] } else { marks }
+test "the positions are those of the picks" (picked: Picks, size: SpanSize, is_full: Bool) {
+  masks = if is_full { [u64.max_value(); spans.max_blocks] } else { picked }
   var positions = no_positions()
   count = if each(false, true) {
     list<4>(masks, size, edit positions)

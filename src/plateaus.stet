@@ -3,7 +3,7 @@
 // one.
 import masks
 import cpu/simd512
-import ./picks { Marks }
+import ./picks { Picks }
 import ./spans { Span }
 
 // Each plateau takes one more look at every span, so only the largest few are treated as such.
@@ -21,11 +21,11 @@ pub inline fn offer(edit found: List<Plateau>, plateau: Plateau, frame_pixels: S
   found.truncate(max_count)
 }
 
-// Moves the marks of the plateau's pixels to `taken`, and returns how many there are. Each of those
-// pixels has to have been marked.
-pub simd fn Plateau.take_marks(self, span: Span, edit marks: Marks, edit taken: Marks) -> Size {
+// Moves the picks of the plateau's pixels to `taken`, and returns how many there are. Each of those
+// pixels has to have been picked.
+pub simd fn Plateau.take_picks(self, span: Span, edit picked: Picks, edit taken: Picks) -> Size {
   claim every x in 0..span.block_count() * spans.block_size {
-    if picks.is_marked(taken, x) { x < span.size and span.levels[x] == @level }
+    if picks.is_picked(taken, x) { x < span.size and span.levels[x] == @level }
   }
 
   simd512.enable()
@@ -33,10 +33,10 @@ pub simd fn Plateau.take_marks(self, span: Span, edit marks: Marks, edit taken: 
   var count = 0
   for block in 0..span.block_count() {
     invariant every x in 0..block * spans.block_size {
-      if picks.is_marked(taken, x) { x < span.size and span.levels[x] == level }
+      if picks.is_picked(taken, x) { x < span.size and span.levels[x] == level }
     }
 
-    var mask = marks[block] & span.mask_of(block)
+    var mask = picked[block] & span.mask_of(block)
     if mask != 0 {
       at = block * spans.block_size
       mask &= masks.bitmask_x64(k => span.levels[at + k] == level)
@@ -44,7 +44,7 @@ pub simd fn Plateau.take_marks(self, span: Span, edit marks: Marks, edit taken: 
     }
 
     taken[block] = mask
-    marks[block] ^= mask
+    picked[block] ^= mask
     count += mask.count_ones()
   }
 

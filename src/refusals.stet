@@ -15,7 +15,7 @@ pub type Refusal =
   | overwrites(Input)
   | removes(Input)
   | unreadable_cuts(io.Error)
-  | wrong_line(marks.BadLine, list: cli.File?)  // A list is only named if there are several.
+  | wrong_line(marks.WrongLine, list: cli.File?)  // A list is only named if there are several.
   | black_too_high(highest: Int)
 
 // Returns none if the message would be printed into an input.

@@ -60,13 +60,13 @@ test "in whatever order jobs end, a turn gets its own neighbors and cuts, and th
   reach: Few,
 ) {
   var rng = random.new(seed), turns = List<Int>()
-  (radius, first_bad) = (reach - 1, rng.below(2 * frame_count))
+  (radius, first_failed) = (reach - 1, rng.below(2 * frame_count))
   var marks = List<Size>(), leaps = List<Int>(), cuts = List<Cut>()
   for frame in 0..frame_count {
     (is_marked, has_leap) = (rng.below(5) == 0, rng.below(5) == 0)
     if is_marked { marks.push(frame) }
     if has_leap { leaps.push(frame) }
-    if 0 < frame < first_bad and (is_marked or has_leap) {
+    if 0 < frame < first_failed and (is_marked or has_leap) {
       cuts.push(Cut { frame, kind: if is_marked { :marked } else { :detected } })
     }
   }
@@ -75,7 +75,7 @@ test "in whatever order jobs end, a turn gets its own neighbors and cuts, and th
   var schedule = Schedule.new(settings, frame_count, worker_count)
   schedule.run_jobs(
     edit rng,
-    number => if number < first_bad {
+    number => if number < first_failed {
       survey_of(level_of(number, leaps))
     } else {
       :failed(:changed(number))
@@ -95,9 +95,9 @@ test "in whatever order jobs end, a turn gets its own neighbors and cuts, and th
     },
   )
 
-  is_sound = first_bad >= frame_count
+  is_sound = first_failed >= frame_count
   expected =
-    List.filled_by(if is_sound { frame_count } else { max(first_bad - radius, 0) }, at => at)
+    List.filled_by(if is_sound { frame_count } else { max(first_failed - radius, 0) }, at => at)
   expect turns.sorted() == expected
   report = schedule.take_report(1)
   expect report.cuts == cuts
@@ -105,7 +105,7 @@ test "in whatever order jobs end, a turn gets its own neighbors and cuts, and th
   expect if is_sound {
     schedule.problem is none
   } else {
-    schedule.problem is some(:changed(frame)) and frame == first_bad
+    schedule.problem is some(:changed(frame)) and frame == first_failed
   }
 }
 

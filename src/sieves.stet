@@ -3,7 +3,7 @@ import masks
 import cpu/simd
 import cpu/simd512
 import ./buckets { Buckets, Cells }
-import ./picks { Marks, Position }
+import ./picks { Picks, Position }
 import ./plateaus { Plateau }
 import ./spans { Span, Sum }
 import ./strips
@@ -73,19 +73,19 @@ pub fn Sieve.want(edit self, cell: u32, pixel_count: Size, kept: Catch) {
 pub fn Sieve.sift<E>(edit self, fetch: fn(Size, edit [u8]) fails E) {
   @slots = List.filled(@slot_count + overrun, u32(0))
   var span = Span.new(), cells = Box.of([u32(0); spans.max_size])
-  var marks = [u64(0); spans.max_blocks], positions = picks.no_positions()
+  var picked = [u64(0); spans.max_blocks], positions = picks.no_positions()
   var taken = [u64(0); spans.max_blocks], haul = Haul {}
   reading = copy @reading
   reading.repeat(fetch, (edit strip) => {
     for at in 0..strip.pixel_count() by spans.max_size {
       span.load(strip, at)
       @buckets.find_cells(span, edit cells)
-      mark_wanted(@wanted, cells, span.block_count(), edit marks)
+      pick_wanted(@wanted, cells, span.block_count(), edit picked)
       for plateau in @plateaus {
-        @slots[plateau.position] += u32(plateau.take_marks(span, edit marks, edit taken))
+        @slots[plateau.position] += u32(plateau.take_picks(span, edit picked, edit taken))
       }
 
-      count = picks.list<8>(marks, span.size, edit positions)
+      count = picks.list<8>(picked, span.size, edit positions)
       @keep(span, cells, positions[..count], edit haul)
     }
   })
@@ -93,7 +93,12 @@ pub fn Sieve.sift<E>(edit self, fetch: fn(Size, edit [u8]) fails E) {
   haul.land(edit @slots)
 }
 
-simd fn mark_wanted(wanted: [u32], cells: Cells, block_count: spans.BlockCount, edit marks: Marks) {
+simd fn pick_wanted(
+  wanted: [u32],
+  cells: Cells,
+  block_count: spans.BlockCount,
+  edit picked: Picks,
+) {
   simd512.enable()
   simd.enable_gathers()
   for block in 0..block_count {
@@ -107,7 +112,7 @@ simd fn mark_wanted(wanted: [u32], cells: Cells, block_count: spans.BlockCount, 
       mask |= u64(masks.bitmask_x16(k => bits[k] != 0)) << (16 * row)
     }
 
-    marks[block] = mask
+    picked[block] = mask
   }
 }
 

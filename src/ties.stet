@@ -85,20 +85,20 @@ fn search(boundaries: [u32], lowest: Size, rank: Size) -> u16 {
   u16(level)
 }
 
-// Does as `next_level` would for each marked pixel in turn, 16 at a time.
-pub simd fn Ties.deal_marked(edit self, boundary: Size, marks: [u64], edit dealt: Levels) {
-  require marks.size <= spans.max_blocks
-  claim every x, level in dealt { level == (old dealt)[x] or picks.is_marked(marks, x) }
+// Does as `next_level` would for each picked pixel in turn, 16 at a time.
+pub simd fn Ties.deal_picked(edit self, boundary: Size, picked: [u64], edit dealt: Levels) {
+  require picked.size <= spans.max_blocks
+  claim every x, level in dealt { level == (old dealt)[x] or picks.is_picked(picked, x) }
 
   simd512.enable()
   simd.enable_gathers()
   edit tie = @ties[@numbers[boundary]]
   var drawn = [u32(0); spans.max_size], at = 0
-  tie.turns.fill(edit drawn[..marks.sum(mask => mask.count_ones())])
+  tie.turns.fill(edit drawn[..picked.sum(mask => mask.count_ones())])
   (guide, shift) = (@guides[tie.guide..], Int(tie.shift))
   in_run = (u32(1) << shift) - 1
-  for row in 0..4 * marks.size {
-    mask = u32((marks[row / 4] >> (row % 4 * 16)) & 0xffff)
+  for row in 0..4 * picked.size {
+    mask = u32((picked[row / 4] >> (row % 4 * 16)) & 0xffff)
 
     if mask == 0 { continue }
 

@@ -5,7 +5,7 @@ type Bits = Int where 1 <= it <= 32
 type BoundaryCount = Int where 1 <= it <= 40
 
 // A tie this large can't be dealt whole in a test, so this follows its first turns.
-test "a tie of any size deals each turn its rank's level, one by one or by marks" (
+test "a tie of any size deals each turn its rank's level, one by one or by picks" (
   seed: Int,
   bits: Bits,
   boundary_count: BoundaryCount,
@@ -18,22 +18,22 @@ test "a tie of any size deals each turn its rank's level, one by one or by marks
   boundaries.push(u32(first_rank + count))
 
   group = Group { first_rank: u32(first_rank), count: u32(count), boundary: 1 }
-  var single = Ties.new([group], boundaries), marked = Ties.new([group], boundaries), done = 0
+  var single = Ties.new([group], boundaries), batched = Ties.new([group], boundaries), done = 0
   turns = model.shuffled(count, first_rank, min(count, 256))
 
   for _ in 0..2 {
-    var marks = [u64.max_value(), u64(rng.below(1 << 62)), 0, u64(1) << 63], left = count - done
+    var picked = [u64.max_value(), u64(rng.below(1 << 62)), 0, u64(1) << 63], left = count - done
 
     // A small tie runs out of pixels.
-    for edit mask in marks {
+    for edit mask in picked {
       while mask.count_ones() > left { mask = masks.clear_first_set_bit(mask) }
       left -= mask.count_ones()
     }
 
     var dealt = [u16(999); spans.max_size]
-    marked.deal_marked(1, marks, edit dealt)
+    batched.deal_picked(1, picked, edit dealt)
     for x in 0..4 * 64 {
-      if (marks[x / 64] >> (x % 64)) & 1 == 0 {
+      if (picked[x / 64] >> (x % 64)) & 1 == 0 {
         expect dealt[x] == 999
         continue
       }

@@ -21,14 +21,14 @@ def steady_first(first, second, width, depth):
     return [film[at:at + width] for at in range(0, len(first), width)]
 
 
-def find_streaks(marks, width):
-    """`marks` has a byte for each pixel, which is 1 if it's one of the lighter ones."""
-    height = len(marks) // width
-    bits = int(marks.translate(bytes.maketrans(b"\0\1", b"01"))[::-1], 2)
+def find_streaks(lights, width):
+    """`lights` has a byte for each pixel, which is 1 if it's one of the lighter ones."""
+    height = len(lights) // width
+    bits = int(lights.translate(bytes.maketrans(b"\0\1", b"01"))[::-1], 2)
     row_starts = int("1".rjust(width, "0") * height, 2)
 
     # Of halves, 40% of the pairs have to differ. That's four fifths of what chance would give.
-    share = marks.count(1) / len(marks)
+    share = lights.count(1) / len(lights)
     least_unlike = 0.8 * 2 * share * (1 - share)
     for x, y in OFFSETS:
         paired = ((row_starts << width - max(x, 0)) - (row_starts << max(-x, 0))) >> y * width
@@ -37,27 +37,27 @@ def find_streaks(marks, width):
             return f"{1 - unlike:.0%} of the pairs at ({x}, {y}) are alike"
 
 
-def find_patches(marks, width):
+def find_patches(lights, width):
     """Counts the block at every position at once, in a number that has 16 bits for each."""
-    wide = bytearray(2 * len(marks))
-    wide[::2] = marks
+    wide = bytearray(2 * len(lights))
+    wide[::2] = lights
     sums = int.from_bytes(wide, "little")
     for step in (1, 2, 4, 8, 16):
         sums += sums >> 16 * step
         sums += sums >> 16 * step * width
 
     counts = array.array("H", sums.to_bytes(len(wide), "little"))
-    for y in range(len(marks) // width - BLOCK + 1):
+    for y in range(len(lights) // width - BLOCK + 1):
         row = counts[y * width:(y + 1) * width - BLOCK + 1]
         for count in (min(row), max(row)):
             if not 0.4 <= count / BLOCK**2 <= 0.6:
                 return f"the block at ({row.index(count)}, {y}) is {count / BLOCK**2:.0%} light"
 
 
-def find_bands(marks):
-    size = len(marks) // 4
+def find_bands(lights):
+    size = len(lights) // 4
     for quarter in range(4):
-        share = marks[quarter * size:][:size].count(1) / marks.count(1)
+        share = lights[quarter * size:][:size].count(1) / lights.count(1)
         if not 0.15 <= share <= 0.35:
             return f"quarter {quarter} has {share:.0%} of the lightest pixels"
 
@@ -65,12 +65,12 @@ def find_bands(marks):
 def check_gray_card(width, height):
     half = width * height // 2
     rows = steady_first([65] * 2 * half, [65] * half + [68] * half, width, 8)
-    marks = bytes(level - 65 for row in rows for level in row)
-    assert marks.count(0) == marks.count(1) == half
-    return find_streaks(marks, width) or find_patches(marks, width)
+    lights = bytes(level - 65 for row in rows for level in row)
+    assert lights.count(0) == lights.count(1) == half
+    return find_streaks(lights, width) or find_patches(lights, width)
 
 
-def mark_from(steps, lowest):
+def lights_from(steps, lowest):
     return steps.translate(bytes(step >= lowest for step in range(256)))
 
 
@@ -98,12 +98,12 @@ def check_areas(width, depth, level_count, area_count, margin):
     rows = steady_first(first, second, across, depth)
     for top, level in areas:
         steps = bytes(new - level for row in rows[top:top + height] for new in row[margin:][:width])
-        halves = mark_from(steps, level_count // 2)
+        halves = lights_from(steps, level_count // 2)
         assert halves.count(1) == width * height // 2
         fault = find_streaks(halves, width) or find_patches(halves, width)
 
         # A level that few pixels get mustn't draw a pattern either.
-        lightest = mark_from(steps, level_count - 1)
+        lightest = lights_from(steps, level_count - 1)
         if fault := fault or find_streaks(lightest, width) or find_bands(lightest):
             return fault
 
@@ -112,9 +112,9 @@ def check_ramp(width, is_upright):
     """Each column or each row is a tie of its own, and they mustn't line up."""
     first = [4 * (x if is_upright else y) for y in range(width) for x in range(width)]
     second = [level + 3 * (rank % 2) for rank, level in enumerate(sorted(first))]
-    marks = bytes(level % 4 for row in steady_first(first, second, width, 16) for level in row)
-    assert marks.count(0) == marks.count(1) == len(first) // 2
-    return find_streaks(marks, width) or find_patches(marks, width)
+    lights = bytes(level % 4 for row in steady_first(first, second, width, 16) for level in row)
+    assert lights.count(0) == lights.count(1) == len(first) // 2
+    return find_streaks(lights, width) or find_patches(lights, width)
 
 
 random.seed(1)

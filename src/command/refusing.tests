@@ -121,10 +121,10 @@ test "a mark that's malformed, backward or past the end is refused before any fr
 test "a wrong list of cuts is refused" with scenarios {
   with_scan(pulse, () => {
     write_file("good", "1\n")
-    write_file("bad", "1\ntwo\n")
+    write_file("wrong", "1\ntwo\n")
     expect run_command("in out {pair} --cut 3")
       == refusal(2, "a cut is marked at frame 3, but the last frame is 2")
-    expect run_command("in out {pair} --cuts bad")
+    expect run_command("in out {pair} --cuts wrong")
       == refusal(2, "line 2 of the list of cuts isn't a frame number, or a mark such as bad 20-23")
     expect run_command("in out {pair} --cuts x") == refusal(2, "\"x\": no such file or folder")
     expect run_command("in good {pair} --cuts good")
