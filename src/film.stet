@@ -87,12 +87,12 @@ pub fn Film.steady_in_order(self, out: Path?) -> Report {
 fn Film.schedule(self) -> Schedule { Schedule.new(@settings, @scan.frame_count, @worker_count) }
 
 fn Film.check_marks(self) {
-  for cut in @settings.marked_cuts {
+  for cut in @settings.marks.cuts {
     if cut >= @scan.frame_count { fail Problem.cut_past_end(cut, @scan.frame_count) }
   }
 
   for kind in marks.Kind.all {
-    if @settings.marked_as(kind).runs.last() is some(run) and run.last >= @scan.frame_count {
+    if @settings.marks.frames(kind).runs.last() is some(run) and run.last >= @scan.frame_count {
       fail Problem.mark_past_end(kind, run.last, @scan.frame_count)
     }
   }

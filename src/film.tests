@@ -9,7 +9,7 @@ import ./scans
 
 type Few = Int where 1 <= it <= 4
 
-const plain_settings = Settings { radius: 1, marked_cuts: Set(), cut_threshold: 100, top: 0 }
+const plain_settings = Settings { radius: 1, marks: samples.marks_of(), cut_threshold: 100, top: 0 }
 const pair = Format { width: 2, height: 1, depth: 8 }
 
 // The film that's in the file "in", for one worker.
@@ -62,9 +62,7 @@ test "however the work is divided, each frame keeps its order and meets its targ
   settings = Settings {
     radius,
     black,
-    marked_cuts: Set.of([Size(cut)]),
-    bad: samples.frame_set(marked.bad),
-    held: samples.frame_set(marked.held),
+    marks: samples.marks_of([cut], marked),
     cut_threshold: 100,
     top: 0,
   }

@@ -1,6 +1,6 @@
-// Reads a list of marks. Each line has the number of a scene's first frame, or a kind of mark and
-// its frames, as in `bad 20-23`, or is blank. A # begins a comment.
-import ./ranges { Range }
+// The user's marks: cuts, and ranges of frames of each kind. They come from options and from lists.
+import arrays
+import ./ranges { FrameSet, Range }
 
 const byte_order_mark = "\u{feff}"
 const blanks = ascii_set(" \t")
@@ -12,45 +12,58 @@ pub table Kind | title: Str {
   join         | "joined"
 }
 
-pub data Marks {
-  cuts: List<Size> = [],
-  bad: List<Range> = [],
-  held: List<Range> = [],
-  joined: List<Range> = [],
+const kind_count = Kind.all.size
+
+// `cuts` has the numbers of frames that begin a scene, counting from 0.
+pub type Marks { pub readonly cuts: Set<Size>, by_kind: [FrameSet; kind_count] }
+
+pub fn Marks.frames(self, kind: Kind) -> read FrameSet { @by_kind[Int(kind)] }
+
+pub spec fn Marks.covers(self, kind: Kind, frame: Int) -> Bool {
+  ranges.covers(@by_kind[Int(kind)].runs, frame)
+}
+
+pub fn Marks.has(self, kind: Kind, frame: Size) -> Bool {
+  claim result == @covers(kind, frame)
+
+  @by_kind[Int(kind)].has(frame)
+}
+
+// Takes marks in any order, and only sorts them once they've all come.
+pub type Builder { cuts: List<Size>, by_kind: [List<Range>; kind_count] }
+
+pub fn Builder.new() -> Builder {
+  Builder { cuts: [], by_kind: arrays.map(Kind.all, _ => List<Range>()) }
+}
+
+pub fn Builder.add_cuts(edit self, cuts: [Size]) { @cuts.extend(cuts) }
+pub fn Builder.add(edit self, kind: Kind, added: [Range]) { @by_kind[Int(kind)].extend(added) }
+
+pub fn Builder.finish(take self) -> Marks {
+  var by_kind = take @by_kind
+  Marks {
+    cuts: Set.of(@cuts),
+    by_kind: arrays.map(Kind.all, kind => FrameSet.of(replace(edit by_kind[Int(kind)], []))),
+  }
 }
 
 pub data WrongLine { line_number: Int, mistake: ranges.Mistake }
 
-// Returns the marks of any earlier lists, and then this one's.
-pub fn parse(text: [u8], take earlier: Marks = Marks {}) -> Marks {
-  var marks = earlier
+// Each line of a list has the number of a scene's first frame, or a kind of mark and its frames, as
+// in `bad 20-23`, or is blank. A # begins a comment.
+pub fn Builder.add_list(edit self, text: [u8]) {
   body = text.strip_prefix(byte_order_mark) else text
   for index, line in body.replace("\r\n", "\n").replace("\r", "\n").split('\n') {
     mark = line.cut('#').0.trim()
     if mark.is_empty() { continue }
-    marks.add(mark) catch mistake { fail WrongLine { line_number: index + 1, mistake } }
+    @add_line(mark) catch mistake { fail WrongLine { line_number: index + 1, mistake } }
   }
-
-  marks
 }
 
-fn Marks.add(edit self, mark: [u8]) {
+fn Builder.add_line(edit self, mark: [u8]) {
   gap = mark.find_in(blanks)
     else return @cuts.push(ranges.parse_frame(mark) else fail ranges.Mistake.malformed)
 
   kind = Kind.from_name(mark[..gap].utf8_lossy()) else fail ranges.Mistake.malformed
-  range = ranges.parse(mark[mark.skip(gap, blanks)..])
-  match kind {
-    :bad => @bad.push(range)
-    :hold => @held.push(range)
-    :join => @joined.push(range)
-  }
+  @add(kind, [ranges.parse(mark[mark.skip(gap, blanks)..])])
 }
-
-expect parse("") == Marks {}
-expect parse("# reel 1\r\n120\r\n\r\n 48 # the train\n48") == Marks { cuts: [120, 48, 48] }
-expect parse("1\n-2") fails WrongLine { line_number: 2, mistake: :malformed }
-expect parse("1 2") fails WrongLine { line_number: 1, mistake: :malformed }
-expect parse("999999999999999999") fails WrongLine { line_number: 1, mistake: :malformed }
-expect parse("# reel 1\r120\r48\r") == Marks { cuts: [120, 48] }
-expect parse("bad 1\njoin 3-2") fails WrongLine { line_number: 2, mistake: :backward }

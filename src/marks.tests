@@ -1,3 +1,19 @@
+fn parse(text: [u8]) -> Builder {
+  var builder = Builder.new()
+  builder.add_list(text)
+  builder
+}
+
+fn just_cuts(take cuts: List<Size>) -> Builder { Builder { ..Builder.new(), cuts } }
+
+expect parse("") == just_cuts([])
+expect parse("# reel 1\r\n120\r\n\r\n 48 # the train\n48") == just_cuts([120, 48, 48])
+expect parse("1\n-2") fails WrongLine { line_number: 2, mistake: :malformed }
+expect parse("1 2") fails WrongLine { line_number: 1, mistake: :malformed }
+expect parse("999999999999999999") fails WrongLine { line_number: 1, mistake: :malformed }
+expect parse("# reel 1\r120\r48\r") == just_cuts([120, 48])
+expect parse("bad 1\njoin 3-2") fails WrongLine { line_number: 2, mistake: :backward }
+
 data Line { frame: u32?, has_comment: Bool }
 
 test "every mark is read, however an editor saves the list" (lines: List<Line>, is_ended: Bool) {
@@ -7,8 +23,7 @@ test "every mark is read, however an editor saves the list" (lines: List<Line>, 
   })
 
   text = start + rows.join(ending) + if is_ended { ending } else { "" }
-  expect parse(text)
-    == Marks { cuts: lines.filter_map(line => line.frame.map(frame => Size(frame))) }
+  expect parse(text) == just_cuts(lines.filter_map(line => line.frame.map(frame => Size(frame))))
 
   // A mistake is reported on its own line.
   expect parse(start + (rows + ["x"]).join(ending)) fails WrongLine {
@@ -19,8 +34,11 @@ test "every mark is read, however an editor saves the list" (lines: List<Line>, 
 
 test "a word, spaces or tabs, and frames make a mark" (a: Range, b: Range, c: Range, d: Range) {
   gap = each(" ", "\t", " \t  ")
-  expect parse("join{gap}{a}\n bad{gap}{b} # hold 1\r\n7\rhold{gap}{c}#\nbad{gap}{d}\t")
-    == Marks { cuts: [7], bad: [b, d], held: [c], joined: [a] }
+  var expected = just_cuts([7])
+  expected.add(:bad, [b, d])
+  expected.add(:hold, [c])
+  expected.add(:join, [a])
+  expect parse("join{gap}{a}\n bad{gap}{b} # hold 1\r\n7\rhold{gap}{c}#\nbad{gap}{d}\t") == expected
 }
 
 test "any other line is malformed" {

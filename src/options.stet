@@ -4,7 +4,7 @@ import io
 import ./frames { Format }
 import ./layouts
 import ./marks { Marks }
-import ./ranges { FrameSet, Range }
+import ./ranges { Range }
 import ./refusals { Refusal }
 import ./schedule
 import ./window
@@ -48,27 +48,27 @@ pub fn Options.read_format(self) -> Format {
 }
 
 pub fn Options.read_settings(self) -> schedule.Settings {
-  Marks { cuts, bad, held, joined } = take @read_marks()
   schedule.Settings {
     radius: @radius,
     black: @black,
-    marked_cuts: Set.of(@cut + cuts),
-    bad: FrameSet.of(bad + @bad),
-    held: FrameSet.of(held + @hold),
-    joined: FrameSet.of(joined + @join),
+    marks: @read_marks(),
     cut_threshold: @cut_threshold,
     top: @top,
   }
 }
 
 fn Options.read_marks(self) -> Marks {
-  var all = Marks {}
+  var builder = marks.Builder.new()
+  builder.add_cuts(@cut)
+  builder.add(:bad, @bad)
+  builder.add(:hold, @hold)
+  builder.add(:join, @join)
   for list in @cuts {
     text = io.read(list.path()) catch e { fail Refusal.unreadable_cuts(e) }
-    all = marks.parse(text, earlier: all) catch line {
+    builder.add_list(text) catch line {
       fail Refusal.wrong_line(line, if @cuts.size > 1 { list } else { none })
     }
   }
 
-  all
+  builder.finish()
 }

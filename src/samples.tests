@@ -4,8 +4,9 @@ import ./buckets
 import ./dealing { Plan }
 import ./frames { Depth, Format }
 import ./histograms { Histogram }
+import ./marks { Marks }
 import ./model
-import ./ranges { FrameSet, Range }
+import ./ranges { Range }
 import ./sizes { Sizes }
 import ./splitting { Splits }
 import ./strips { Reading }
@@ -107,8 +108,18 @@ fn random_frames(edit rng: random.Rng, length: Size) -> List<Int> {
   numbers
 }
 
-pub fn frame_set(numbers: [Int]) -> FrameSet {
-  FrameSet.of(numbers.map(number => Range { first: number, last: number }))
+// The program's form of the model's marks.
+pub fn marks_of(cuts: [Int] = [], marked: model.Marks = model.Marks {}) -> Marks {
+  var builder = marks.Builder.new()
+  builder.add_cuts(cuts.map(cut => Size(cut)))
+  builder.add(:bad, ranges_of(marked.bad))
+  builder.add(:hold, ranges_of(marked.held))
+  builder.add(:join, ranges_of(marked.joined))
+  builder.finish()
+}
+
+fn ranges_of(numbers: [Int]) -> List<Range> {
+  numbers.map(number => Range { first: number, last: number })
 }
 
 // Returns a `fetch` that reads from a frame that's in memory.

@@ -5,7 +5,7 @@ import ./corrections { Correction, Largest }
 import ./dealing { Plan }
 import ./histograms { Histogram }
 import ./layouts { Layout, Percent }
-import ./marks
+import ./marks { Marks }
 import ./problems { Problem }
 import ./ranges { FrameSet, Range, covers }
 import ./report { Cut, CutKind, Report }
@@ -13,38 +13,26 @@ import ./strips { Reading }
 import ./tallies { Tally }
 import ./window { Radius, Summary }
 
-// Pixels at or below `black` are left as they are. `marked_cuts` has the numbers of frames that
-// begin a scene, counting from 0. `top` is how many corrections to report.
+// Pixels at or below `black` are left as they are. `top` is how many corrections to report.
 pub data Settings {
   radius: Radius,
   black: Size? = none,
-  marked_cuts: Set<Size>,
-  bad: FrameSet = FrameSet.new(),
-  held: FrameSet = FrameSet.new(),
-  joined: FrameSet = FrameSet.new(),
+  marks: Marks,
   cut_threshold: Percent,
   top: Size,
-}
-
-pub fn Settings.marked_as(self, kind: marks.Kind) -> read FrameSet {
-  match kind {
-    :bad => @bad
-    :hold => @held
-    :join => @joined
-  }
 }
 
 // Says whether a scene begins at this frame, and why. `change` is none if it wasn't compared.
 fn Settings.cut_at(self, frame: Size, change: Percent?) -> CutKind? {
   claim (result is not none)
-    == ((frame > 0 and @marked_cuts.has(frame))
+    == ((frame > 0 and @marks.cuts.has(frame))
       or (change is some(percent)
         and percent >= @cut_threshold
-        and not covers(@joined.runs, frame)))
+        and not @marks.covers(:join, frame)))
 
-  if frame > 0 and @marked_cuts.has(frame) {
+  if frame > 0 and @marks.cuts.has(frame) {
     :marked
-  } else if change is some(percent) and percent >= @cut_threshold and not @joined.has(frame) {
+  } else if change is some(percent) and percent >= @cut_threshold and not @marks.has(:join, frame) {
     :detected
   } else {
     none
@@ -54,11 +42,11 @@ fn Settings.cut_at(self, frame: Size, change: Percent?) -> CutKind? {
 // The frame that this one is compared with. It's the latest earlier one that isn't bad, unless a
 // cut is marked in between.
 spec fn Settings.baseline(self, frame: Size) -> Size? {
-  claim if result is some(earlier) { earlier < frame and not covers(@bad.runs, earlier) }
+  claim if result is some(earlier) { earlier < frame and not @marks.covers(:bad, earlier) }
 
   if frame == 0 { return none }
-  if not covers(@bad.runs, frame - 1) { return frame - 1 }
-  if @marked_cuts.has(frame - 1) { none } else { @baseline(frame - 1) }
+  if not @marks.covers(:bad, frame - 1) { return frame - 1 }
+  if @marks.cuts.has(frame - 1) { none } else { @baseline(frame - 1) }
 }
 
 // What's kept of a survey until the frame's turn. With no tally, the frame is counted again then.
@@ -111,8 +99,8 @@ pub type Schedule {
 
   // Each frame's summary has its own marks.
   claim every frame, seen in @film {
-    seen.summary.is_bad == covers(@settings.bad.runs, frame)
-      and seen.summary.is_held == covers(@settings.held.runs, frame)
+    seen.summary.is_bad == @settings.marks.covers(:bad, frame)
+      and seen.summary.is_held == @settings.marks.covers(:hold, frame)
   }
 
   // A frame follows a cut exactly if it isn't the first, and is marked, or has changed enough from
@@ -120,15 +108,15 @@ pub type Schedule {
   claim every frame, seen in @film {
     seen.summary.follows_cut
       == (frame > 0
-        and (@settings.marked_cuts.has(frame)
+        and (@settings.marks.cuts.has(frame)
           or (@settings.baseline(frame) is not none
             and seen.change >= @settings.cut_threshold
-            and not covers(@settings.bad.runs, frame)
-            and not covers(@settings.joined.runs, frame))))
+            and not @settings.marks.covers(:bad, frame)
+            and not @settings.marks.covers(:join, frame))))
   }
 
   claim every frame, seen in @film {
-    if not covers(@settings.bad.runs, frame) and @settings.baseline(frame) is some(earlier) {
+    if not @settings.marks.covers(:bad, frame) and @settings.baseline(frame) is some(earlier) {
       layouts.is_change(@film[earlier].layout, seen.layout, seen.change)
     }
   }
@@ -219,7 +207,7 @@ pub fn Schedule.next_job(edit self) -> Job? {
       == (covers(old @unrepaired.runs, frame)
         or (result is some(:correct(turn))
           and frame == turn.number
-          and not covers(@settings.held.runs, frame)
+          and not @settings.marks.covers(:hold, frame)
           and every summary in turn.summaries { summary.is_bad }))
   }
 
@@ -307,14 +295,14 @@ fn Schedule.add_in_order(edit self, take surveyed: Surveyed) {
 
   Surveyed { histogram, layout, notes } = take surveyed
   frame = @progress.surveyed
-  is_bad = @settings.bad.has(frame)
+  is_bad = @settings.marks.has(:bad, frame)
   change = if is_bad { none } else { @last_layout.map(last => layouts.change(last, layout)) }
   cut = @settings.cut_at(frame, change)
   summary = Summary {
     histogram,
     follows_cut: cut is not none,
     is_bad,
-    is_held: @settings.held.has(frame),
+    is_held: @settings.marks.has(:hold, frame),
   }
 
   @film = proof_only(@film + [Seen { summary, layout, change: change else 0 }])

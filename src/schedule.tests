@@ -61,17 +61,23 @@ test "in whatever order jobs end, a turn gets its own neighbors and cuts, and th
 ) {
   var rng = random.new(seed), turns = List<Int>()
   (radius, first_failed) = (reach - 1, rng.below(2 * frame_count))
-  var marks = List<Size>(), leaps = List<Int>(), cuts = List<Cut>()
+  var marked_cuts = List<Int>(), leaps = List<Int>(), cuts = List<Cut>()
   for frame in 0..frame_count {
     (is_marked, has_leap) = (rng.below(5) == 0, rng.below(5) == 0)
-    if is_marked { marks.push(frame) }
+    if is_marked { marked_cuts.push(frame) }
     if has_leap { leaps.push(frame) }
     if 0 < frame < first_failed and (is_marked or has_leap) {
       cuts.push(Cut { frame, kind: if is_marked { :marked } else { :detected } })
     }
   }
 
-  settings = Settings { radius, marked_cuts: Set.of(marks), cut_threshold: 25, top: frame_count }
+  settings = Settings {
+    radius,
+    marks: samples.marks_of(marked_cuts),
+    cut_threshold: 25,
+    top: frame_count,
+  }
+
   var schedule = Schedule.new(settings, frame_count, worker_count)
   schedule.run_jobs(
     edit rng,
@@ -121,10 +127,7 @@ test "in whatever order jobs end, marks give the model's cuts, targets and unrep
   marked_cuts = [rng.below(frame_count), rng.below(frame_count)]
   settings = Settings {
     radius,
-    marked_cuts: Set.of(marked_cuts.map(cut => Size(cut))),
-    bad: samples.frame_set(marked.bad),
-    held: samples.frame_set(marked.held),
-    joined: samples.frame_set(marked.joined),
+    marks: samples.marks_of(marked_cuts, marked),
     cut_threshold: [0, 25, 25, 100][rng.below(4)],
     top: 0,
   }
