@@ -18,13 +18,13 @@ fn deal_levels(
 ) -> List<Int> {
   var rng = random.new(seed else 0)
   format = Format { width, height: levels.size / width, depth }
-  chosen = if seed is none {
+  work_sizes = if seed is none {
     sizes.for_format(format)
   } else {
     samples.random_sizes(edit rng, format)
   }
 
-  samples.deal(format, levels, samples.histogram_of(depth, target), chosen)
+  samples.deal(format, levels, samples.histogram_of(depth, target), work_sizes)
 }
 
 test "levels are dealt by rank" {

@@ -10,7 +10,7 @@ import ./marks
 import ./problems { Problem }
 import ./report { Report }
 import ./scans { Scan }
-import ./schedule { Notes, Outcome, Planned, Schedule, Settings, Surveyed, Turn, Work }
+import ./schedule { PlanInput, Planned, Schedule, Settings, SurveyOutcome, Turn, Work }
 import ./sizes { Sizes }
 import ./splitting
 import ./strips
@@ -127,13 +127,13 @@ fn Film.work<E>(self, deliver: fn(take Planned) fails E) {
   }
 }
 
-fn Film.survey_ahead(self, number: Size) -> Outcome {
+fn Film.survey_ahead(self, number: Size) -> SurveyOutcome {
   Survey { reading, tally, layout } = @survey(number) catch problem { return :failed(problem) }
 
   histogram = Frozen.of(tally.histogram())
   is_kept = sizes.can_keep_tally(@scan.format, @settings.radius, tally.byte_count())
-  notes = Notes { reading, tally: if is_kept { tally } else { none } }
-  :surveyed(Surveyed { histogram, layout, notes })
+  plan_input = PlanInput { reading, tally: if is_kept { tally } else { none } }
+  :surveyed(histogram, layout, plan_input)
 }
 
 fn Film.survey(self, number: Size) -> Survey {
@@ -149,18 +149,18 @@ fn Film.survey(self, number: Size) -> Survey {
 
 fn Film.plan(self, take turn: Turn) -> Planned {
   // The plan keeps each black level that's in the frame's histogram.
-  spec own = (old turn).summaries[(old turn).center].histogram.value
+  spec own = (old turn).neighbors[(old turn).center].histogram.value
   claim if succeeds and @settings.black is some(black) {
     every level in 0..=black {
       if own.count(level) > 0 { result.plan.keeps(level) }
     }
   }
 
-  Turn { number, notes, summaries, center } = take turn
-  Notes { reading, tally: kept } = take notes
+  Turn { number, plan_input, neighbors, center } = take turn
+  PlanInput { reading, tally: kept } = take plan_input
   tally = take kept else @count_again(number, reading)
-  histogram = summaries[center].histogram.value
-  var target = window.target(summaries, center, @settings.radius)
+  histogram = neighbors[center].histogram.value
+  var target = window.target(neighbors, center, @settings.radius)
   if @settings.black is some(black) { target = blacks.keep(black, histogram, target) }
   splitter = splitting.begin(tally, histogram, target)
   Tables.give_back(tally.into_table())

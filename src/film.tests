@@ -89,16 +89,16 @@ test "a scan that changes after its survey is noticed, whether or not its tally 
     with Fs, Disk, FileInfo, FileControl = FakeDisk.new(), Tables = Spares {} {
   io.save("in", [1, 2, 3, 4])
   film = film_of(pair)
-  :surveyed(surveyed) = film.survey_ahead(1) else panic("the scan is sound")
-  var notes = copy surveyed.notes
-  if each(false, true) { notes.tally = none }
-  summaries: List<window.Summary> = [
-    window.Summary { histogram: surveyed.histogram, follows_cut: false },
-  ]
+  :surveyed(histogram, _, kept) = film.survey_ahead(1) else panic("the scan is sound")
+  var plan_input = copy kept
+  if each(false, true) { plan_input.tally = none }
+  neighbors: List<window.Neighbor> = [window.Neighbor { histogram, follows_cut: false }]
 
   writer = io.open_to_write("in")
   if each(false, true) { writer.resize(3) } else { writer.write_at(3, [9]) }
-  expect correct(film, Turn { number: 1, notes, summaries, center: 0 }) fails Problem.changed(1)
+  expect correct(film, Turn { number: 1, plan_input, neighbors, center: 0 }) fails Problem.changed(
+    1
+  )
 }
 
 test "a frame that's cut short, or has changed when it's counted again, is refused at once"
@@ -142,8 +142,8 @@ test "a tally is only kept if the radius leaves room for its carries as well as 
   widest = (16 << 20) / (256 + 16 * 4)
   radius = each(0, widest, widest + 1)
   film.settings.radius = radius
-  :surveyed(surveyed) = film.survey_ahead(0) else panic("the scan is sound")
-  expect (surveyed.notes.tally is not none) == (radius <= widest)
+  :surveyed(_, _, kept) = film.survey_ahead(0) else panic("the scan is sound")
+  expect (kept.tally is not none) == (radius <= widest)
 }
 
 fn save_with_syncs(edit is_replaced: Bool) {

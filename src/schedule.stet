@@ -11,7 +11,7 @@ import ./ranges { FrameSet, Range, covers }
 import ./report { Cut, CutKind, Report }
 import ./strips { Reading }
 import ./tallies { Tally }
-import ./window { Radius, Summary }
+import ./window { Neighbor, Radius }
 
 // Pixels at or below `black` are left as they are. `top` is how many corrections to report.
 pub data Settings {
@@ -49,13 +49,18 @@ spec fn Settings.baseline(self, frame: Size) -> Size? {
   if @marks.cuts.has(frame - 1) { none } else { @baseline(frame - 1) }
 }
 
-// What's kept of a survey until the frame's turn. With no tally, the frame is counted again then.
-pub data Notes { reading: Reading, tally: Tally? }
+// What a frame's own plan needs from its survey, which is kept until its turn. With no tally, the
+// frame is counted again then.
+pub data PlanInput { reading: Reading, tally: Tally? }
 
-pub data Surveyed { histogram: Frozen<Histogram>, layout: Layout, notes: Notes }
+// A survey is divided by what it's for: the histogram for blends, the layout for detecting a cut,
+// and the rest for the frame's own plan.
+pub type SurveyOutcome =
+  | surveyed(histogram: Frozen<Histogram>, layout: Layout, plan_input: PlanInput)
+  | failed(Problem)
 
-// A frame to correct, whose own summary is at `center`.
-pub data Turn { number: Size, notes: Notes, summaries: List<Summary>, center: Size }
+// A frame to correct, and those that it's blended with. It's among them itself, at `center`.
+pub data Turn { number: Size, plan_input: PlanInput, neighbors: List<Neighbor>, center: Size }
 
 pub type Job = survey(Size) | correct(Turn) | stop
 
@@ -68,100 +73,106 @@ data Progress {
 }
 
 // - `surveys`, `plans` and `finished` hold results until those of the earlier frames have come.
-// - `summaries` are of consecutive frames, up to the last that's surveyed. So are `waiting`.
+// - `neighbors` has consecutive frames, up to the last that's surveyed.
+// - `plan_inputs` has one for each surveyed frame whose turn hasn't begun, in order.
 // - `last_layout` is what the next frame will be compared with.
-// - `problem` is with the frame after those, and ends the film there.
-// - `film` has every frame that's been surveyed, for the claims alone.
+// - `problem` is why the survey of frame `progress.surveyed` failed, which ends the film there.
+// - `history` has every frame that's been surveyed, for the claims alone.
 pub type Schedule {
   settings: Settings,
   frame_count: Size,
   worker_count: Size,
   progress: Progress = Progress {},
-  surveys: Map<Size, Outcome> = Map(),
+  surveys: Map<Size, SurveyOutcome> = Map(),
   plans: Map<Size, Planned> = Map(),
   finished: Map<Size, Correction> = Map(),
-  summaries: Deque<Summary> = Deque(),
-  waiting: Deque<Notes> = Deque(),
+  neighbors: Deque<Neighbor> = Deque(),
+  plan_inputs: Deque<PlanInput> = Deque(),
   last_layout: Layout? = none,
   problem: Problem? = none,
   cuts: List<Cut> = [],
   unrepaired: FrameSet = FrameSet.new(),
   largest: Largest,
-  film: ProofOnly<List<Seen>> = proof_only([]),
+  history: ProofOnly<List<HistoryEntry>> = proof_only([]),
 }
-  claim @film.size == @progress.surveyed
+  claim @history.size == @progress.surveyed
   claim @last_layout
     == if @settings.baseline(@progress.surveyed) is some(earlier) {
-      @film[earlier].layout
+      @history[earlier].layout
     } else {
       none
     }
 
-  // Each frame's summary has its own marks.
-  claim every frame, seen in @film {
-    seen.summary.is_bad == @settings.marks.covers(:bad, frame)
-      and seen.summary.is_held == @settings.marks.covers(:hold, frame)
+  // Each frame has its own marks.
+  claim every frame, entry in @history {
+    entry.neighbor.is_bad == @settings.marks.covers(:bad, frame)
+      and entry.neighbor.is_held == @settings.marks.covers(:hold, frame)
   }
 
   // A frame follows a cut exactly if it isn't the first, and is marked, or has changed enough from
   // its baseline and is neither bad nor joined. So a bad frame's picture decides no cut.
-  claim every frame, seen in @film {
-    seen.summary.follows_cut
+  claim every frame, entry in @history {
+    entry.neighbor.follows_cut
       == (frame > 0
         and (@settings.marks.cuts.has(frame)
           or (@settings.baseline(frame) is not none
-            and seen.change >= @settings.cut_threshold
+            and entry.change >= @settings.cut_threshold
             and not @settings.marks.covers(:bad, frame)
             and not @settings.marks.covers(:join, frame))))
   }
 
-  claim every frame, seen in @film {
+  claim every frame, entry in @history {
     if not @settings.marks.covers(:bad, frame) and @settings.baseline(frame) is some(earlier) {
-      layouts.is_change(@film[earlier].layout, seen.layout, seen.change)
+      layouts.is_change(@history[earlier].layout, entry.layout, entry.change)
     }
   }
 
   // The report lists just those frames, in order.
-  claim @cuts.map(cut => Int(cut.frame)) == cuts_in(@film)
+  claim @cuts.map(cut => Int(cut.frame)) == cuts_in(@history)
 
-  // The summaries are those of the film, from the first within the latest turn's radius.
-  claim @summaries.size == @film.size - @first_summary()
-  claim every at, summary in @summaries.items() { summary == @film[@first_summary() + at].summary }
+  // The neighbors are those of the history, from the first within the latest turn's radius.
+  claim @neighbors.size == @history.size - @first_neighbor()
+  claim every at, neighbor in @neighbors.items() {
+    neighbor == @history[@first_neighbor() + at].neighbor
+  }
   claim @progress.turns_begun <= @turn_count()
   claim @progress.surveyed <= @progress.surveys_begun <= @frame_count
   claim every number, _ in @surveys { number < @progress.surveys_begun }
 
   // However long the film is, only so many frames have anything in memory.
   claim @progress.surveys_begun <= @progress.turns_begun + @settings.radius + @worker_count
-  claim @summaries.size <= 2 * @settings.radius + 1 + @worker_count
-  claim @waiting.size == @progress.surveyed - @progress.turns_begun
+  claim @neighbors.size <= 2 * @settings.radius + 1 + @worker_count
+  claim @plan_inputs.size == @progress.surveyed - @progress.turns_begun
   claim @progress.turns_begun <= @progress.written + 2 * @worker_count
 
-// `change` is from the frame's baseline.
-spec data Seen { summary: Summary, layout: Layout, change: Int }
+// What the claims remember of a frame, long after the schedule has dropped it. `change` is from the
+// frame's baseline.
+spec data HistoryEntry { neighbor: Neighbor, layout: Layout, change: Int }
 
-spec fn cuts_in(film: [Seen]) -> [Int] {
-  last = film.last() else return []
-  cuts_in(film[..film.size - 1]) + if last.summary.follows_cut { [film.size - 1] } else { [] }
+spec fn cuts_in(history: [HistoryEntry]) -> [Int] {
+  last = history.last() else return []
+  cuts_in(history[..history.size - 1])
+    + if last.neighbor.follows_cut { [history.size - 1] } else { [] }
 }
 
-spec fn Schedule.first_summary(self) -> Int { max(@progress.turns_begun - 1 - @settings.radius, 0) }
+spec fn Schedule.first_neighbor(self) -> Int {
+  max(@progress.turns_begun - 1 - @settings.radius, 0)
+}
 
 // The turn has just the frames of its scene that are within the radius of its own, each with its
 // histogram and its cut.
 spec fn Schedule.has_neighbors(self, turn: Turn) -> Bool {
   first = turn.number - turn.center
-  end = first + turn.summaries.size
+  end = first + turn.neighbors.size
   earliest = max(turn.number - @settings.radius, 0)
   limit = min(turn.number + @settings.radius + 1, @frame_count)
-  earliest <= first <= turn.number < end <= limit <= @film.size
-    and (first == earliest or @film[first].summary.follows_cut)
-    and (end == limit or @film[end].summary.follows_cut)
-    and (every at in 1..turn.summaries.size { not turn.summaries[at].follows_cut })
-    and every at, summary in turn.summaries { summary == @film[first + at].summary }
+  earliest <= first <= turn.number < end <= limit <= @history.size
+    and (first == earliest or @history[first].neighbor.follows_cut)
+    and (end == limit or @history[end].neighbor.follows_cut)
+    and (every at in 1..turn.neighbors.size { not turn.neighbors[at].follows_cut })
+    and every at, neighbor in turn.neighbors { neighbor == @history[first + at].neighbor }
 }
 
-pub type Outcome = surveyed(Surveyed) | failed(Problem)
 pub data Planned { correction: Correction, plan: Plan }
 
 // What there is for the core that writes frames in order.
@@ -190,7 +201,7 @@ pub fn Schedule.new(take settings: Settings, frame_count: Size, worker_count: Si
 // Returns none if the worker has to wait. Corrections come first, as they free memory, and no work
 // gets further ahead than it takes to keep the workers busy.
 pub fn Schedule.next_job(edit self) -> Job? {
-  claim @film == old @film
+  claim @history == old @history
 
   // Turns are handed out in order, and none is skipped.
   claim if result is some(:correct(turn)) {
@@ -208,7 +219,7 @@ pub fn Schedule.next_job(edit self) -> Job? {
         or (result is some(:correct(turn))
           and frame == turn.number
           and not @settings.marks.covers(:hold, frame)
-          and every summary in turn.summaries { summary.is_bad }))
+          and every neighbor in turn.neighbors { neighbor.is_bad }))
   }
 
   Progress { surveys_begun, turns_begun, written, .. } = @progress
@@ -239,43 +250,43 @@ fn Schedule.begin_turn(edit self) -> Turn {
   proved require @progress.turns_begun < min(@turn_count(), @progress.written + 2 * @worker_count)
 
   (number, radius) = (@progress.turns_begun, @settings.radius)
-  if number > radius { @summaries.pop_front() }
+  if number > radius { @neighbors.pop_front() }
 
   // Only its scene is copied, so a radius that's wider than the scenes adds no work.
   own = min(number, radius)
-  limit = min(own + radius + 1, @summaries.size)
+  limit = min(own + radius + 1, @neighbors.size)
   var first = own, end = own + 1
-  while first > 0 and not @summaries[first].follows_cut { first -= 1 }
-  while end < limit and not @summaries[end].follows_cut { end += 1 }
-  summaries = List.filled_by(end - first, at => copy @summaries[first + at])
+  while first > 0 and not @neighbors[first].follows_cut { first -= 1 }
+  while end < limit and not @neighbors[end].follows_cut { end += 1 }
+  neighbors = List.filled_by(end - first, at => copy @neighbors[first + at])
 
-  if not @summaries[own].is_held and summaries.all(summary => summary.is_bad) {
+  if not @neighbors[own].is_held and neighbors.all(neighbor => neighbor.is_bad) {
     @unrepaired.add(Range { first: number, last: number })
   }
 
-  notes = @waiting.pop_front() else panic("a frame is surveyed before its turn")
+  plan_input = @plan_inputs.pop_front() else panic("a frame is surveyed before its turn")
   @progress.turns_begun += 1
   changed.wake_all()
-  Turn { number, notes, summaries, center: own - first }
+  Turn { number, plan_input, neighbors, center: own - first }
 }
 
-pub fn Schedule.add_survey(edit self, number: Size, take outcome: Outcome) {
+pub fn Schedule.add_survey(edit self, number: Size, take outcome: SurveyOutcome) {
   require number < @progress.surveys_begun
 
-  // In whatever order surveys come, each frame joins the film with its own.
-  claim (old @film).is_prefix_of(@film)
+  // In whatever order surveys come, each frame joins the history with its own.
+  claim (old @history).is_prefix_of(@history)
   spec arrived = SpecMap.of(old @surveys).with_entry(number, old outcome)
-  claim every frame in old @film.size..@film.size { @has_seen(frame, arrived) }
+  claim every frame in old @history.size..@history.size { @has_entry_from(frame, arrived) }
   claim every frame, waiting in @surveys { identical(arrived.get(frame), waiting) }
 
   @surveys[number] = outcome
   while take @surveys.swap_remove(@progress.surveyed) is some(next) {
-    invariant (old @film).is_prefix_of(@film)
-    invariant every frame in old @film.size..@film.size { @has_seen(frame, arrived) }
+    invariant (old @history).is_prefix_of(@history)
+    invariant every frame in old @history.size..@history.size { @has_entry_from(frame, arrived) }
     invariant every frame, waiting in @surveys { identical(arrived.get(frame), waiting) }
 
     match take next {
-      :surveyed(surveyed) => @add_in_order(surveyed)
+      :surveyed(histogram, layout, plan_input) => @add_in_order(histogram, layout, plan_input)
       :failed(problem) => @problem = problem
     }
   }
@@ -283,32 +294,36 @@ pub fn Schedule.add_survey(edit self, number: Size, take outcome: Outcome) {
   changed.wake_all()
 }
 
-spec fn Schedule.has_seen(self, frame: Size, arrived: SpecMap<Size, Outcome>) -> Bool {
-  @film.get(frame) is some(seen)
-    and arrived.get(frame) is some(:surveyed(surveyed))
-    and seen.summary.histogram == surveyed.histogram
-    and seen.layout == surveyed.layout
+spec fn Schedule.has_entry_from(self, frame: Size, arrived: SpecMap<Size, SurveyOutcome>) -> Bool {
+  @history.get(frame) is some(entry)
+    and arrived.get(frame) is some(:surveyed(histogram, layout, _))
+    and entry.neighbor.histogram == histogram
+    and entry.layout == layout
 }
 
-fn Schedule.add_in_order(edit self, take surveyed: Surveyed) {
+fn Schedule.add_in_order(
+  edit self,
+  take histogram: Frozen<Histogram>,
+  take layout: Layout,
+  take plan_input: PlanInput,
+) {
   proved require @progress.surveyed < @progress.surveys_begun
 
-  Surveyed { histogram, layout, notes } = take surveyed
   frame = @progress.surveyed
   is_bad = @settings.marks.has(:bad, frame)
   change = if is_bad { none } else { @last_layout.map(last => layouts.change(last, layout)) }
   cut = @settings.cut_at(frame, change)
-  summary = Summary {
+  neighbor = Neighbor {
     histogram,
     follows_cut: cut is not none,
     is_bad,
     is_held: @settings.marks.has(:hold, frame),
   }
 
-  @film = proof_only(@film + [Seen { summary, layout, change: change else 0 }])
+  @history = proof_only(@history + [HistoryEntry { neighbor, layout, change: change else 0 }])
   if cut is some(kind) { @cuts.push(Cut { frame, kind }) }
-  @summaries.push_back(summary)
-  @waiting.push_back(notes)
+  @neighbors.push_back(neighbor)
+  @plan_inputs.push_back(plan_input)
 
   // A bad frame is never compared with, and nor is one from before a cut.
   if not is_bad { @last_layout = layout } else if cut is not none { @last_layout = none }

@@ -12,21 +12,17 @@ fn level_of(number: Int, leaps: [Int]) -> Int {
   number + 128 * (leaps.count(leap => leap <= number) % 2)
 }
 
-fn survey_of(level: Int) -> Outcome {
+fn survey_of(level: Int) -> SurveyOutcome {
   survey = surveys.survey(format, sizes.for_format(format), [], samples.fetcher([u8(level)]))
-  notes = Notes { reading: survey.reading, tally: none }
-  :surveyed(Surveyed {
-    histogram: Frozen.of(survey.tally.histogram()),
-    layout: survey.layout,
-    notes,
-  })
+  plan_input = PlanInput { reading: survey.reading, tally: none }
+  :surveyed(Frozen.of(survey.tally.histogram()), survey.layout, plan_input)
 }
 
 // Acts as the workers, whose jobs end in a random order, until they've been told to stop.
 fn Schedule.run_jobs(
   edit self,
   edit rng: random.Rng,
-  survey: fn(Size) -> Outcome,
+  survey: fn(Size) -> SurveyOutcome,
   correct: fn(Turn) -> Correction,
 ) {
   var running = List<Job>(), is_stopped = false
@@ -35,7 +31,7 @@ fn Schedule.run_jobs(
       if job is :stop { is_stopped = true } else { running.push(job) }
     }
 
-    expect @summaries.size <= 2 * @settings.radius + @worker_count + 1
+    expect @neighbors.size <= 2 * @settings.radius + @worker_count + 1
     if running.is_empty() { break }
     match running.remove(rng.below(running.size)) {
       :survey(number) => @add_survey(number, survey(number))
@@ -91,9 +87,9 @@ test "in whatever order jobs end, a turn gets its own neighbors and cuts, and th
       scene_end = cuts.first_where(cut => cut.frame > turn.number)?.frame else frame_count
       first = max(turn.number - radius, scene_start)
       end = min(turn.number + radius + 1, scene_end)
-      expect turn.summaries.map(summary => samples.levels_of(summary.histogram.value)[0])
+      expect turn.neighbors.map(neighbor => samples.levels_of(neighbor.histogram.value)[0])
         == List.filled_by(end - first, at => level_of(first + at, leaps))
-      expect turn.summaries.map(summary => summary.follows_cut)
+      expect turn.neighbors.map(neighbor => neighbor.follows_cut)
         == List.filled_by(end - first, at => cuts.any(cut => cut.frame == first + at))
       expect turn.center == turn.number - first
       turns.push(turn.number)
@@ -139,7 +135,7 @@ test "in whatever order jobs end, marks give the model's cuts, targets and unrep
     edit rng,
     number => survey_of(levels[number]),
     turn => {
-      expect samples.levels_of(window.target(turn.summaries, turn.center, radius))
+      expect samples.levels_of(window.target(turn.neighbors, turn.center, radius))
         == model.target(pictures, turn.number, radius, cuts, marked)
       Correction { frame: turn.number, total: 0, net: 0, peak: 0 }
     },

@@ -8,14 +8,14 @@ fn targets(
   bad: [Int] = [],
   held: [Int] = [],
 ) -> List<Int> {
-  summaries = List.filled_by(levels.size, at => Summary {
+  neighbors = List.filled_by(levels.size, at => Neighbor {
     histogram: Frozen.of(samples.histogram_of(8, [levels[at]])),
     follows_cut: cuts.has(at),
     is_bad: bad.has(at),
     is_held: held.has(at),
   })
 
-  List.filled_by(levels.size, center => samples.levels_of(target(summaries, center, radius))[0])
+  List.filled_by(levels.size, center => samples.levels_of(target(neighbors, center, radius))[0])
 }
 
 test "nearer frames weigh more" {

@@ -1,19 +1,19 @@
 // Ties the sums over a blend's shares to those over all the frames that `target` is given.
 part of window
 
-spec fn slope(scene: [Summary], center: Int, radius: Int, at: Int) -> Int {
+spec fn slope(scene: [Neighbor], center: Int, radius: Int, at: Int) -> Int {
   if is_trusted(scene, at) { radius + 1 - (at - center).abs() } else { 0 }
 }
 
-spec fn scene_weight(scene: [Summary], center: Int, radius: Int, end: Int) -> Int {
+spec fn scene_weight(scene: [Neighbor], center: Int, radius: Int, end: Int) -> Int {
   range_list(0, end).sum(at => slope(scene, center, radius, at))
 }
 
-spec fn scene_sum(scene: [Summary], center: Int, radius: Int, rank: Int, end: Int) -> Int {
+spec fn scene_sum(scene: [Neighbor], center: Int, radius: Int, rank: Int, end: Int) -> Int {
   range_list(0, end).sum(at => slope(scene, center, radius, at) * level_of(scene, at, rank))
 }
 
-spec fn is_blend_of(blended: Histogram, scene: [Summary], center: Int, radius: Int) -> Bool {
+spec fn is_blend_of(blended: Histogram, scene: [Neighbor], center: Int, radius: Int) -> Bool {
   0 <= center < scene.size
     and blended.has_size_of(scene[center].histogram.value)
     and every rank in 0..Int(blended.pixel_count()) {
@@ -28,7 +28,7 @@ spec fn is_blend_of(blended: Histogram, scene: [Summary], center: Int, radius: I
 // The shares add up to the same as the scene's frames before `end`.
 spec fn are_shares_of(
   shares: [Share],
-  scene: [Summary],
+  scene: [Neighbor],
   center: Int,
   radius: Int,
   end: Int,
@@ -58,72 +58,72 @@ proof fn sum_of_part(size: Int, first: Int, end: Int, whole: fn(Int) -> Int, par
 }
 
 proof fn others_weigh_nothing(
-  summaries: [Summary],
+  neighbors: [Neighbor],
   center: Int,
   radius: Int,
   first: Int,
   last: Int,
   blended: Histogram,
 ) {
-  require 0 <= first <= center <= last < summaries.size
-  require every at in 0..summaries.size {
+  require 0 <= first <= center <= last < neighbors.size
+  require every at in 0..neighbors.size {
     (first <= at <= last)
       == ((at - center).abs() <= radius
-        and is_one_scene(summaries, min(at, center), max(at, center)))
+        and is_one_scene(neighbors, min(at, center), max(at, center)))
   }
 
-  require is_blend_of(blended, summaries[first..last + 1], center - first, radius)
-  claim is_target(blended, summaries, center, radius)
+  require is_blend_of(blended, neighbors[first..last + 1], center - first, radius)
+  claim is_target(blended, neighbors, center, radius)
 
-  spec scene = summaries[first..last + 1]
+  spec scene = neighbors[first..last + 1]
 
   sum_of_part(
-    summaries.size,
+    neighbors.size,
     first,
     last + 1,
-    at => weight_of(summaries, center, radius, at),
+    at => weight_of(neighbors, center, radius, at),
     at => slope(scene, center - first, radius, at),
   )
 
   prove every rank in 0..Int(blended.pixel_count()) {
-    range_list(0, summaries.size)
-        .sum(at => weight_of(summaries, center, radius, at) * level_of(summaries, at, rank))
+    range_list(0, neighbors.size)
+        .sum(at => weight_of(neighbors, center, radius, at) * level_of(neighbors, at, rank))
       == scene_sum(scene, center - first, radius, rank, scene.size)
   } by {
     sum_of_part(
-      summaries.size,
+      neighbors.size,
       first,
       last + 1,
-      at => weight_of(summaries, center, radius, at) * level_of(summaries, at, rank),
+      at => weight_of(neighbors, center, radius, at) * level_of(neighbors, at, rank),
       at => slope(scene, center - first, radius, at) * level_of(scene, at, rank),
     )
   }
 }
 
 proof fn sum_is_between(
-  summaries: [Summary],
+  neighbors: [Neighbor],
   center: Int,
   radius: Int,
   rank: Int,
   darkest: Int,
   brightest: Int,
 ) {
-  require every at, summary in summaries {
-    if is_one_scene(summaries, min(at, center), max(at, center)) {
-      darkest <= summary.histogram.level_at(rank) <= brightest
+  require every at, neighbor in neighbors {
+    if is_one_scene(neighbors, min(at, center), max(at, center)) {
+      darkest <= neighbor.histogram.level_at(rank) <= brightest
     }
   }
 
-  spec positions = range_list(0, summaries.size)
-  spec total = positions.sum(at => weight_of(summaries, center, radius, at))
+  spec positions = range_list(0, neighbors.size)
+  spec total = positions.sum(at => weight_of(neighbors, center, radius, at))
   spec sum =
-    positions.sum(at => weight_of(summaries, center, radius, at) * level_of(summaries, at, rank))
+    positions.sum(at => weight_of(neighbors, center, radius, at) * level_of(neighbors, at, rank))
   claim darkest * total <= sum <= brightest * total
 
   weighted_bounds(
     positions,
-    at => weight_of(summaries, center, radius, at),
-    at => level_of(summaries, at, rank),
+    at => weight_of(neighbors, center, radius, at),
+    at => level_of(neighbors, at, rank),
     darkest,
     brightest,
   )
