@@ -7,19 +7,21 @@ import cpu/simd512
 import ./fingerprints { Fingerprint }
 import ./frames { Format }
 import ./histograms { Histogram }
+import ./lookups { entry_of, level_in, no_step, several_steps, step_in }
 import ./picks { Picks, Position }
 import ./plateaus { Plateau }
 import ./spans { Levels, Span, SpanSize }
 import ./splitting { Splits }
 import ./strips { Reading, Strip }
+import ./thresholds { among_sum, sum_at }
 import ./ties { Ties }
 
-// A level's entry has its lowest target level in its low half. Most levels hold one boundary, and
-// then the high half has the top 15 bits of that threshold's sum. Otherwise it has one of these.
-const no_threshold = 0x8000
-const several_thresholds = 0xffff
+// On grainy footage, about one pixel in a block is unsure, so a short burst nearly always has room.
+const unsure_burst = 4
 
-// What each pixel of a frame is to become. A plateau's position is its tie's first boundary.
+// What each pixel of a frame is to become. A level's entry has its lowest target level. Most levels
+// hold one boundary, and then the entry's step is the top 15 bits of that threshold's sum. A
+// plateau's position is its tie's first boundary.
 pub type Plan {
   reading: Reading,
   entries: List<u32>,
@@ -32,7 +34,7 @@ pub type Plan {
   // Each level has a range that its entry stays in, and no range goes above a lighter level's.
   claim @highest.size == @entries.size
   claim every level, entry in @entries { highest_by(entry) <= @highest[level] }
-  claim every light, entry in @entries, dark in 0..light { @highest[dark] <= entry & 0xffff }
+  claim every light, entry in @entries, dark in 0..light { @highest[dark] <= lowest_by(entry) }
 
 pub fn Plan.new(take reading: Reading, take splits: Splits, take target: Histogram) -> Plan {
   proved require splits.is_in_order(splits.lowest.size)
@@ -43,13 +45,13 @@ pub fn Plan.new(take reading: Reading, take splits: Splits, take target: Histogr
   shift = sum_shift(reading.format.depth)
   entries = List.filled_by(splits.lowest.size, level => {
     lowest = u32(splits.lowest[level])
-    threshold = match splits.highest[level] - lowest {
-      0 => no_threshold
-      1 => splits.thresholds[lowest + 1] >> (shift + 1)
-      else => several_thresholds
+    step = match splits.highest[level] - lowest {
+      0 => no_step
+      1 => sum_at(splits.thresholds[lowest + 1]) >> shift
+      else => several_steps
     }
 
-    (threshold << 16) | lowest
+    entry_of(lowest, step)
   })
 
   flat = find_plateaus(splits, reading.format)
@@ -70,7 +72,7 @@ pub fn Plan.new(take reading: Reading, take splits: Splits, take target: Histogr
 fn find_plateaus(splits: Splits, format: Format) -> List<Plateau> {
   var found = List<Plateau>()
   for tie in splits.ties {
-    sum = splits.thresholds[tie.boundary] / 2
+    sum = sum_at(splits.thresholds[tie.boundary])
     level = u16(sum / 8)
     if sum % 8 == 0 and splits.lowest[level] < tie.boundary <= splits.highest[level] {
       plateau = Plateau { level, pixel_count: tie.count, position: tie.boundary }
@@ -81,7 +83,7 @@ fn find_plateaus(splits: Splits, format: Format) -> List<Plateau> {
   found
 }
 
-// This leaves 15 bits of a sum.
+// This leaves 15 bits of a sum, as an entry's key.
 fn sum_shift(depth: frames.Depth) -> Size { max(depth - 12, 0) }
 
 // Passes the corrected frame to `write`, in order, a strip at a time and with each one's offset.
@@ -186,11 +188,11 @@ fn Plan.deal_span(edit self, edit dealer: Dealer) {
     if plateau.take_picks(span, edit dealer.picked, edit dealer.taken) == 0 { continue }
     taken = dealer.taken[..span.block_count()]
     @ties.deal_picked(plateau.position, taken, edit dealer.dealt)
-    lowest = u16(@entries[plateau.level] & 0xffff)
+    lowest = u16(level_in(@entries[plateau.level]))
     if not are_between(dealer.dealt, taken, lowest, @highest[plateau.level]) { out_of_range() }
   }
 
-  count = picks.list<4>(dealer.picked, span.size, edit dealer.positions)
+  count = picks.list<unsure_burst>(dealer.picked, span.size, edit dealer.positions)
   @deal_unsure(span, dealer.positions[..count], edit dealer.searches, edit dealer.dealt)
 }
 
@@ -233,11 +235,14 @@ simd fn deal_by_entries(
       var levels = [u32(0); 16], own = [u32(0); 16], sums = [u32(0); 16], chosen = [u32(0); 16]
       for k in 0..16 { levels[k] = u32(span.levels[at + k]) }
       for k in 0..16 { own[k] = entries[Int(levels[k])] }
-      for k in 0..16 { sums[k] = min(span.sums[at + k] >> shift, no_threshold - 1) }
-      for k in 0..16 { chosen[k] = (own[k] & 0xffff) + u32(sums[k] > own[k] >> 16) }
+      for k in 0..16 { sums[k] = min(span.sums[at + k] >> shift, lookups.max_key) }
+      for k in 0..16 {
+        chosen[k] = level_in(own[k]) + u32(sums[k] > step_in(own[k]))
+      }
+
       for k in 0..16 { dealt[at + k] = u16(chosen[k]) }
       unsure =
-        masks.bitmask_x16(k => (sums[k] == own[k] >> 16) | (own[k] >> 16 == several_thresholds))
+        masks.bitmask_x16(k => (sums[k] == step_in(own[k])) | (step_in(own[k]) == several_steps))
       mask |= u64(unsure) << (16 * row)
     }
 
@@ -246,7 +251,8 @@ simd fn deal_by_entries(
 }
 
 // A search among the thresholds of each unsure pixel's level. The pixel has passed those up to
-// `chosen`, and can't pass any after `last`. `wanted` is twice its sum, plus 1.
+// `chosen`, and can't pass any after `last`. `wanted` is the threshold that would fall among the
+// pixels with its sum, so it passes any that's lower.
 type Searches {
   wanted: [u32; spans.max_size] = [0; spans.max_size],
   chosen: [u32; spans.max_size] = [0; spans.max_size],
@@ -270,9 +276,9 @@ simd fn Plan.deal_unsure(
   highest = @highest[..entries.size]
   var spreads = u32(0)
   for i, x in positions {
-    (lowest, last) = (entries[span.levels[x]] & 0xffff, u32(highest[span.levels[x]]))
+    (lowest, last) = (level_in(entries[span.levels[x]]), u32(highest[span.levels[x]]))
     (searches.wanted[i], searches.chosen[i], searches.last[i]) =
-      (2 * span.sums[x] + 1, lowest, last)
+      (among_sum(span.sums[x]), lowest, last)
     spreads |= last - lowest
   }
 

@@ -125,7 +125,12 @@ fn deal_by(width: Int, levels: [Int], target_levels: [Int], spoil: fn(edit Split
 
 // The boundary between the two 50s is at this sum.
 fn deal_with_threshold(sum: u32) -> List<u8> {
-  deal_by(4, [90, 50, 50, 10], [1, 2, 3, 4], (edit splits) => splits.thresholds[3] = 2 * sum)
+  deal_by(
+    4,
+    [90, 50, 50, 10],
+    [1, 2, 3, 4],
+    (edit splits) => splits.thresholds[3] = thresholds.before_sum(sum),
+  )
 }
 
 test "a frame that misses its target stops the run" {

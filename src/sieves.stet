@@ -25,6 +25,10 @@ pub fn Catch.size(self) -> Size {
 // Vector code may read this many slots past a catch.
 pub const overrun = 16
 
+// A whole cell is wanted, and not just the pixels next to a threshold. So a block has two or three
+// times as many picks here as in dealing, and takes a longer burst.
+const wanted_burst = 8
+
 // - `wanted` has a bit for each cell, and `earlier` says how many are set before each of its words.
 // - `cursors` has one for each wanted cell. A listed cell's is twice its next slot. A counted one's
 //   is odd, and twice the slot that a sum of 0 would have.
@@ -85,7 +89,7 @@ pub fn Sieve.sift<E>(edit self, fetch: fn(Size, edit [u8]) fails E) {
         @slots[plateau.position] += u32(plateau.take_picks(span, edit picked, edit taken))
       }
 
-      count = picks.list<8>(picked, span.size, edit positions)
+      count = picks.list<wanted_burst>(picked, span.size, edit positions)
       @keep(span, cells, positions[..count], edit haul)
     }
   })

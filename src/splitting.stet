@@ -11,10 +11,15 @@ import ./sieves { Catch, Sieve }
 import ./sizes { Sizes }
 import ./strips { Reading }
 import ./tallies { Tally }
+import ./thresholds { among_sum, before_sum }
 
 // A longer list of sums is sorted.
 const max_selected = 64
 const above_all_sums = 8 * 65_536
+
+// `select` keeps a count of smaller sums in this many bits, below a sum.
+const count_bits = 8
+expect max_selected < 1 << count_bits and above_all_sums < 1 << (32 - count_bits)
 
 // Pixels with consecutive ranks. `boundary` is the first that falls among them, and not before all.
 pub data Group { first_rank: u32, count: u32, boundary: u16 }
@@ -24,8 +29,7 @@ data OpenCell { cell: u32, group: Group, kept: Catch }
 
 // - `lowest` and `highest`: for each level of the frame, the range of target levels that it gets.
 //   A level that has no pixels gets the end of the range before it.
-// - `thresholds`: for each boundary inside such a range, twice the sum at which it falls. That's
-//   increased by 1 if it divides the pixels that have this sum, and doesn't come before them all.
+// - `thresholds`: for each boundary inside such a range, where it falls among the sums.
 // - `ties`: the groups of pixels with one level and sum that still have to be divided.
 pub data Splits { lowest: List<u16>, highest: List<u16>, thresholds: List<u32>, ties: List<Group> }
 
@@ -154,7 +158,7 @@ simd fn Splits.divide_levels(
       (lowest_sum, end_sum) = tally.buckets.sums_in(level, bucket)
       group = Group { first_rank: rank, count: counts[bucket], boundary: u16(boundary) }
       if next == rank {
-        @thresholds[boundary] = u32(2 * lowest_sum)
+        @thresholds[boundary] = before_sum(u32(lowest_sum))
         boundary += 1
       } else if end_sum == lowest_sum + 1 {
         boundary = @add_tie(group, lowest_sum, boundaries)
@@ -230,7 +234,7 @@ inline fn Splits.divide_few(edit self, group: Group, sums: [u32], boundaries: [u
     position = boundaries[boundary] - group.first_rank
     (sum, smaller) = select(sums, group.count, position)
     if smaller == position {
-      @thresholds[boundary] = 2 * sum
+      @thresholds[boundary] = before_sum(sum)
       boundary += 1
     } else {
       count = u32(sums[..group.count].count(other => other == sum))
@@ -241,7 +245,8 @@ inline fn Splits.divide_few(edit self, group: Group, sums: [u32], boundaries: [u
 }
 
 // Returns the sum that sorting the first `count` would put at `position`, and how many are smaller.
-// It's the largest that has no more than `position` below it.
+// It's the largest that has no more than `position` below it. Each sum is packed with its count, so
+// that one maximum over the lanes finds both.
 inline fn select(sums: [u32], count: u32, position: u32) -> (u32, u32) {
   var best = u32(0)
   for at in 0..Int(count) by 16 {
@@ -256,11 +261,11 @@ inline fn select(sums: [u32], count: u32, position: u32) -> (u32, u32) {
     }
 
     for k in 0..16 {
-      best = max(best, if smaller[k] <= position { (own[k] << 8) | smaller[k] } else { 0 })
+      best = max(best, if smaller[k] <= position { (own[k] << count_bits) | smaller[k] } else { 0 })
     }
   }
 
-  (best >> 8, best & 255)
+  (best >> count_bits, best & ((1 << count_bits) - 1))
 }
 
 // Places the boundaries at and among the pixels that have one sum, and returns the next boundary.
@@ -274,7 +279,7 @@ fn Splits.divide_sum(
 ) -> Size {
   var boundary = first_boundary
   while boundaries[boundary] == first_rank {
-    @thresholds[boundary] = u32(2 * sum)
+    @thresholds[boundary] = before_sum(u32(sum))
     boundary += 1
   }
 
@@ -289,7 +294,7 @@ fn Splits.add_tie(edit self, tie: Group, sum: Size, boundaries: [u32]) -> Size {
   @ties.push(tie)
   var boundary = Int(tie.boundary)
   while boundaries[boundary] < tie.first_rank + tie.count {
-    @thresholds[boundary] = u32(2 * sum + 1)
+    @thresholds[boundary] = among_sum(u32(sum))
     boundary += 1
   }
 

@@ -52,6 +52,8 @@ inline fn is_flat(run: [u32]) -> Bool {
   differences == 0
 }
 
+// Both branches add the same. But this way the compiler knows that the usual one can't wrap, and
+// saves an instruction for each pixel. With a single `+%`, a run took about 3% longer.
 inline fn count_cell(cell: u32, count: u8, edit low_bytes: [u8], edit carries: List<u32>) {
   before = low_bytes[cell]
   if before > 255 - count {

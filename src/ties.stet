@@ -6,20 +6,21 @@
 import masks
 import cpu/simd
 import cpu/simd512
+import ./lookups { entry_of, level_in, no_step, several_steps, step_in }
 import ./picks
 import ./shuffles { Shuffle }
 import ./spans { Levels }
 import ./splitting { Group }
 
 // A tie's turns are looked up in its guide, which has an entry for each run of `1 << shift`. That
-// has the run's first level in its low half. The high half says where in the run the next level
-// starts, or is one of these.
-const no_boundary = 0x8000
-const several_boundaries = 0xffff
+// has the run's first level, and its step says where in the run the next level starts.
 type Shift = u8 where it <= 15
 
 // A guide has at least this many entries for each of the tie's boundaries, or one for each turn.
 const guide_density = 4
+
+// The mask of a row of 16 pixels that are all picked.
+const whole_row = 0xffff
 
 // A turn is a rank, counted from `first_rank`. `guide` is the position of the tie's first entry.
 type Tie { first_rank: u32, turns: Shuffle, guide: u32, shift: Shift }
@@ -55,15 +56,15 @@ fn add_guide(group: Group, shift: Shift, boundaries: [u32], edit guides: List<u3
   for rank in Int(group.first_rank)..end by 1 << shift {
     while boundaries[level + 1] <= rank { level += 1 }
     run_end = min(rank + (1 << shift), end)
-    next = if boundaries[level + 1] >= run_end {
-      no_boundary
+    step = if boundaries[level + 1] >= run_end {
+      no_step
     } else if boundaries[level + 2] >= run_end {
       boundaries[level + 1] - rank
     } else {
-      several_boundaries
+      several_steps
     }
 
-    guides.push(u32((next << 16) | level))
+    guides.push(entry_of(u32(level), u32(step)))
   }
 }
 
@@ -71,12 +72,12 @@ fn add_guide(group: Group, shift: Shift, boundaries: [u32], edit guides: List<u3
 pub inline fn Ties.next_level(edit self, boundary: Size) -> u16 {
   edit tie = @ties[@numbers[boundary]]
   turn = Int(tie.turns.next())
-  entry = Int(@guides[tie.guide + (turn >> tie.shift)])
-  if entry >> 16 == several_boundaries {
-    return search(@boundaries, entry & 0xffff, tie.first_rank + turn)
+  entry = @guides[tie.guide + (turn >> tie.shift)]
+  if step_in(entry) == several_steps {
+    return search(@boundaries, level_in(entry), tie.first_rank + turn)
   }
 
-  u16((entry & 0xffff) + Int(turn & ((1 << tie.shift) - 1) >= entry >> 16))
+  u16(level_in(entry) + Int(turn & ((1 << tie.shift) - 1) >= step_in(entry)))
 }
 
 fn search(boundaries: [u32], lowest: Size, rank: Size) -> u16 {
@@ -98,14 +99,14 @@ pub simd fn Ties.deal_picked(edit self, boundary: Size, picked: [u64], edit deal
   (guide, shift) = (@guides[tie.guide..], Int(tie.shift))
   in_run = (u32(1) << shift) - 1
   for row in 0..4 * picked.size {
-    mask = u32((picked[row / 4] >> (row % 4 * 16)) & 0xffff)
+    mask = u32((picked[row / 4] >> (row % 4 * 16)) & whole_row)
 
     if mask == 0 { continue }
 
     var earlier = [u32(0); 16], turns = [u32(0); 16], runs = [u32(0); 16]
     var entries = [u32(0); 16], levels = [u32(0); 16], kept = [u32(0); 16]
     next = drawn[at..at + 16]
-    if mask == 0xffff {
+    if mask == whole_row {
       for k in 0..16 { turns[k] = next[k] }
     } else {
       for k in 0..16 { earlier[k] = u32((mask & ((u32(1) << k) - 1)).count_ones()) }
@@ -115,7 +116,7 @@ pub simd fn Ties.deal_picked(edit self, boundary: Size, picked: [u64], edit deal
     for k in 0..16 { runs[k] = turns[k] >> shift }
     for k in 0..16 { entries[k] = guide[Int(runs[k])] }
     for k in 0..16 {
-      levels[k] = (entries[k] & 0xffff) + u32(turns[k] & in_run >= entries[k] >> 16)
+      levels[k] = level_in(entries[k]) + u32(turns[k] & in_run >= step_in(entries[k]))
     }
 
     for k in 0..16 { kept[k] = dealt[16 * row + k] }
@@ -125,7 +126,7 @@ pub simd fn Ties.deal_picked(edit self, boundary: Size, picked: [u64], edit deal
 
     for k in 0..16 { dealt[16 * row + k] = u16(kept[k]) }
 
-    var crowded = u64(masks.bitmask_x16(k => entries[k] >> 16 == several_boundaries)) & u64(mask)
+    var crowded = u64(masks.bitmask_x16(k => step_in(entries[k]) == several_steps)) & u64(mask)
     while crowded != 0 {
       invariant crowded & u64(mask) == crowded
 
