@@ -1,7 +1,8 @@
 #!/usr/bin/env python3
 # Measures the peak memory of $PROGRAM as the film, the frame and the radius grow, and holds it to
 # rule 7 in NOTES.md. Run it by hand on Linux, in an empty folder with 10 GB free. It takes about
-# ten minutes, and the numbers depend a little on the machine.
+# ten minutes, and the numbers depend a little on the machine. None of its files needs the rule's
+# extra 4 MB, so they aren't given it.
 import math
 import os
 import random
