@@ -1,5 +1,4 @@
 // The user's marks: cuts, and ranges of frames of each kind. They come from options and from lists.
-import arrays
 import ./ranges { FrameSet, Range }
 
 const byte_order_mark = "\u{feff}"
@@ -32,19 +31,15 @@ pub fn Marks.has(self, kind: Kind, frame: Size) -> Bool {
 // Takes marks in any order, and only sorts them once they've all come.
 pub type Builder { cuts: List<Size>, by_kind: [List<Range>; kind_count] }
 
-pub fn Builder.new() -> Builder {
-  Builder { cuts: [], by_kind: arrays.map(Kind.all, _ => List<Range>()) }
-}
+pub fn Builder.new() -> Builder { Builder { cuts: [], by_kind: [List<Range>(); kind_count] } }
 
 pub fn Builder.add_cuts(edit self, cuts: [Size]) { @cuts.extend(cuts) }
 pub fn Builder.add(edit self, kind: Kind, added: [Range]) { @by_kind[Int(kind)].extend(added) }
 
 pub fn Builder.finish(take self) -> Marks {
-  var by_kind = take @by_kind
-  Marks {
-    cuts: Set.of(@cuts),
-    by_kind: arrays.map(Kind.all, kind => FrameSet.of(replace(edit by_kind[Int(kind)], []))),
-  }
+  var added = take @by_kind, by_kind = [FrameSet.new(); kind_count]
+  for at, edit set in by_kind { set = FrameSet.of(replace(edit added[at], [])) }
+  Marks { cuts: Set.of(@cuts), by_kind }
 }
 
 pub data WrongLine { line_number: Int, mistake: ranges.Mistake }
